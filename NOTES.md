@@ -1,0 +1,16 @@
+# Notes
+
+## Open questions
+- **May a later burst be granted while a part is too hot now?** We say yes. A burst is judged from its own start onward, for all time, since it can't change what comes before. So a device that's over its limit is refused now, but can book a time when it will have cooled.
+- **Does "slow" mean that a reading arrives late?** We take it to mean that readings are rare. A reading counts as taken at the time of the latest power report.
+- **What if a correction makes a granted burst unsafe?** The grant stays, since only its owner may finish or cancel it. The package says that a part will overheat, and grants nothing that would come before that.
+
+## What must always hold
+1. A burst is granted only if the model keeps every part within its limit from then on, counting the bursts already granted, and the heat that spreads after they end.
+2. Asking for a longer duration never yields more power.
+3. Each grant stays on record until it's finished or canceled, and that happens exactly once.
+4. What I'm offered is granted if I ask for it, and I'm not offered noticeably less, or later, than would fit.
+5. A call that's refused changes nothing.
+6. A hot reading is never ignored, and one wild cold reading doesn't hand out power.
+
+## Other rules
