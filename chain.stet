@@ -10,6 +10,7 @@
 // there is.
 
 import math
+import ./rotation { rotate }
 
 pub data Mode {
   rate: F64,         // per second
@@ -124,12 +125,4 @@ fn separate(edit a: Pattern, edit b: Pattern) -> Bool {
   rotate(edit a.shape, edit b.shape, cosine, cosine * tangent)
   rotate(edit a.drops, edit b.drops, cosine, cosine * tangent)
   true
-}
-
-fn rotate(edit a: [F64], edit b: [F64], cosine: F64, sine: F64) {
-  for i in 0..a.size {
-    (x, y) = (a[i], b[i])
-    a[i] = cosine * x - sine * y
-    b[i] = sine * x + cosine * y
-  }
 }
