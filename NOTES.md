@@ -11,6 +11,8 @@
 3. Each grant stays on record until it's finished or canceled, and that happens exactly once.
 4. What I'm offered is granted if I ask for it, and I'm not offered noticeably less, or later, than would fit.
 5. A call that's refused changes nothing.
-6. A hot reading is never ignored, and one wild cold reading doesn't hand out power.
+6. A hot reading is never ignored, and one wild cold reading can't talk the model out of what it's sure of.
 
 ## Other rules
+- A reading that's more than three standard deviations too hot raises every part's temperature, and reopens the question of the cooling rate. One that's as much too cold counts for less the further off it is. So worse cooling is learned sooner than better cooling.
+- With no readings, the cooling rate stays as it was learned, but the model's confidence in it fades over about 50 of the device's longest time constants.

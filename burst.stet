@@ -9,10 +9,11 @@ pub module
 
 import ./device
 import ./estimate { Estimate }
-import ./problem { check_power, check_temperature, check_time }
+import ./problem { check_power, check_sensor_error, check_temperature, check_time }
 
 pub type Part = device.Part
 pub type Device = device.Device
+pub type Doubts = device.Doubts
 pub type Problem = problem.Problem
 
 pub type Tracker { device: Device, estimate: Estimate, pub readonly now: Duration }
@@ -31,8 +32,20 @@ pub fn Tracker.report_power(edit self, watts: F64, until: Duration) fails Proble
 
   check_power(watts)
   check_time(until, @now)
-  @estimate.advance(watts, until - @now)
+  @estimate.advance(@device, watts, until - @now)
   @now = until
+}
+
+// Reports a sensor's reading of a part, taken now, so report the power up to it first. It corrects
+// every part's temperature and the cooling rate. `error` is the sensor's standard deviation.
+pub fn Tracker.report_temperature(edit self, part: Str, degrees: F64, error: F64 = 0.5)
+    fails Problem {
+  claim if fails { identical(self, old self) }
+
+  index = @device.find(part)
+  check_temperature(degrees, "reading")
+  check_sensor_error(error)
+  @estimate.correct(@device, index, degrees - @device.ambient, error)
 }
 
 // Sets the temperature of the surroundings from now on.
@@ -48,3 +61,11 @@ pub fn Tracker.set_ambient(edit self, degrees: F64) fails Problem {
 pub fn Tracker.temperature(self, part: Str) -> F64 fails Problem {
   @device.ambient + @estimate.rises[@device.find(part)]
 }
+
+// The standard deviation of that temperature, in degrees.
+pub fn Tracker.uncertainty(self, part: Str) -> F64 fails Problem {
+  @estimate.uncertainty(@device.find(part))
+}
+
+// The model's rate of cooling from the last part to the surroundings, in W/K.
+pub fn Tracker.cooling_rate(self) -> F64 { @device.cooling_rate(@estimate.log_cooling) }

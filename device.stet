@@ -1,7 +1,12 @@
 // The user's description of a device. Temperatures are in degrees Celsius.
 
 import ./chain { Chain }
-import ./problem { Problem, check_positive, check_power, check_temperature }
+import ./problem {
+  Problem, check_positive, check_power, check_range, check_temperature, max_temperature,
+}
+
+// The filter works on the logarithm of the cooling rate, so this is already a factor of 20,000.
+const max_cooling_doubt = 10.0
 
 // One heat store, such as a winding, a die or a heat sink.
 pub data Part {
@@ -12,10 +17,21 @@ pub data Part {
   start_temperature: F64? = none,  // the ambient temperature, if it's left out
 }
 
+// How wrong the description may be, which decides how far a reading moves the model. The first
+// three are standard deviations. The defaults suit a description that's taken from a data sheet.
+pub data Doubts {
+  start_temperature: F64 = 10.0,  // degrees
+  model: F64 = 1.0,  // degrees that the first part may stray by, for causes other than cooling
+  cooling: F64 = 0.5,  // as a fraction of the cooling rate, where 0 keeps it fixed
+  // The cooling rate stays within this factor of the described one.
+  max_cooling_factor: F64 = 20.0,
+}
+
 pub data Device {
   parts: List<Part>,  // Power heats the first, and the last one is cooled.
   ambient: F64,
   idle_watts: F64 = 0.0,  // what it gives off all the time, which bursts add to
+  doubts: Doubts = Doubts {},
 }
 
 internal fn Device.check(self) {
@@ -30,13 +46,31 @@ internal fn Device.check(self) {
     check_temperature(part.start_temperature else @ambient, "start temperature of {part.name}")
   }
 
-  if not @chain().is_accurate() { fail Problem.sizes_too_far_apart }
+  @doubts.check()
+  furthest = @doubts.max_cooling_factor.ln()
+  for log_cooling in [-furthest, 0.0, furthest] {
+    if not @chain(log_cooling).is_accurate() { fail Problem.sizes_too_far_apart }
+  }
+}
+
+fn Doubts.check(self) {
+  check_range(@start_temperature, 0.0, max_temperature, "doubt about the start temperature")
+  check_range(@model, 0.0, max_temperature, "doubt about the model")
+  check_range(@cooling, 0.0, max_cooling_doubt, "doubt about the cooling")
+  check_range(@max_cooling_factor, 1.0, F64.max_value(), "max_cooling_factor")
 }
 
 internal fn Device.find(self, name: Str) -> Size {
   @parts.find_where(part => part.name == name) else fail Problem.unknown_part(name)
 }
 
-internal fn Device.chain(self) -> Chain {
-  Chain(@parts.map(part => part.capacity), @parts.map(part => part.resistance))
+// The last part's cooling rate in W/K, if that's e^log_cooling times what was described.
+internal fn Device.cooling_rate(self, log_cooling: F64) -> F64 {
+  log_cooling.exp() / @parts[@parts.size - 1].resistance
+}
+
+internal fn Device.chain(self, log_cooling: F64) -> Chain {
+  var resistances = @parts.map(part => part.resistance)
+  resistances[@parts.size - 1] = 1.0 / @cooling_rate(log_cooling)
+  Chain(@parts.map(part => part.capacity), resistances)
 }

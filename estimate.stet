@@ -1,20 +1,136 @@
-// What's believed about the heat in a device.
+// What's believed about the heat in a device, and how firmly. It's an extended Kalman filter whose
+// quantities are each part's rise and, last, the logarithm of how much better the device is cooled
+// than its description says.
 
+import math
 import ./chain { Chain }
 import ./device { Device }
+import ./spread { Spread }
 
-pub type Estimate { pub readonly chain: Chain, pub readonly rises: List<F64> }
+// A reading that's more standard deviations than this from the model isn't put down to noise.
+const usual_deviations = 3.0
+
+// A small change of log_cooling, for measuring its effect.
+const nudge = 1e-4
+
+// With no readings, what was learned about the cooling fades over this many time constants.
+const cooling_memory = 50.0
+
+pub type Estimate {
+  pub readonly rises: List<F64>,
+  pub readonly log_cooling: F64,
+  spread: Spread,
+  pub readonly chain: Chain,  // with the estimated cooling
+  nudged_chain: Chain,
+}
 
 pub fn Estimate.new(device: Device) -> Estimate {
   rises = device.parts.map(part => (part.start_temperature else device.ambient) - device.ambient)
-  Estimate { chain: device.chain(), rises }
+  var estimate = Estimate {
+    rises,
+    log_cooling: 0.0,
+    spread: Spread { ways: [] },
+    chain: device.chain(0.0),
+    nudged_chain: device.chain(nudge),
+  }
+
+  estimate.doubt_all_parts(device.doubts.start_temperature)
+  estimate.doubt_model(device, F64.infinity())
+  estimate.doubt_cooling(device, 1.0)
+  estimate.spread.compact()
+  estimate
 }
 
-pub fn Estimate.advance(edit self, watts: F64, elapsed: Duration) {
-  @rises = @chain.rises_after(@rises, watts, elapsed.float_seconds())
+pub fn Estimate.uncertainty(self, part: Size) -> F64 { @spread.variance(part).sqrt() }
+
+pub fn Estimate.advance(edit self, device: Device, watts: F64, elapsed: Duration) {
+  // Even no time at all would round the rises.
+  if elapsed == 0s { return }
+
+  seconds = elapsed.float_seconds()
+  @doubt_cooling(device, -(-seconds * @chain.modes[0].rate / cooling_memory).expm1())
+
+  // An error in the rises fades as any heat does, and one in the cooling adds to it.
+  nudged = @nudged_chain.rises_after(@rises, watts, seconds)
+  @rises = @chain.rises_after(@rises, watts, seconds)
+  cooling = @rises.size
+  for edit way in @spread.ways {
+    for part, faded in @chain.rises_after(copy way[..cooling], 0.0, seconds) {
+      way[part] = faded + way[cooling] * (nudged[part] - @rises[part]) / nudge
+    }
+  }
+
+  @doubt_model(device, seconds)
+  @spread.compact()
+}
+
+// Takes in a reading of one part's rise, from a sensor whose standard deviation is `error`.
+//
+// A reading that's too far off to be noise means that either the model or the sensor is wrong. We
+// blame whichever gives the hotter answer: the model for a hot reading, and the sensor for a cold
+// one.
+pub fn Estimate.correct(edit self, device: Device, part: Size, rise: F64, error: F64) {
+  surprise = rise - @rises[part]
+  unexplained = @unexplained_variance(part, surprise, error)
+  if surprise > 0.0 and unexplained > 0.0 {
+    @believe_hot_reading(device, part, surprise, error)
+  } else {
+    @apply(device, @spread.measure(part, surprise, error * error + unexplained))
+  }
+}
+
+fn Estimate.believe_hot_reading(edit self, device: Device, part: Size, surprise: F64, error: F64) {
+  usual_variance = @spread.variance(part) + error * error
+  unexplained = @unexplained_variance(part, surprise, error)
+  @doubt_all_parts(unexplained.sqrt())
+  @apply(device, @spread.measure(part, surprise, error * error))
+
+  // A mild surprise may mean that a fan has stopped, so let the next readings move the cooling. A
+  // wild one is likelier to be a glitch, and taking it back mustn't look like better cooling.
+  @doubt_cooling(device, usual_variance / (usual_variance + unexplained))
+
+  // This is just enough for the next reading to take the jump back. With more, a loose wire that
+  // read too hot and then too cold would be believed both times.
+  @doubt_all_parts(surprise / usual_deviations)
+  @spread.compact()
+}
+
+// How much more variance it would take for a reading to count as usual.
+fn Estimate.unexplained_variance(self, part: Size, surprise: F64, error: F64) -> F64 {
+  max((surprise / usual_deviations).powi(2) - @spread.variance(part) - error * error, 0.0)
+}
+
+fn Estimate.apply(edit self, device: Device, corrections: [F64]) {
+  for part, edit rise in @rises { rise += corrections[part] }
+  furthest = device.doubts.max_cooling_factor.ln()
+  @log_cooling = (@log_cooling + corrections[@rises.size]).clamp(-furthest, furthest)
+  @chain = device.chain(@log_cooling)
+  @nudged_chain = device.chain(@log_cooling + nudge)
 }
 
 // The parts keep their temperatures when the surroundings warm up, so their rises shrink.
 pub fn Estimate.shift_ambient(edit self, degrees: F64) {
   for edit rise in @rises { rise -= degrees }
+}
+
+// Allows that all of the parts may be off by the same amount.
+fn Estimate.doubt_all_parts(edit self, degrees: F64) {
+  @spread.ways.push(List.filled(@rises.size, degrees) + [0.0])
+}
+
+// Allows for heat that the model has missed over some seconds. In the long run, that makes the drop
+// across each resistance uncertain by its share of `doubts.model`.
+fn Estimate.doubt_model(edit self, device: Device, seconds: F64) {
+  resistance = math.sum_of(@chain.modes, mode => mode.settled_level(1.0) * mode.shape[0])
+  for mode in @chain.modes {
+    level =
+      device.doubts.model * (-(-2.0 * mode.rate * seconds).expm1() / mode.rate / resistance).sqrt()
+    @spread.ways.push(mode.shape.map(rise => rise * level) + [0.0])
+  }
+}
+
+// Forgets a share of what has been learned about how certain the cooling is.
+fn Estimate.doubt_cooling(edit self, device: Device, share: F64) {
+  learned = max(device.doubts.cooling.powi(2) - @spread.variance(@rises.size), 0.0)
+  @spread.ways.push(List.filled(@rises.size, 0.0) + [(learned * share).sqrt()])
 }

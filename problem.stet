@@ -24,25 +24,31 @@ Problem is Shown {
 
 // Within these two limits, nothing overflows, and rounding stays far below a millionth of a degree.
 pub const max_watts = 1e12
-const max_temperature = 10_000.0
+pub const max_temperature = 10_000.0
 
 const absolute_zero = -273.15
 
 // Half of a Duration's range, or 18,000 years, which leaves the other half for looking ahead.
 const last_time: Duration = (1 << 59) * 1us
 
-// Each of these tests is written so that a NaN fails it.
-
-pub fn check_power(watts: F64) {
-  if not 0.0 <= watts <= max_watts { fail Problem.out_of_range("power") }
+// A NaN is outside every range.
+pub fn check_range(number: F64, low: F64, high: F64, what: Str) {
+  if not low <= number <= high { fail Problem.out_of_range(what) }
 }
 
+pub fn check_power(watts: F64) { check_range(watts, 0.0, max_watts, "power") }
+
 pub fn check_temperature(degrees: F64, what: Str) {
-  if not absolute_zero <= degrees <= max_temperature { fail Problem.out_of_range(what) }
+  check_range(degrees, absolute_zero, max_temperature, what)
 }
 
 pub fn check_positive(size: F64, what: Str) {
-  if not (size > 0.0 and size.is_finite()) { fail Problem.out_of_range(what) }
+  check_range(size, F64.smallest_normal(), F64.max_value(), what)
+}
+
+// No sensor is perfect, and the filter divides by the square of its error.
+pub fn check_sensor_error(degrees: F64) {
+  check_range(degrees, 1e-9, max_temperature, "sensor's error")
 }
 
 pub fn check_time(time: Duration, now: Duration) {

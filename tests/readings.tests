@@ -1,0 +1,143 @@
+import random
+import ../burst { Device, Doubts, Tracker }
+import ../reference { Plant }
+import ../samples { block, motor }
+
+// A real motor, whose cooling and start may differ from the description, and a tracker that only
+// sees its power and one noisy sensor.
+type Rig { plant: Plant, tracker: Tracker, rng: random.Rng }
+
+fn Rig.new(seed: u64, cooling_rate: F64, start_rise: F64 = 0.0) -> Rig {
+  plant = Plant {
+    capacities: [40.0, 200.0, 400.0],
+    resistances: [0.5, 0.2, 1.0 / cooling_rate],
+    rises: List.filled(3, start_rise),
+  }
+
+  Rig { plant, tracker: Tracker(motor()), rng: random.new(seed) }
+}
+
+// Runs at random powers, and reads the sensor every 30 seconds.
+fn Rig.run(edit self, minutes: Int, sensor: Size = 2) {
+  for _ in 0..2 * minutes {
+    watts = 80.0 * @rng.float()
+    @plant.run(watts, 30.0, 6)
+    @tracker.report_power(watts, until: @tracker.now + 30s)
+    reading = 25.0 + @plant.rises[sensor] + 0.5 * @rng.normal()
+    @tracker.report_temperature(motor().parts[sensor].name, reading)
+  }
+}
+
+fn Rig.error(self, part: Size) -> F64 {
+  @tracker.temperature(motor().parts[part].name) - 25.0 - @plant.rises[part]
+}
+
+test "one sensor is enough to learn the cooling rate and the hidden temperatures" {
+  cooling_rate = each(0.4, 1.25, 3.0)
+  var rig = Rig(each(1, 2), cooling_rate)
+  rig.run(minutes: 40, sensor: each(0, 2))
+  expect rig.tracker.cooling_rate().is_near(cooling_rate, 0.1 * cooling_rate)
+  for part in 0..3 { expect rig.error(part).abs() < 1.0 }
+}
+
+test "a motor that started hot is found out by the first reading" {
+  var rig = Rig(1, 1.25, start_rise: 50.0)
+  rig.run(minutes: 1)
+  expect rig.error(0).abs() < 3.0
+  expect rig.tracker.cooling_rate().is_near(1.25, 0.25)
+}
+
+test "a fan that stops is noticed within minutes, and so is its repair" {
+  var rig = Rig(each(1, 2, 3), 1.25)
+  rig.run(minutes: 30)
+  rig.plant.resistances[2] = 3.0
+  rig.run(minutes: 6)
+  expect rig.tracker.cooling_rate() < 0.5 and rig.error(0).abs() < 1.5
+  rig.plant.resistances[2] = 0.8
+  rig.run(minutes: 40)
+  expect rig.tracker.cooling_rate().is_near(1.25, 0.1) and rig.error(0).abs() < 1.5
+}
+
+test "one wild cold reading barely moves the model" {
+  var rig = Rig(1, 1.25)
+  rig.run(minutes: 30)
+  before = copy rig.tracker
+  rig.tracker.report_temperature("housing", each(0.0, -127.0))
+  expect rig.tracker.temperature("winding").is_near(before.temperature("winding"), 0.1)
+  expect rig.tracker.cooling_rate().is_near(before.cooling_rate(), 0.01)
+}
+
+test "a hot glitch is believed, and the next reading takes it back" {
+  var rig = Rig(1, 1.25)
+  rig.run(minutes: 30)
+  rig.tracker.report_temperature("housing", 200.0)
+  expect rig.tracker.temperature("housing") > 199.0 and rig.tracker.temperature("winding") > 199.0
+  rig.run(minutes: 1)
+  expect rig.error(0).abs() < 1.0 and rig.tracker.cooling_rate().is_near(1.25, 0.15)
+}
+
+test "a loose wire that reads too hot and then too cold doesn't leave the model cold" {
+  var rig = Rig(1, 1.25)
+  rig.run(minutes: 30)
+  rig.tracker.report_temperature("housing", 200.0)
+  rig.tracker.report_temperature("housing", each(0.0, -127.0))
+  expect rig.error(0) > 0.0
+}
+
+type Percent = Int where 0 <= it <= 100
+type Report = power(u16, u16) | absurd_power | reading(u8, Percent) | long_wait
+
+test "whatever came before, a part is never left much cooler than it just read" (
+  reports: List<Report>,
+) {
+  var tracker = Tracker(motor())
+  for report in reports {
+    match report {
+      :power(watts, ms) => tracker.report_power(F64(watts), until: tracker.now + Int(ms) * 1ms)
+      :absurd_power => tracker.report_power(1e12, until: tracker.now + 1h)
+      :long_wait => tracker.report_power(0.0, until: tracker.now + 1000h)
+      :reading(pick, percent) => {
+        part = motor().parts[Int(pick) % 3].name
+        degrees = 5.0 * F64(percent) - 200.0
+        tracker.report_temperature(part, degrees, error: 0.5)
+        expect tracker.temperature(part) >= degrees - 1.501
+      }
+    }
+
+    expect 1.25 / 20.001 <= tracker.cooling_rate() <= 1.25 * 20.001
+    expect tracker.temperature("winding").is_finite() and tracker.uncertainty("winding").is_finite()
+  }
+}
+
+test "uncertainty shrinks with a reading, and grows back without one" {
+  var tracker = Tracker(block())
+  expect tracker.uncertainty("block").is_near(F64(101.0).sqrt(), 1e-9)
+  tracker.report_temperature("block", 20.0, error: 0.1)
+  expect tracker.uncertainty("block").is_near(0.1, 0.001)
+  tracker.report_power(0.0, until: 1h)
+  expect tracker.uncertainty("block").is_near(1.0, 1e-6)
+}
+
+test "the cooling rate can be fixed" {
+  var tracker = Tracker(Device { ..block(), doubts: Doubts { cooling: 0.0 } })
+  tracker.report_power(30.0, until: 1h)
+  tracker.report_temperature("block", 95.0)
+  expect tracker.cooling_rate() == 0.5
+}
+
+test "a bad reading or doubt is refused" {
+  var tracker = Tracker(block())
+  bad = each(-500.0, F64.nan(), F64.infinity())
+  expect tracker.report_temperature("block", bad) fails :out_of_range("reading")
+  expect tracker.report_temperature("block", 20.0, error: bad) fails :out_of_range("sensor's error")
+  expect tracker.report_temperature("block", 20.0, error: 0.0) fails :out_of_range("sensor's error")
+  expect tracker.report_temperature("fan", 20.0) fails :unknown_part("fan")
+  for doubts in [
+    Doubts { start_temperature: bad },
+    Doubts { model: bad },
+    Doubts { cooling: bad },
+    Doubts { max_cooling_factor: bad },
+  ] {
+    expect Tracker(Device { ..block(), doubts }) fails :out_of_range(_)
+  }
+}
