@@ -10,6 +10,7 @@
 // there is.
 
 import math
+import ./curve { Term }
 import ./rotation { rotate }
 
 pub data Mode {
@@ -20,9 +21,8 @@ pub data Mode {
 // The level that this mode settles at under a constant power.
 pub fn Mode.settled_level(self, watts: F64) -> F64 { watts * @shape[0] / @rate }
 
-pub fn Mode.level_after(self, level: F64, watts: F64, seconds: F64) -> F64 {
-  // expm1 keeps its precision for a short time, where 1 - exp wouldn't.
-  level * (-@rate * seconds).exp() - @settled_level(watts) * (-@rate * seconds).expm1()
+fn Mode.level_after(self, level: F64, watts: F64, seconds: F64) -> F64 {
+  Term { rate: @rate, start: level, settled: @settled_level(watts) }.at(seconds)
 }
 
 // The modes are in order, with the slowest first.
