@@ -8,6 +8,7 @@ pub type Problem =
   | out_of_range(Text)  // It holds what the number was for, such as "power".
   | sizes_too_far_apart
   | in_the_past
+  | not_on_record
 
 Problem is Shown {
   fn text(self) -> Text {
@@ -18,6 +19,7 @@ Problem is Shown {
       :out_of_range(what) => "the {what} is out of range"
       :sizes_too_far_apart => "the parts' sizes are too far apart to model accurately"
       :in_the_past => "that time is before the latest power report"
+      :not_on_record => "that grant has already been finished or canceled"
     }
   }
 }

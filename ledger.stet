@@ -1,0 +1,62 @@
+// The record of the bursts that have been granted, and not yet finished or canceled.
+
+import ./problem { Problem }
+
+// Extra power, on top of the device's idle power and any other bursts.
+pub data Burst { watts: F64, start: Duration, duration: Duration }
+
+pub fn Burst.end(self) -> Duration { @start + @duration }
+
+// Names a grant. Nothing ties it to one tracker, so use it only with the one that it came from.
+pub type GrantId { pub readonly number: Int }
+
+GrantId is Equal
+
+pub data Grant { id: GrantId, burst: Burst }
+
+pub type Ledger { bursts: Map<Int, Burst>, issued: Int }
+  claim every number, _ in @bursts { number <= @issued }
+
+pub fn Ledger.new() -> Ledger {
+  claim every id: GrantId { result.get(id) is none }
+
+  Ledger { bursts: Map(), issued: 0 }
+}
+
+pub fn Ledger.get(self, id: GrantId) -> Burst? { try @bursts.get(id.number) }
+
+// In the order in which they were granted.
+pub fn Ledger.grants(self) -> List<Grant> {
+  var grants = @bursts.map((number, burst) => Grant { id: GrantId { number }, burst })
+  grants.sort_by_int(grant => grant.id.number)
+  grants
+}
+
+pub fn Ledger.open(edit self, burst: Burst) -> GrantId {
+  claim not (old self).has_issued(result) and (old self).get(result) is none
+  claim identical(@get(result), some(burst))
+  claim @differs_only_at(old self, result)
+
+  @issued += 1
+  @bursts[@issued] = burst
+  GrantId { number: @issued }
+}
+
+pub fn Ledger.close(edit self, id: GrantId) {
+  claim fails == ((old self).get(id) is none)
+  claim if succeeds { @has_closed(id) } else { identical(self, old self) }
+  claim @differs_only_at(old self, id)
+
+  if not @bursts.has(id.number) { fail Problem.not_on_record }
+  @bursts.swap_remove(id.number)
+}
+
+pub spec fn Ledger.has_issued(self, id: GrantId) -> Bool { id.number <= @issued }
+
+// A closed grant can't come back, since its id is never issued again.
+pub spec fn Ledger.has_closed(self, id: GrantId) -> Bool { @has_issued(id) and @get(id) is none }
+
+pub spec fn Ledger.differs_only_at(self, before: Ledger, id: GrantId) -> Bool {
+  @issued >= before.issued
+    and every other: GrantId { other == id or identical(@get(other), before.get(other)) }
+}
