@@ -10,7 +10,7 @@
 // there is.
 
 import math
-import ./curve { Term }
+import ./curve { Curve, Term }
 import ./rotation { rotate }
 
 pub data Mode {
@@ -56,6 +56,27 @@ pub fn Chain.levels_after(self, levels: [F64], watts: F64, seconds: F64) -> List
 
 pub fn Chain.rises_after(self, rises: [F64], watts: F64, seconds: F64) -> List<F64> {
   @rises_of(@levels_after(@levels_of(rises), watts, seconds))
+}
+
+pub fn Chain.curve(self, levels: [F64], watts: F64, length: Duration, store: Size) -> Curve {
+  terms = List.filled_by(@modes.size, k => {
+    mode = @modes[k]
+    weight = mode.shape[store]
+    Term { rate: mode.rate, start: weight * levels[k], settled: weight * mode.settled_level(watts) }
+  })
+
+  Curve { terms, length }
+}
+
+// A rise that a store can't exceed while constant power takes the levels from `start` to `end`,
+// since each level only moves one way. It's far quicker to find than the curve's peak.
+pub fn Chain.rise_bound(self, start: [F64], end: [F64], store: Size) -> F64 {
+  var bound = 0.0
+  for k, mode in @modes {
+    bound += max(mode.shape[store] * start[k], mode.shape[store] * end[k])
+  }
+
+  bound
 }
 
 // Whether the modes give two answers that are known without them: the rises under a steady watt,

@@ -80,6 +80,8 @@ fn is_positive(decays: [Decay], seconds: F64) -> Bool {
 // derivative of the quotient has one term fewer. Between two sign changes of that derivative, the
 // sum can only change sign once (Rolle's theorem).
 fn sign_changes(decays: [Decay], horizon: F64) -> List<F64> {
+  claim terminates
+
   if decays.all(decay => decay.size >= 0.0) or decays.all(decay => decay.size <= 0.0) { return [] }
 
   // The derivative is scaled down by the fastest rate, so that a long chain can't overflow it.

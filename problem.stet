@@ -30,6 +30,9 @@ pub const max_temperature = 10_000.0
 
 const absolute_zero = -273.15
 
+// The longest Duration, of about 36,000 years. Sums of Durations stop at it.
+pub const forever: Duration = (1 << 60) * 1us
+
 // Half of a Duration's range, or 18,000 years, which leaves the other half for looking ahead.
 const last_time: Duration = (1 << 59) * 1us
 

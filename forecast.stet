@@ -1,0 +1,163 @@
+// The model's future, if the device gives off its idle power and the granted bursts.
+
+import math
+import ./chain { Chain }
+import ./curve { Curve }
+import ./device { Device }
+import ./estimate { Estimate }
+import ./ledger { Burst }
+import ./problem { forever }
+
+// A burst is granted if every part stays this many degrees under its limit, which is far more than
+// the rounding of a forecast.
+pub const grant_margin = 1e-6
+
+// A stretch of time with constant power, and the modes' levels at its start.
+data Stretch { start: Duration, end: Duration, watts: F64, levels: List<F64> }
+
+pub type Forecast {
+  chain: Chain,
+  allowed_rises: List<F64>,
+  stretches: List<Stretch>,  // from now to forever, with no gaps
+}
+
+// A part that gets too hot. It's at its worst at `time`, and all is well before `safe_until`.
+pub data Breach { part: Size, time: Duration, safe_until: Duration }
+
+pub fn Forecast.new(
+  device: Device,
+  estimate: Estimate,
+  now: Duration,
+  bursts: [Burst],
+) -> Forecast {
+  // The sum is exact, so that a huge burst leaves nothing behind when it's subtracted again.
+  var power = math.ExactSum.new()
+  power.add(device.idle_watts)
+
+  var stretches = List<Stretch>(), start = now, levels = estimate.chain.levels_of(estimate.rises)
+  for (time, change) in power_changes(bursts, now) {
+    if time > start {
+      watts = power.value()
+      end_levels = estimate.chain.levels_after(levels, watts, (time - start).float_seconds())
+      stretches.push(Stretch { start, end: time, watts, levels: replace(edit levels, end_levels) })
+      start = time
+    }
+
+    power.add(change)
+  }
+
+  allowed_rises = device.parts.map(part => part.limit - device.ambient)
+  Forecast { chain: estimate.chain, allowed_rises, stretches }
+}
+
+// The steps up and down in power, in order. The last is at forever.
+fn power_changes(bursts: [Burst], now: Duration) -> List<(Duration, F64)> {
+  var changes: List<(Duration, F64)> = [(forever, 0.0)]
+  for burst in bursts {
+    // What a burst gave off before now is in the power reports.
+    if burst.end() > now {
+      changes.extend([(burst.start, burst.watts), (burst.end(), -burst.watts)])
+    }
+  }
+
+  changes.sort_by_int(((time, _)) => time.micros())
+  changes
+}
+
+fn Forecast.stretch_index(self, time: Duration) -> Size {
+  @stretches.partition_point(stretch => stretch.start <= time) - 1
+}
+
+fn Forecast.levels_at(self, time: Duration) -> List<F64> {
+  stretch = @stretches[@stretch_index(time)]
+  @chain.levels_after(stretch.levels, stretch.watts, (time - stretch.start).float_seconds())
+}
+
+pub fn Forecast.rise_at(self, part: Size, time: Duration) -> F64 {
+  @chain.rise_of(@levels_at(time), part)
+}
+
+// What one more burst would add to the levels by some time.
+fn Forecast.levels_added(self, burst: Burst, time: Duration) -> List<F64> {
+  heating = (time - burst.start).clamp(0s, burst.duration)
+  cooling = max(time - burst.end(), 0s)
+  cold = List.filled(@chain.modes.size, 0.0)
+  heated = @chain.levels_after(cold, burst.watts, heating.float_seconds())
+  @chain.levels_after(heated, 0.0, cooling.float_seconds())
+}
+
+// Shows `look` each stretch from a time onward, with the levels at its end, until it returns an
+// answer. The stretches include one more burst, which has started by that time.
+fn Forecast.search<R: Owned>(
+  self,
+  burst: Burst,
+  from: Duration,
+  look: fn(Stretch, [F64]) -> R?,
+) -> R? {
+  require burst.start <= from
+
+  var levels = @levels_at(from), index = @stretch_index(from), start = from
+  for k, added in @levels_added(burst, from) { levels[k] += added }
+  while start < forever {
+    planned = @stretches[index]
+    stretch = if start < burst.end() {
+      Stretch {
+        start,
+        end: min(planned.end, burst.end()),
+        watts: planned.watts + burst.watts,
+        levels,
+      }
+    } else {
+      Stretch { start, end: planned.end, watts: planned.watts, levels }
+    }
+
+    levels =
+      @chain.levels_after(stretch.levels, stretch.watts, (stretch.end - start).float_seconds())
+    if look(stretch, levels) is some(answer) { return answer }
+    start = stretch.end
+    if start == planned.end { index += 1 }
+  }
+
+  none
+}
+
+fn Forecast.curve(self, stretch: Stretch, part: Size) -> Curve {
+  @chain.curve(stretch.levels, stretch.watts, stretch.end - stretch.start, part)
+}
+
+// Looks from a time onward for a part that one more burst would leave less than `margin` under its
+// limit. It returns the worst in the first stretch that has any.
+pub fn Forecast.first_breach(self, burst: Burst, from: Duration, margin: F64) -> Breach? {
+  @search(burst, from, (stretch, end_levels) => {
+    var breach: Breach? = none, worst = -margin
+    for part, allowed in @allowed_rises {
+      if @chain.rise_bound(stretch.levels, end_levels, part) - allowed <= worst { continue }
+      curve = @curve(stretch, part)
+      peak_time = curve.peak_time()
+      excess = curve.at(peak_time) - allowed
+      if excess <= worst { continue }
+      worst = excess
+      breach = Breach { part, time: stretch.start + peak_time, safe_until: stretch.start }
+    }
+
+    breach
+  })
+}
+
+// The part that's first to go over its limit with no more bursts, and when.
+pub fn Forecast.first_overheat(self) -> (Size, Duration)? {
+  now = @stretches[0].start
+  breach = try @first_breach(no_burst(now), now, 0.0)
+  @search(no_burst(now), breach.safe_until, (stretch, _) => {
+    var crossings = List<(Size, Duration)>()
+    for part, allowed in @allowed_rises {
+      if @curve(stretch, part).first_time(rise => rise > allowed) is some(time) {
+        crossings.push((part, stretch.start + time))
+      }
+    }
+
+    try crossings.min_by(((_, time)) => time)
+  })
+}
+
+fn no_burst(start: Duration) -> Burst { Burst { watts: 0.0, start, duration: 0s } }
