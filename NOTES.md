@@ -16,3 +16,7 @@
 ## Other rules
 - A reading that's more than three standard deviations too hot raises every part's temperature, and reopens the question of the cooling rate. One that's as much too cold counts for less the further off it is. So worse cooling is learned sooner than better cooling.
 - With no readings, the cooling rate stays as it was learned, but the model's confidence in it fades over about 50 of the device's longest time constants.
+- A grant holds back only the part of its time that's still ahead. Once that has passed, it stays on record but counts for nothing, since its heat is in the power reports.
+- A burst may be finished at any time from its start up to the latest power report. It may be canceled at any time.
+- A burst of 0 W is judged like any other, so it's refused if a part would be too hot anyway.
+- If the idle power alone would overheat a part in the long run, every burst is refused.

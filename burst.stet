@@ -9,19 +9,37 @@ pub module
 
 import ./device
 import ./estimate { Estimate }
-import ./problem { check_power, check_sensor_error, check_temperature, check_time }
+import ./forecast { Forecast }
+import ./ledger { Ledger }
+import ./problem { check_duration, check_power, check_sensor_error, check_temperature, check_time }
 
 pub type Part = device.Part
 pub type Device = device.Device
 pub type Doubts = device.Doubts
 pub type Problem = problem.Problem
+pub type Burst = ledger.Burst
+pub type Grant = ledger.Grant
+pub type GrantId = ledger.GrantId
 
-pub type Tracker { device: Device, estimate: Estimate, pub readonly now: Duration }
+// As a burst's duration, it means that the burst goes on until it's finished or canceled.
+pub const forever: Duration = problem.forever
+
+pub type Answer = granted(GrantId) | refused(Refusal)
+
+pub data Refusal {
+  part: Text,  // a part that would get too hot
+}
+
+pub data Overheat { part: Text, time: Duration }
+
+pub type Tracker { device: Device, estimate: Estimate, ledger: Ledger, pub readonly now: Duration }
+  // Nothing else adds, changes or drops a grant, even once its time has passed.
+  claim every pub method except [request, finish, cancel] { identical(@ledger, old @ledger) }
 
 pub fn Tracker.new(take device: Device, now: Duration = 0s) -> Tracker fails Problem {
   device.check()
   check_time(now, 0s)
-  Tracker { estimate: Estimate(device), device, now }
+  Tracker { estimate: Estimate(device), device, ledger: Ledger(), now }
 }
 
 // Reports the power that the device has given off since the last report, including its idle power
@@ -57,6 +75,14 @@ pub fn Tracker.set_ambient(edit self, degrees: F64) fails Problem {
   @device.ambient = degrees
 }
 
+// Sets the power that the device is expected to give off from now on, apart from its bursts.
+pub fn Tracker.set_idle_power(edit self, watts: F64) fails Problem {
+  claim if fails { identical(self, old self) }
+
+  check_power(watts)
+  @device.idle_watts = watts
+}
+
 // The model's temperature for a part, now.
 pub fn Tracker.temperature(self, part: Str) -> F64 fails Problem {
   @device.ambient + @estimate.rises[@device.find(part)]
@@ -69,3 +95,91 @@ pub fn Tracker.uncertainty(self, part: Str) -> F64 fails Problem {
 
 // The model's rate of cooling from the last part to the surroundings, in W/K.
 pub fn Tracker.cooling_rate(self) -> F64 { @device.cooling_rate(@estimate.log_cooling) }
+
+// A part's temperature at a later time, given the idle power and the granted bursts.
+pub fn Tracker.predict(self, part: Str, time: Duration) -> F64 fails Problem {
+  index = @device.find(part)
+  check_time(time, @now)
+  @device.ambient + @forecast().rise_at(index, time)
+}
+
+// The first time that a part will be over its limit, which may be now. A grant never causes that by
+// itself, but a later report can show that one is no longer safe, and then you should cancel it.
+pub fn Tracker.next_overheat(self) -> Overheat? {
+  (index, time) = try @forecast().first_overheat()
+  Overheat { part: @device.parts[index].name, time }
+}
+
+// Asks to give off `watts` on top of the idle power and any other bursts, starting now or at
+// `start`. It's granted if that keeps every part within its limit from its start onward.
+pub fn Tracker.request(edit self, watts: F64, duration: Duration, start: Duration? = none) -> Answer
+    fails Problem {
+  spec asked = Burst { watts, duration, start: start else old @now }
+
+  claim fails
+    == not (0.0 <= watts <= 1e12 and duration > 0s and (old self).is_valid_time(asked.start))
+  claim if succeeds {
+    (result is :granted(_)) == ((old self).forecast().overheated_part(asked) is none)
+  }
+
+  claim if succeeds and result is :granted(id) {
+    not (old @ledger).has_issued(id)
+      and identical(@granted_burst(id), some(asked))
+      and @ledger.differs_only_at(old @ledger, id)
+      and identical(self, Tracker { ..old self, ledger: @ledger })
+  } else {
+    identical(self, old self)
+  }
+
+  burst = Burst { watts, duration, start: start else @now }
+  @check_burst(burst)
+  part = @forecast().overheated_part(burst) else return :granted(@ledger.open(burst))
+  :refused(Refusal { part: @device.parts[part].name })
+}
+
+// Takes a burst that has run off the record. It may have ended early or late. Its heat is forgotten
+// unless it's in the power reports, so they have to have reached the time at which it `ended`.
+pub fn Tracker.finish(edit self, id: GrantId, ended: Duration) fails Problem {
+  claim succeeds
+    == ((old self).granted_burst(id) is some(burst) and burst.start <= ended <= old @now)
+  claim if succeeds { @has_closed_only(old self, id) } else { identical(self, old self) }
+
+  burst = @granted_burst(id) else fail :not_on_record
+  if ended < burst.start { fail :not_started }
+  if ended > @now { fail :power_not_reported }
+  @ledger.close(id)
+}
+
+// Takes a burst off the record, and frees whatever it hasn't used by now.
+pub fn Tracker.cancel(edit self, id: GrantId) fails Problem {
+  claim succeeds == ((old self).granted_burst(id) is not none)
+  claim if succeeds { @has_closed_only(old self, id) } else { identical(self, old self) }
+
+  @ledger.close(id)
+}
+
+// The burst that was granted, or none once it has been finished or canceled.
+pub fn Tracker.granted_burst(self, id: GrantId) -> Burst? { @ledger.get(id) }
+
+// The grants on record, in the order in which they were made.
+pub fn Tracker.grants(self) -> List<Grant> { @ledger.grants() }
+
+fn Tracker.check_burst(self, burst: Burst) {
+  check_power(burst.watts)
+  check_duration(burst.duration)
+  check_time(burst.start, @now)
+}
+
+fn Tracker.forecast(self) -> Forecast {
+  Forecast(@device, @estimate, @now, @grants().map(grant => grant.burst))
+}
+
+spec fn Tracker.is_valid_time(self, time: Duration) -> Bool {
+  time >= @now and 0s <= time <= forever / 2
+}
+
+spec fn Tracker.has_closed_only(self, before: Tracker, id: GrantId) -> Bool {
+  @ledger.has_closed(id)
+    and @ledger.differs_only_at(before.ledger, id)
+    and identical(self, Tracker { ..before, ledger: @ledger })
+}

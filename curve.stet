@@ -91,6 +91,8 @@ fn sign_changes(decays: [Decay], horizon: F64) -> List<F64> {
   })
 
   var changes = List<F64>(), start = 0.0
+
+  // allow(deep-input): There's one level for each of the device's parts.
   for end in sign_changes(derivative, horizon) + [horizon] {
     if is_positive(decays, start) != is_positive(decays, end) {
       changes.push(sign_change(decays, start, end))

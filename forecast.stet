@@ -144,6 +144,11 @@ pub fn Forecast.first_breach(self, burst: Burst, from: Duration, margin: F64) ->
   })
 }
 
+// The part that rules out one more burst, if any does.
+pub fn Forecast.overheated_part(self, burst: Burst) -> Size? {
+  (try @first_breach(burst, burst.start, grant_margin)).part
+}
+
 // The part that's first to go over its limit with no more bursts, and when.
 pub fn Forecast.first_overheat(self) -> (Size, Duration)? {
   now = @stretches[0].start

@@ -9,6 +9,8 @@ pub type Problem =
   | sizes_too_far_apart
   | in_the_past
   | not_on_record
+  | not_started
+  | power_not_reported
 
 Problem is Shown {
   fn text(self) -> Text {
@@ -20,6 +22,8 @@ Problem is Shown {
       :sizes_too_far_apart => "the parts' sizes are too far apart to model accurately"
       :in_the_past => "that time is before the latest power report"
       :not_on_record => "that grant has already been finished or canceled"
+      :not_started => "a burst can't finish before it starts, but it can be canceled"
+      :power_not_reported => "report the power up to a burst's end before finishing it"
     }
   }
 }
@@ -59,4 +63,8 @@ pub fn check_sensor_error(degrees: F64) {
 pub fn check_time(time: Duration, now: Duration) {
   if not 0s <= time <= last_time { fail Problem.out_of_range("time") }
   if time < now { fail Problem.in_the_past }
+}
+
+pub fn check_duration(duration: Duration) {
+  if duration <= 0s { fail Problem.out_of_range("duration") }
 }

@@ -1,6 +1,6 @@
-// Devices that several test files use.
+// Devices and helpers that several test files use.
 
-import ./device { Device, Part }
+import ./burst { Answer, Device, GrantId, Part }
 
 // A single store, whose answers can be worked out by hand. Its time constant is 100 s, and it can
 // give off 40 W for ever.
@@ -20,4 +20,9 @@ pub fn motor() -> Device {
     ],
     ambient: 25.0,
   }
+}
+
+pub fn granted(answer: Answer) -> GrantId {
+  :granted(id) = answer else panic("the burst was refused")
+  id
 }
