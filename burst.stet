@@ -7,6 +7,7 @@
 
 pub module
 
+import ./allowance
 import ./device
 import ./estimate { Estimate }
 import ./forecast { Forecast }
@@ -108,6 +109,24 @@ pub fn Tracker.predict(self, part: Str, time: Duration) -> F64 fails Problem {
 pub fn Tracker.next_overheat(self) -> Overheat? {
   (index, time) = try @forecast().first_overheat()
   Overheat { part: @device.parts[index].name, time }
+}
+
+// The highest power that `request` would grant for a duration, starting now or at `start`. It's 0
+// if there's no room. For `forever`, it's the continuous rating.
+pub fn Tracker.highest_power(self, duration: Duration, start: Duration? = none) -> F64
+    fails Problem {
+  check_duration(duration)
+  check_time(start else @now, @now)
+  allowance.highest_power(@forecast(), start else @now, duration)
+}
+
+// The longest duration for which `request` would grant a power, starting now or at `start`. It's 0s
+// if there's no room, and `forever` if the device can keep it up.
+pub fn Tracker.longest_duration(self, watts: F64, start: Duration? = none) -> Duration
+    fails Problem {
+  check_power(watts)
+  check_time(start else @now, @now)
+  allowance.longest_duration(@forecast(), start else @now, watts)
 }
 
 // Asks to give off `watts` on top of the idle power and any other bursts, starting now or at

@@ -17,7 +17,7 @@ data Stretch { start: Duration, end: Duration, watts: F64, levels: List<F64> }
 
 pub type Forecast {
   chain: Chain,
-  allowed_rises: List<F64>,
+  pub readonly allowed_rises: List<F64>,
   stretches: List<Stretch>,  // from now to forever, with no gaps
 }
 
@@ -84,6 +84,10 @@ fn Forecast.levels_added(self, burst: Burst, time: Duration) -> List<F64> {
   cold = List.filled(@chain.modes.size, 0.0)
   heated = @chain.levels_after(cold, burst.watts, heating.float_seconds())
   @chain.levels_after(heated, 0.0, cooling.float_seconds())
+}
+
+pub fn Forecast.rise_added(self, burst: Burst, part: Size, time: Duration) -> F64 {
+  @chain.rise_of(@levels_added(burst, time), part)
 }
 
 // Shows `look` each stretch from a time onward, with the levels at its end, until it returns an

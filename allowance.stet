@@ -1,0 +1,87 @@
+// Searches a forecast for the most that could be granted.
+
+import ./curve { first_passing }
+import ./forecast { Breach, Forecast, grant_margin }
+import ./ledger { Burst }
+import ./problem { forever, max_watts }
+
+// An offer leaves more room than a grant needs, so that rounding can't get it refused.
+const offer_margin = 2.0 * grant_margin
+
+// Each step of a search aims for a little more again, so that it always makes headway.
+const aim_margin = 3.0 * grant_margin
+
+// The highest power that fits for a duration, or 0 if there's no room.
+//
+// The true answer never grows with the duration, but where it's flat, solve_power's last digits
+// could. So we reach every duration by the same bisection, and keep each answer on the way between
+// those that were found for a longer duration and a shorter one. That's safe, because a power that
+// fits for longer also fits here, and so does one that's lower than what was solved for.
+pub fn highest_power(forecast: Forecast, start: Duration, duration: Duration) -> F64 {
+  require duration > 0s
+
+  least = solve_power(forecast, start, forever, max_watts)
+  descend(forecast, start, duration, Bracket {
+    shorter: 0s,
+    most: max_watts,
+    longer: forever,
+    least: within(least, 0.0, max_watts),
+  })
+}
+
+// Two durations, and the answers for them.
+data Bracket { shorter: Duration, most: F64, longer: Duration, least: F64 }
+
+fn descend(forecast: Forecast, start: Duration, duration: Duration, bracket: Bracket) -> F64 {
+  require 0s <= bracket.shorter < duration <= bracket.longer, bracket.least <= bracket.most
+  decreases (bracket.longer - bracket.shorter).micros()
+
+  claim bracket.least <= result <= bracket.most
+
+  if duration == bracket.longer { return bracket.least }
+  middle = bracket.shorter + (bracket.longer - bracket.shorter) / 2
+  watts = within(solve_power(forecast, start, middle, bracket.most), bracket.least, bracket.most)
+  if duration <= middle {
+    descend(forecast, start, duration, Bracket { ..bracket, longer: middle, least: watts })
+  } else {
+    descend(forecast, start, duration, Bracket { ..bracket, shorter: middle, most: watts })
+  }
+}
+
+// Unlike clamp, this never returns a NaN.
+fn within(watts: F64, least: F64, most: F64) -> F64 {
+  if watts > most { most } else if watts > least { watts } else { least }
+}
+
+// Starts at `most` watts, and at each breach lowers the power to what would just avoid it. That's
+// Newton's method on the peak temperature, so it takes few steps.
+fn solve_power(forecast: Forecast, start: Duration, duration: Duration, most: F64) -> F64 {
+  var watts = most, from = start
+  loop {
+    breach =
+      forecast.first_breach(Burst { watts, start, duration }, from, offer_margin) else return watts
+    room = room_at(forecast, breach)
+    if room <= 0.0 { return 0.0 }
+    lower =
+      room / forecast.rise_added(Burst { watts: 1.0, start, duration }, breach.part, breach.time)
+    if not 0.0 <= lower < watts { panic("rounding is smaller than the margins") }
+    watts = lower
+    from = breach.safe_until
+  }
+}
+
+// How many degrees a new burst may add where the breach is.
+fn room_at(forecast: Forecast, breach: Breach) -> F64 {
+  forecast.allowed_rises[breach.part] - aim_margin - forecast.rise_at(breach.part, breach.time)
+}
+
+// The longest duration for which a power fits, which may be 0s or forever.
+pub fn longest_duration(forecast: Forecast, start: Duration, watts: F64) -> Duration {
+  if can_offer(forecast, Burst { watts, start, duration: forever }) { return forever }
+  first_passing(0s, forever, duration => not can_offer(forecast, Burst { watts, start, duration }))
+    - 1us
+}
+
+fn can_offer(forecast: Forecast, burst: Burst) -> Bool {
+  forecast.first_breach(burst, burst.start, offer_margin) is none
+}
