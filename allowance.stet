@@ -20,17 +20,18 @@ const aim_margin = 3.0 * grant_margin
 pub fn highest_power(forecast: Forecast, start: Duration, duration: Duration) -> F64 {
   require duration > 0s
 
-  least = solve_power(forecast, start, forever, max_watts)
-  descend(forecast, start, duration, Bracket {
-    shorter: 0s,
-    most: max_watts,
-    longer: forever,
-    least: within(least, 0.0, max_watts),
-  })
+  claim 0.0 <= result <= max_watts
+
+  descend(forecast, start, duration, widest_bracket(forecast, start))
 }
 
 // Two durations, and the answers for them.
 data Bracket { shorter: Duration, most: F64, longer: Duration, least: F64 }
+
+fn widest_bracket(forecast: Forecast, start: Duration) -> Bracket {
+  least = within(solve_power(forecast, start, forever, max_watts), 0.0, max_watts)
+  Bracket { shorter: 0s, most: max_watts, longer: forever, least }
+}
 
 fn descend(forecast: Forecast, start: Duration, duration: Duration, bracket: Bracket) -> F64 {
   require 0s <= bracket.shorter < duration <= bracket.longer, bracket.least <= bracket.most
@@ -84,4 +85,54 @@ pub fn longest_duration(forecast: Forecast, start: Duration, watts: F64) -> Dura
 
 fn can_offer(forecast: Forecast, burst: Burst) -> Bool {
   forecast.first_breach(burst, burst.start, offer_margin) is none
+}
+
+pub proof fn longer_is_never_higher(
+  forecast: Forecast,
+  start: Duration,
+  short: Duration,
+  long: Duration,
+) {
+  require 0s < short <= long
+  require highest_power(forecast, start, short) returns _,
+    highest_power(forecast, start, long) returns _
+
+  claim highest_power(forecast, start, long) <= highest_power(forecast, start, short)
+
+  descents_are_ordered(forecast, start, short, long, widest_bracket(forecast, start))
+}
+
+// Two durations take the same path until some middle parts them, and then its answer is between
+// theirs.
+proof fn descents_are_ordered(
+  forecast: Forecast,
+  start: Duration,
+  short: Duration,
+  long: Duration,
+  bracket: Bracket,
+) {
+  require 0s <= bracket.shorter < short <= long <= bracket.longer, bracket.least <= bracket.most
+  require descend(forecast, start, short, bracket) returns _,
+    descend(forecast, start, long, bracket) returns _
+  decreases (bracket.longer - bracket.shorter).micros()
+
+  claim descend(forecast, start, long, bracket) <= descend(forecast, start, short, bracket)
+
+  if long != bracket.longer {
+    middle = bracket.shorter + (bracket.longer - bracket.shorter) / 2
+    watts = within(solve_power(forecast, start, middle, bracket.most), bracket.least, bracket.most)
+    if long <= middle {
+      descents_are_ordered(forecast, start, short, long, Bracket {
+        ..bracket,
+        longer: middle,
+        least: watts,
+      })
+    } else if short > middle {
+      descents_are_ordered(forecast, start, short, long, Bracket {
+        ..bracket,
+        shorter: middle,
+        most: watts,
+      })
+    }
+  }
 }

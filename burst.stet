@@ -7,6 +7,8 @@
 
 pub module
 
+part laws
+
 import ./allowance
 import ./device
 import ./estimate { Estimate }

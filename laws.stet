@@ -1,0 +1,72 @@
+// The rules that take more than one call to state. This file is only here for its proofs.
+
+part of burst
+
+// Asking for a longer duration never yields more power, to the last bit.
+pub proof fn longer_never_yields_more(
+  tracker: Tracker,
+  short: Duration,
+  long: Duration,
+  start: Duration?,
+) {
+  require short <= long
+  require tracker.highest_power(short, start) returns _,
+    tracker.highest_power(long, start) returns _
+
+  claim tracker.highest_power(long, start) <= tracker.highest_power(short, start)
+
+  allowance.longer_is_never_higher(tracker.forecast(), start else tracker.now, short, long)
+}
+
+// Every call that can change a tracker.
+type Call =
+  | report_power(F64, Duration)
+  | report_temperature(Text, F64, F64)
+  | set_ambient(F64)
+  | set_idle_power(F64)
+  | request(Burst)
+  | finish(GrantId, Duration)
+  | cancel(GrantId)
+
+// Makes a call, and returns the grant that it finished or canceled, if it did.
+fn make_call(edit tracker: Tracker, call: Call) -> GrantId? {
+  {
+    match call {
+      :report_power(watts, until) => tracker.report_power(watts, until)
+      :report_temperature(part, degrees, error) => tracker.report_temperature(part, degrees, error)
+      :set_ambient(degrees) => tracker.set_ambient(degrees)
+      :set_idle_power(watts) => tracker.set_idle_power(watts)
+      :request(burst) => _ = tracker.request(burst.watts, burst.duration, burst.start)
+      :finish(id, ended) => {
+        tracker.finish(id, ended)
+        return id
+      }
+      :cancel(id) => {
+        tracker.cancel(id)
+        return id
+      }
+    }
+  } catch _ {}
+
+  none
+}
+
+// Whatever calls are made, a grant is either still on record as it was granted, or it's gone and
+// exactly one of them finished or canceled it.
+fn count_closings(edit tracker: Tracker, id: GrantId, calls: [Call]) -> Int {
+  require tracker.granted_burst(id) is not none
+
+  claim result == 0 and identical(tracker.granted_burst(id), (old tracker).granted_burst(id))
+    or result == 1 and tracker.granted_burst(id) is none
+
+  var closings = 0
+  for call in calls {
+    invariant closings == 0
+        and identical(tracker.granted_burst(id), (old tracker).granted_burst(id))
+      or closings == 1 and tracker.ledger.has_closed(id)
+
+    if make_call(edit tracker, call) == id { closings += 1 }
+  }
+
+  closings
+}
