@@ -3,7 +3,7 @@
 import ./curve { first_passing }
 import ./forecast { Breach, Forecast, grant_margin }
 import ./ledger { Burst }
-import ./problem { forever, max_watts }
+import ./problem { forever, last_time, max_watts }
 
 // An offer leaves more room than a grant needs, so that rounding can't get it refused.
 const offer_margin = 2.0 * grant_margin
@@ -81,6 +81,39 @@ pub fn longest_duration(forecast: Forecast, start: Duration, watts: F64) -> Dura
   if can_offer(forecast, Burst { watts, start, duration: forever }) { return forever }
   first_passing(0s, forever, duration => not can_offer(forecast, Burst { watts, start, duration }))
     - 1us
+}
+
+// The earliest start, from the burst's own onward, at which it fits.
+//
+// A burst may fit in a gap between grants and not just after it, so this can't be a bisection.
+// Instead, each breach rules out a run of starts, and the search skips to the end of that run.
+pub fn earliest_start(forecast: Forecast, asked: Burst) -> Duration? {
+  var burst = asked
+  while burst.start <= last_time {
+    breach = forecast.first_breach(burst, burst.start, offer_margin) else return burst.start
+    cool_enough = try start_when_cooler(forecast, burst, breach)
+    burst.start = max(cool_enough, start_clear_of(forecast, burst, breach))
+  }
+
+  none
+}
+
+// Wherever the burst starts, it adds the same rise the same while after its start. So it can't fit
+// until the part will be cool enough to take that rise.
+fn start_when_cooler(forecast: Forecast, burst: Burst, breach: Breach) -> Duration? {
+  added = forecast.rise_added(burst, breach.part, breach.time)
+  target = forecast.allowed_rises[breach.part] - aim_margin - added
+  cool_time = try forecast.first_time_under(breach.part, target, breach.time)
+  burst.start + (cool_time - breach.time)
+}
+
+// The breach may belong to another grant, and stay where it is as the burst moves. What the burst
+// adds at that time has a single peak, so the starts that add too much are all in one run.
+fn start_clear_of(forecast: Forecast, burst: Burst, breach: Breach) -> Duration {
+  room = room_at(forecast, breach)
+  first_passing(burst.start, breach.time + 1us, start => {
+    forecast.rise_added(Burst { ..burst, start }, breach.part, breach.time) <= room
+  })
 }
 
 fn can_offer(forecast: Forecast, burst: Burst) -> Bool {

@@ -30,7 +30,8 @@ pub const forever: Duration = problem.forever
 pub type Answer = granted(GrantId) | refused(Refusal)
 
 pub data Refusal {
-  part: Text,  // a part that would get too hot
+  part: Text,          // a part that would get too hot
+  fits_at: Duration?,  // the earliest start at which it would be granted, or none if no wait helps
 }
 
 pub data Overheat { part: Text, time: Duration }
@@ -131,6 +132,20 @@ pub fn Tracker.longest_duration(self, watts: F64, start: Duration? = none) -> Du
   allowance.longest_duration(@forecast(), start else @now, watts)
 }
 
+// The earliest start, from now or from `from`, at which `request` would grant a burst. It's none if
+// no wait would help. It holds for as long as the device does what's forecast and nothing more is
+// granted.
+pub fn Tracker.earliest_start(
+  self,
+  watts: F64,
+  duration: Duration,
+  from: Duration? = none,
+) -> Duration? fails Problem {
+  burst = Burst { watts, duration, start: from else @now }
+  @check_burst(burst)
+  allowance.earliest_start(@forecast(), burst)
+}
+
 // Asks to give off `watts` on top of the idle power and any other bursts, starting now or at
 // `start`. It's granted if that keeps every part within its limit from its start onward.
 pub fn Tracker.request(edit self, watts: F64, duration: Duration, start: Duration? = none) -> Answer
@@ -154,8 +169,12 @@ pub fn Tracker.request(edit self, watts: F64, duration: Duration, start: Duratio
 
   burst = Burst { watts, duration, start: start else @now }
   @check_burst(burst)
-  part = @forecast().overheated_part(burst) else return :granted(@ledger.open(burst))
-  :refused(Refusal { part: @device.parts[part].name })
+  future = @forecast()
+  part = future.overheated_part(burst) else return :granted(@ledger.open(burst))
+  :refused(Refusal {
+    part: @device.parts[part].name,
+    fits_at: allowance.earliest_start(future, burst),
+  })
 }
 
 // Takes a burst that has run off the record. It may have ended early or late. Its heat is forgotten

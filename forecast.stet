@@ -169,4 +169,12 @@ pub fn Forecast.first_overheat(self) -> (Size, Duration)? {
   })
 }
 
+// The first time from `from` onward at which a part's rise is at most `target`, with no more
+// bursts.
+pub fn Forecast.first_time_under(self, part: Size, target: F64, from: Duration) -> Duration? {
+  @search(no_burst(from), from, (stretch, _) => {
+    stretch.start + try @curve(stretch, part).first_time(rise => rise <= target)
+  })
+}
+
 fn no_burst(start: Duration) -> Burst { Burst { watts: 0.0, start, duration: 0s } }

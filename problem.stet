@@ -38,7 +38,7 @@ const absolute_zero = -273.15
 pub const forever: Duration = (1 << 60) * 1us
 
 // Half of a Duration's range, or 18,000 years, which leaves the other half for looking ahead.
-const last_time: Duration = (1 << 59) * 1us
+pub const last_time: Duration = (1 << 59) * 1us
 
 // A NaN is outside every range.
 pub fn check_range(number: F64, low: F64, high: F64, what: Str) {

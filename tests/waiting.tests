@@ -1,0 +1,76 @@
+import ../burst { Answer, Device, Tracker, forever }
+import ../samples { block, granted, motor }
+
+fn refused_until(answer: Answer) -> Duration? {
+  :refused(refusal) = answer else panic("the burst was granted")
+  refusal.fits_at
+}
+
+test "one store's wait is the textbook's" {
+  var tracker = Tracker(block())
+  tracker.report_power(35.0, until: 10h)
+
+  // The rise has to fall from 70 to where 80 W for 30 seconds ends at 80.
+  needed = 160.0 - 80.0 * F64(0.3).exp()
+  fits_at = refused_until(tracker.request(80.0, 30s)) else panic("it fits when cold")
+  expect (fits_at - 10h).float_seconds().is_near(100.0 * (70.0 / needed).ln(), 1e-4)
+  expect tracker.earliest_start(80.0, 30s) == fits_at
+}
+
+test "a refused burst is granted when its time comes" {
+  var tracker = Tracker(Device { ..motor(), idle_watts: 5.0 })
+  tracker.report_power(55.0, until: 1h)
+  fits_at = refused_until(tracker.request(250.0, 20s)) else panic("it fits when cold")
+  while tracker.now < fits_at {
+    tracker.report_power(5.0, until: min(tracker.now + 1s, fits_at))
+  }
+
+  expect tracker.request(250.0, 20s) is :granted(_)
+}
+
+test "a burst that fits needn't wait" {
+  expect Tracker(motor(), now: 5s).earliest_start(10.0, 1s) == 5s
+  expect Tracker(motor()).earliest_start(10.0, 1s, from: 7s) == 7s
+}
+
+test "a burst that's too much even from cold never fits" {
+  var tracker = Tracker(motor())
+  tracker.report_power(50.0, until: 1h)
+  expect refused_until(tracker.request(1000.0, 20s)) is none
+  expect refused_until(tracker.request(57.0, forever)) is none
+}
+
+test "a burst that only fitted a cold device doesn't fit once idling has warmed it" {
+  tracker = Tracker(Device { ..block(), idle_watts: 30.0 })
+  expect tracker.earliest_start(80.0, 30s) == 0s
+  expect tracker.earliest_start(80.0, 30s, from: 5m) is none
+}
+
+test "a gap between grants is used if it's wide enough, and skipped if it isn't" {
+  var tracker = Tracker(block())
+  _ = granted(tracker.request(80.0, 60s))
+  _ = granted(tracker.request(80.0, 60s, start: 600s))
+  expect tracker.earliest_start(80.0, 60s) is some(early) and 60s < early < 300s
+  expect tracker.earliest_start(80.0, 60s, from: 400s) is some(late) and 660s < late < 900s
+  expect tracker.earliest_start(80.0, 69s) is some(long) and long > 660s
+}
+
+test "a grant that's at the limit is stepped over at once" {
+  var tracker = Tracker(block())
+  _ = granted(tracker.request(tracker.highest_power(10s, start: 1000s), 10s, start: 1000s))
+  expect tracker.earliest_start(10.0, 10s) is some(start) and 1009s < start <= 1010s
+}
+
+test "a grant that never ends leaves room for some bursts and not others" {
+  var tracker = Tracker(block())
+  _ = granted(tracker.request(39.0, forever))
+  expect tracker.earliest_start(5.0, 10s, from: 1h) == 1h
+  expect tracker.earliest_start(50.0, 10s, from: 1h) is none
+}
+
+test "a wait that makes no sense fails" {
+  tracker = Tracker(block(), now: 10s)
+  expect tracker.earliest_start(F64.nan(), 1s) fails :out_of_range("power")
+  expect tracker.earliest_start(1.0, 0s) fails :out_of_range("duration")
+  expect tracker.earliest_start(1.0, 1s, from: 9s) fails :in_the_past
+}
