@@ -20,3 +20,4 @@
 - A burst may be finished at any time from its start up to the latest power report. It may be canceled at any time.
 - A burst of 0 W is judged like any other, so it's refused if a part would be too hot anyway.
 - If the idle power alone would overheat a part in the long run, every burst is refused.
+- A reading never leaves a part colder than all of these: the surroundings, the reading, and the coldest part before it.

@@ -70,6 +70,7 @@ pub fn Estimate.advance(edit self, device: Device, watts: F64, elapsed: Duration
 // blame whichever gives the hotter answer: the model for a hot reading, and the sensor for a cold
 // one.
 pub fn Estimate.correct(edit self, device: Device, part: Size, rise: F64, error: F64) {
+  coldest = min(@rises.min() else rise, min(rise, 0.0))
   surprise = rise - @rises[part]
   unexplained = @unexplained_variance(part, surprise, error)
   if surprise > 0.0 and unexplained > 0.0 {
@@ -77,6 +78,10 @@ pub fn Estimate.correct(edit self, device: Device, part: Size, rise: F64, error:
   } else {
     @apply(device, @spread.measure(part, surprise, error * error + unexplained))
   }
+
+  // The filter extrapolates in a straight line, so a large correction can overshoot. Nothing
+  // suggests that a part is colder than the surroundings, the reading and every part before it.
+  for edit each in @rises { each = max(each, coldest) }
 }
 
 fn Estimate.believe_hot_reading(edit self, device: Device, part: Size, surprise: F64, error: F64) {

@@ -84,6 +84,13 @@ test "a loose wire that reads too hot and then too cold doesn't leave the model 
   expect rig.error(0) > 0.0
 }
 
+test "a large correction doesn't leave a hidden part colder than anything around it" {
+  var tracker = Tracker(motor())
+  tracker.report_power(200.0, until: 1h)
+  tracker.report_temperature("winding", 100.0)
+  expect tracker.temperature("winding") < 101.0 and tracker.temperature("housing") >= 25.0
+}
+
 type Percent = Int where 0 <= it <= 100
 type Report = power(u16, u16) | absurd_power | reading(u8, Percent) | long_wait
 
