@@ -8,8 +8,8 @@ import ./problem { forever, last_time, max_watts }
 // An offer leaves more room than a grant needs, so that rounding can't get it refused.
 const offer_margin = 2.0 * grant_margin
 
-// Each step of a search aims for a little more again, so that it always makes headway.
-const aim_margin = 3.0 * grant_margin
+// Each step of a search aims for this much more than its margin, so that it always makes headway.
+const headway = 0.25 * grant_margin
 
 // The highest power that fits for a duration, or 0 if there's no room.
 //
@@ -61,7 +61,9 @@ fn solve_power(forecast: Forecast, start: Duration, duration: Duration, most: F6
   loop {
     breach =
       forecast.first_breach(Burst { watts, start, duration }, from, offer_margin) else return watts
-    room = room_at(forecast, breach)
+
+    // This aims lower than first_fit does, so that it can find a start for the same burst again.
+    room = room_at(forecast, breach, offer_margin + headway)
     if room <= 0.0 { return 0.0 }
     lower =
       room / forecast.rise_added(Burst { watts: 1.0, start, duration }, breach.part, breach.time)
@@ -72,8 +74,11 @@ fn solve_power(forecast: Forecast, start: Duration, duration: Duration, most: F6
 }
 
 // How many degrees a new burst may add where the breach is.
-fn room_at(forecast: Forecast, breach: Breach) -> F64 {
-  forecast.allowed_rises[breach.part] - aim_margin - forecast.rise_at(breach.part, breach.time)
+fn room_at(forecast: Forecast, breach: Breach, margin: F64) -> F64 {
+  forecast.allowed_rises[breach.part]
+    - margin
+    - headway
+    - forecast.rise_at(breach.part, breach.time)
 }
 
 // The longest duration for which a power fits, which may be 0s or forever.
@@ -84,15 +89,20 @@ pub fn longest_duration(forecast: Forecast, start: Duration, watts: F64) -> Dura
 }
 
 // The earliest start, from the burst's own onward, at which it fits.
-//
+pub fn earliest_start(forecast: Forecast, burst: Burst) -> Duration? {
+  // The most that a cold device is offered uses up the offer margin, and earlier heat never quite
+  // fades. It would be granted again in the end, so try a thinner margin before saying never.
+  first_fit(forecast, burst, offer_margin) else first_fit(forecast, burst, 1.5 * grant_margin)
+}
+
 // A burst may fit in a gap between grants and not just after it, so this can't be a bisection.
 // Instead, each breach rules out a run of starts, and the search skips to the end of that run.
-pub fn earliest_start(forecast: Forecast, asked: Burst) -> Duration? {
+fn first_fit(forecast: Forecast, asked: Burst, margin: F64) -> Duration? {
   var burst = asked
   while burst.start <= last_time {
-    breach = forecast.first_breach(burst, burst.start, offer_margin) else return burst.start
-    cool_enough = try start_when_cooler(forecast, burst, breach)
-    burst.start = max(cool_enough, start_clear_of(forecast, burst, breach))
+    breach = forecast.first_breach(burst, burst.start, margin) else return burst.start
+    cool_enough = try start_when_cooler(forecast, burst, breach, margin)
+    burst.start = max(cool_enough, start_clear_of(forecast, burst, breach, margin))
   }
 
   none
@@ -100,17 +110,17 @@ pub fn earliest_start(forecast: Forecast, asked: Burst) -> Duration? {
 
 // Wherever the burst starts, it adds the same rise the same while after its start. So it can't fit
 // until the part will be cool enough to take that rise.
-fn start_when_cooler(forecast: Forecast, burst: Burst, breach: Breach) -> Duration? {
+fn start_when_cooler(forecast: Forecast, burst: Burst, breach: Breach, margin: F64) -> Duration? {
   added = forecast.rise_added(burst, breach.part, breach.time)
-  target = forecast.allowed_rises[breach.part] - aim_margin - added
+  target = forecast.allowed_rises[breach.part] - margin - headway - added
   cool_time = try forecast.first_time_under(breach.part, target, breach.time)
   burst.start + (cool_time - breach.time)
 }
 
 // The breach may belong to another grant, and stay where it is as the burst moves. What the burst
 // adds at that time has a single peak, so the starts that add too much are all in one run.
-fn start_clear_of(forecast: Forecast, burst: Burst, breach: Breach) -> Duration {
-  room = room_at(forecast, breach)
+fn start_clear_of(forecast: Forecast, burst: Burst, breach: Breach, margin: F64) -> Duration {
+  room = room_at(forecast, breach, margin)
   first_passing(burst.start, breach.time + 1us, start => {
     forecast.rise_added(Burst { ..burst, start }, breach.part, breach.time) <= room
   })

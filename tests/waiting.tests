@@ -40,6 +40,15 @@ test "a burst that's too much even from cold never fits" {
   expect refused_until(tracker.request(57.0, forever)) is none
 }
 
+test "the most that a cold device is offered fits again once it has cooled right down" {
+  var tracker = Tracker(each(block(), motor()))
+  duration = each(1s, 10s, 100s)
+  watts = tracker.highest_power(duration)
+  _ = granted(tracker.request(watts, duration))
+  fits_at = refused_until(tracker.request(watts, duration)) else panic("it should fit again")
+  expect fits_at < 5h and tracker.request(watts, duration, start: fits_at) is :granted(_)
+}
+
 test "a burst that only fitted a cold device doesn't fit once idling has warmed it" {
   tracker = Tracker(Device { ..block(), idle_watts: 30.0 })
   expect tracker.earliest_start(80.0, 30s) == 0s
