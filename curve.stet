@@ -54,8 +54,11 @@ const settling_time_constants = 100.0
 // The curve's ends, and the microseconds on each side of its turns, in order. It only rises or only
 // falls from each of these to the next.
 fn Curve.landmarks(self) -> List<Duration> {
-  slope =
-    @terms.map(term => Decay { rate: term.rate, size: (term.settled - term.start) * term.rate })
+  slope = @terms.filter(term => term.settled != term.start).map(term => {
+    size = (term.settled - term.start) * term.rate
+    Decay { rate: term.rate, sign: size.sign(), log_size: size.abs().ln() }
+  })
+
   horizon = min(@length.float_seconds(), settling_time_constants / @terms[0].rate)
   var landmarks: List<Duration> = [0s, @length]
   for turn in sign_changes(slope, horizon) {
@@ -67,27 +70,32 @@ fn Curve.landmarks(self) -> List<Duration> {
   landmarks
 }
 
-// size * e^(-rate * t)
-data Decay { rate: F64, size: F64 }
+// sign * e^(log_size - rate * t). A long chain's sizes would overflow without the logarithm.
+data Decay { rate: F64, sign: F64, log_size: F64 }
+
+fn Decay.log_at(self, seconds: F64) -> F64 { @log_size - @rate * seconds }
 
 fn is_positive(decays: [Decay], seconds: F64) -> Bool {
-  math.sum_of(decays, decay => decay.size * (-decay.rate * seconds).exp()) > 0.0
+  var largest = F64.min_value()
+  for decay in decays { largest = max(largest, decay.log_at(seconds)) }
+  math.sum_of(decays, decay => decay.sign * (decay.log_at(seconds) - largest).exp()) > 0.0
 }
 
 // The times up to the horizon at which a sum of decays changes sign, in order.
 //
-// Dividing the sum by its fastest decay keeps its signs and makes that term a constant, so the
+// Dividing the sum by its slowest decay keeps its signs and makes that term a constant, so the
 // derivative of the quotient has one term fewer. Between two sign changes of that derivative, the
-// sum can only change sign once (Rolle's theorem).
+// sum can only change sign once (Rolle's theorem). Dividing by a fast decay would do in theory, but
+// the derivative's sign changes would then be too close to the sum's for rounding to keep in order.
 fn sign_changes(decays: [Decay], horizon: F64) -> List<F64> {
   claim terminates
 
-  if decays.all(decay => decay.size >= 0.0) or decays.all(decay => decay.size <= 0.0) { return [] }
+  if decays.all(decay => decay.sign == decays[0].sign) { return [] }
 
-  // The derivative is scaled down by the fastest rate, so that a long chain can't overflow it.
-  fastest = decays[decays.size - 1].rate
-  derivative = decays[..decays.size - 1].map(decay => {
-    Decay { rate: decay.rate, size: decay.size * (1.0 - decay.rate / fastest) }
+  // This is the derivative's negative, which changes sign at the same times.
+  derivative = decays[1..].map(decay => {
+    rate = decay.rate - decays[0].rate
+    Decay { rate, sign: decay.sign, log_size: decay.log_size + rate.ln() }
   })
 
   var changes = List<F64>(), start = 0.0

@@ -28,8 +28,12 @@ test "a spike of microseconds is seen beside a swell of hours" {
 
 test "every turn is found" {
   // With x = e^-t, this is x(x - 0.2)(x - 0.5)(x - 0.8).
-  decays =
-    [(1.0, -0.08), (2.0, 0.66), (3.0, -1.5), (4.0, 1.0)].map(((rate, size)) => Decay { rate, size })
+  decays = [(1.0, -0.08), (2.0, 0.66), (3.0, -1.5), (4.0, 1.0)].map(((rate, size)) => Decay {
+    rate,
+    sign: size.sign(),
+    log_size: size.abs().ln(),
+  })
+
   changes = sign_changes(decays, 50.0)
   expect changes.size == 3
   for index, x in [0.8, 0.5, 0.2] { expect changes[index].is_near(-x.ln(), 1e-8) }
@@ -55,4 +59,23 @@ test "no sample is above the peak, or crosses before the first crossing" (seed: 
     expect curve.at(time) <= peak + 1e-12
     if curve.at(time) < threshold { expect crossing is some(first) and first <= time }
   }
+}
+
+test "no sample is above the peak when the rates are far apart" (seed: u64) {
+  var rng = random.new(seed)
+  terms = List.filled_by(rng.between(3, 9), _ => {
+    decay(rng.normal(), F64(10.0).pow(16.0 * rng.float() - 8.0))
+  })
+
+  curve = Curve { terms: terms.sorted_by(term => term.rate), length: 1_000_000h }
+  peak = curve.at(curve.peak_time())
+  for step in 0..150 {
+    expect curve.at(Int(F64(10.0).pow(F64(step) / 10.0)) * 1us) <= peak + 1e-12
+  }
+}
+
+test "a very fast term doesn't hide the slow ones' turns" {
+  slow = [decay(-1.0, 1e-6), decay(3.0, 1e-4), decay(-3.0, 1e-2)]
+  curve = Curve { terms: slow + [decay(0.1, each(1e3, 1e4, 1e5, 1e6, 1e7, 1e8))], length: 100h }
+  expect curve.at(curve.peak_time()) > 1.8
 }
