@@ -58,7 +58,7 @@ fn Day.worst_excess(self, extra: Burst) -> F64 {
     }
 
     next_edge = edges.filter(edge => edge > time).min() else return worst
-    step = min(next_edge - time, 100ms)
+    step = min(next_edge - time, 25ms)
     running = bursts.filter(burst => burst.start <= time < burst.start + burst.duration)
     plant.step(@device.idle_watts + running.sum(burst => burst.watts), step.float_seconds())
     time += step
