@@ -1,0 +1,103 @@
+// Devices whose time constants run from under a microsecond to months are beyond a plain
+// simulation, so these tests check the answers against each other, and against the predictions.
+
+import random
+import ../burst { Device, Part, Tracker, forever }
+import ../samples { granted }
+
+fn power_of_ten(edit rng: random.Rng, low: F64, high: F64) -> F64 {
+  F64(10.0).pow(low + (high - low) * rng.float())
+}
+
+fn any_duration(edit rng: random.Rng) -> Duration { Int(power_of_ten(edit rng, 0.0, 13.0)) * 1us }
+
+fn any_device(edit rng: random.Rng) -> Device {
+  parts = List.filled_by(rng.between(1, 6), index => Part {
+    name: "part {index}",
+    capacity: power_of_ten(edit rng, -4.0, 5.0),
+    resistance: power_of_ten(edit rng, -3.0, 2.0),
+    limit: 20.0 + power_of_ten(edit rng, 0.0, 3.9),
+  })
+
+  Device { parts, ambient: 20.0 }
+}
+
+fn would_grant(tracker: Tracker, watts: F64, duration: Duration, start: Duration) -> Bool {
+  var trial = copy tracker
+  trial.request(watts, duration, start) is :granted(_)
+}
+
+// Sampling shares nothing with the search for peaks. It looks at each grant's end, and at times
+// after that which are ever further apart.
+fn expect_samples_within_limits(tracker: Tracker, device: Device) {
+  for grant in tracker.grants() {
+    for doublings in 0..48 by 2 {
+      time = grant.burst.end() + ((1 << doublings) - 1) * 1us
+      for part in device.parts { expect tracker.predict(part.name, time) <= part.limit }
+    }
+  }
+}
+
+test "at any scale, offers are granted and keep the parts within their limits" (seed: u64) {
+  set_time_limit(120s)
+  var rng = random.new(seed)
+  device = any_device(edit rng)
+  var tracker = Tracker(device, now: any_duration(edit rng))
+  for _ in 0..4 {
+    duration = any_duration(edit rng)
+    start = tracker.now + rng.below(2) * any_duration(edit rng)
+    most = tracker.highest_power(duration, start)
+    if most == 0.0 { continue }
+    expect would_grant(tracker, most, duration, start)
+    expect tracker.longest_duration(most, start) >= duration
+
+    watts = if rng.chance(0.3) { most } else { most * rng.float() }
+    _ = granted(tracker.request(watts, duration, start))
+    expect tracker.next_overheat() is none
+
+    // With no idle power, whatever fitted once fits again.
+    expect tracker.earliest_start(watts, duration) is some(again)
+      and would_grant(tracker, watts, duration, again)
+  }
+
+  expect_samples_within_limits(tracker, device)
+}
+
+test "at any scale, a cold device is offered all that would fit" (seed: u64) {
+  var rng = random.new(seed)
+  tracker = Tracker(any_device(edit rng))
+  duration = any_duration(edit rng)
+  more = tracker.highest_power(duration) * 1.00001
+  expect more > 1e12 or not would_grant(tracker, more, duration, 0s)
+}
+
+test "after any reports, questions are answered" (seed: u64) {
+  var rng = random.new(seed)
+  device = any_device(edit rng)
+  var tracker = Tracker(device)
+  for _ in 0..5 {
+    tracker.report_power(
+      power_of_ten(edit rng, -3.0, 12.0),
+      until: tracker.now + any_duration(edit rng),
+    )
+    part = device.parts[rng.below(device.parts.size)].name
+    if rng.chance(0.7) {
+      tracker.report_temperature(
+        part,
+        power_of_ten(edit rng, 0.0, 4.0) - 200.0,
+        power_of_ten(edit rng, -9.0, 4.0),
+      )
+    }
+
+    expect tracker.temperature(part).is_finite() and tracker.uncertainty(part).is_finite()
+  }
+
+  duration = any_duration(edit rng)
+  start = tracker.now + rng.below(2) * any_duration(edit rng)
+  most = tracker.highest_power(duration, start)
+  expect most == 0.0 or would_grant(tracker, most, duration, start)
+  watts = power_of_ten(edit rng, -3.0, 6.0)
+  if tracker.earliest_start(watts, duration) is some(time) {
+    expect would_grant(tracker, watts, duration, time)
+  }
+}
