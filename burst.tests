@@ -39,7 +39,8 @@ test "a device that can't exist is refused" {
   expect Tracker(Device { ..block(), ambient: -300.0 }) fails :out_of_range("ambient temperature")
   expect Tracker(Device { ..block(), idle_watts: -1.0 }) fails :out_of_range("power")
   expect Tracker(block(), now: -1s) fails :out_of_range("time")
-  expect with_part(Part { ..part, capacity: 1e300, resistance: 1e300 }) fails :sizes_too_far_apart
+  expect with_part(Part { ..part, capacity: 1e300, resistance: 1e300 }) fails :out_of_range(_)
+  expect with_part(Part { ..part, capacity: 1e-297, resistance: 1e-239 }) fails :out_of_range(_)
 
   bad = each(-500.0, F64.nan(), F64.infinity())
   expect with_part(Part { ..part, capacity: bad }) fails :out_of_range("capacity of block")
@@ -58,4 +59,14 @@ test "a bad report is refused" {
   expect tracker.report_power(1.0, until: 9s) fails :in_the_past
   expect tracker.report_power(1.0, until: 20_000 * 365 * 24h) fails :out_of_range("time")
   expect tracker.temperature("fan") fails :unknown_part("fan")
+}
+
+test "sizes that can't be modeled accurately are refused" {
+  parts = [
+    Part { name: "a", capacity: 1.0, resistance: 1.0, limit: 100.0 },
+    Part { name: "b", capacity: 1.0, resistance: 1e-20, limit: 100.0 },
+    Part { name: "c", capacity: 1e20, resistance: 1.0, limit: 100.0 },
+  ]
+
+  expect Tracker(Device { parts, ambient: 20.0 }) fails :sizes_too_far_apart
 }

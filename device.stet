@@ -2,7 +2,7 @@
 
 import ./chain { Chain }
 import ./problem {
-  Problem, check_positive, check_power, check_range, check_temperature, max_temperature,
+  Problem, check_size, check_power, check_range, check_temperature, max_temperature,
 }
 
 // The filter works on the logarithm of the cooling rate, so this is already a factor of 20,000.
@@ -40,8 +40,8 @@ internal fn Device.check(self) {
   check_power(@idle_watts)
   for index, part in @parts {
     if @find(part.name) != index { fail Problem.duplicate_part(part.name) }
-    check_positive(part.capacity, "capacity of {part.name}")
-    check_positive(part.resistance, "resistance of {part.name}")
+    check_size(part.capacity, "capacity of {part.name}")
+    check_size(part.resistance, "resistance of {part.name}")
     check_temperature(part.limit, "limit of {part.name}")
     check_temperature(part.start_temperature else @ambient, "start temperature of {part.name}")
   }
@@ -57,7 +57,7 @@ fn Doubts.check(self) {
   check_range(@start_temperature, 0.0, max_temperature, "doubt about the start temperature")
   check_range(@model, 0.0, max_temperature, "doubt about the model")
   check_range(@cooling, 0.0, max_cooling_doubt, "doubt about the cooling")
-  check_range(@max_cooling_factor, 1.0, F64.max_value(), "max_cooling_factor")
+  check_range(@max_cooling_factor, 1.0, 1e30, "max_cooling_factor")
 }
 
 internal fn Device.find(self, name: Str) -> Size {

@@ -51,9 +51,9 @@ pub fn check_temperature(degrees: F64, what: Str) {
   check_range(degrees, absolute_zero, max_temperature, what)
 }
 
-pub fn check_positive(size: F64, what: Str) {
-  check_range(size, F64.smallest_normal(), F64.max_value(), what)
-}
+// A capacity or a resistance. No real one comes near these limits, which keep the products of
+// several from overflowing.
+pub fn check_size(size: F64, what: Str) { check_range(size, 1e-30, 1e30, what) }
 
 // No sensor is perfect, and the filter divides by the square of its error.
 pub fn check_sensor_error(degrees: F64) {

@@ -2,7 +2,7 @@
 // simulation, so these tests check the answers against each other, and against the predictions.
 
 import random
-import ../burst { Device, Part, Tracker, forever }
+import ../burst { Device, Doubts, Part, Tracker }
 import ../samples { granted }
 
 fn power_of_ten(edit rng: random.Rng, low: F64, high: F64) -> F64 {
@@ -71,24 +71,18 @@ test "at any scale, a cold device is offered all that would fit" (seed: u64) {
   expect more > 1e12 or not would_grant(tracker, more, duration, 0s)
 }
 
-test "after any reports, questions are answered" (seed: u64) {
-  var rng = random.new(seed)
-  device = any_device(edit rng)
-  var tracker = Tracker(device)
+fn expect_answers_after_any_reports(edit rng: random.Rng, device: Device, edit tracker: Tracker) {
   for _ in 0..5 {
-    tracker.report_power(
-      power_of_ten(edit rng, -3.0, 12.0),
-      until: tracker.now + any_duration(edit rng),
-    )
+    watts = power_of_ten(edit rng, -3.0, 12.0)
+    tracker.report_power(watts, until: tracker.now + any_duration(edit rng))
     part = device.parts[rng.below(device.parts.size)].name
+    degrees = power_of_ten(edit rng, 0.0, 4.0) - 200.0
     if rng.chance(0.7) {
-      tracker.report_temperature(
-        part,
-        power_of_ten(edit rng, 0.0, 4.0) - 200.0,
-        power_of_ten(edit rng, -9.0, 4.0),
-      )
+      tracker.report_temperature(part, degrees, power_of_ten(edit rng, -9.0, 4.0))
     }
 
+    if rng.chance(0.1) { tracker.set_ambient(degrees) }
+    if rng.chance(0.1) { tracker.set_idle_power(watts) }
     expect tracker.temperature(part).is_finite() and tracker.uncertainty(part).is_finite()
   }
 
@@ -100,4 +94,39 @@ test "after any reports, questions are answered" (seed: u64) {
   if tracker.earliest_start(watts, duration) is some(time) {
     expect would_grant(tracker, watts, duration, time)
   }
+}
+
+test "after any reports, with any doubts, questions are answered" (seed: u64) {
+  var rng = random.new(seed), device = any_device(edit rng)
+  if rng.chance(0.5) {
+    device.doubts = Doubts {
+      start_temperature: F64(rng.below(2)) * power_of_ten(edit rng, -3.0, 4.0),
+      model: F64(rng.below(2)) * power_of_ten(edit rng, -3.0, 4.0),
+      cooling: F64(rng.below(2)) * power_of_ten(edit rng, -3.0, 1.0),
+    }
+  }
+
+  var tracker = Tracker(device)
+  expect_answers_after_any_reports(edit rng, device, edit tracker)
+}
+
+test "a device of absurd sizes is either refused or answered for" (seed: u64) {
+  var rng = random.new(seed), device = any_device(edit rng)
+  digits = rng.choice([10.0, 30.0, 305.0]) else panic("there are three")
+  for edit part in device.parts {
+    if rng.chance(0.3) { part.capacity = power_of_ten(edit rng, -digits, digits) }
+    if rng.chance(0.3) { part.resistance = power_of_ten(edit rng, -digits, digits) }
+  }
+
+  if device.parts.any(
+    part => [part.capacity, part.resistance].any(size => not 1e-30 <= size <= 1e30)
+  ) {
+    expect Tracker(device) fails :out_of_range(_)
+    return
+  }
+
+  var tracker = Tracker(device) catch :sizes_too_far_apart { return }
+  duration = any_duration(edit rng)
+  expect would_grant(tracker, tracker.highest_power(duration), duration, 0s)
+  expect_answers_after_any_reports(edit rng, device, edit tracker)
 }
