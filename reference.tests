@@ -32,3 +32,10 @@ pub fn Plant.step(edit self, watts: F64, seconds: F64) {
 pub fn Plant.run(edit self, watts: F64, seconds: F64, steps: Int) {
   for _ in 0..steps { @step(watts, seconds / F64(steps)) }
 }
+
+// Once every store is cooling, or every one is warming, a constant power keeps them all going that
+// way, so none has a peak ahead of it.
+pub fn Plant.is_past_its_peaks(self, watts: F64) -> Bool {
+  slopes = @slopes(@rises, watts)
+  slopes.all(slope => slope <= 1e-9) or slopes.all(slope => slope >= -1e-9)
+}

@@ -1,7 +1,7 @@
 // Runs random devices through random days, and checks every answer by plain simulation.
 
 import random
-import ../burst { Burst, Device, Part, Tracker }
+import ../burst { Burst, Device, Grant, Part, Tracker, forever }
 import ../reference { Plant }
 import ../samples { granted }
 
@@ -27,53 +27,79 @@ fn random_device(edit rng: random.Rng) -> Device {
   Device { parts, ambient: 20.0, idle_watts: 2.0 * rng.float() }
 }
 
-// The bursts are the test's own record of what was granted.
-type Day { device: Device, tracker: Tracker, bursts: List<Burst> }
+// All but the tracker are the test's own record of the day. The plant only copies the tracker after
+// a reading, since it has no filter of its own.
+type Day { tracker: Tracker, device: Device, plant: Plant, grants: List<Grant> }
 
-// The most by which any part is over its limit from one more burst's start onward. It starts from
-// the temperatures and the cooling rate that the tracker reports.
-fn Day.worst_excess(self, extra: Burst) -> F64 {
-  parts = @device.parts
-  var plant = Plant {
-    capacities: parts.map(part => part.capacity),
-    resistances: parts.map(part => part.resistance),
-    rises: parts.map(part => @tracker.temperature(part.name) - 20.0),
+fn Day.new(device: Device) -> Day {
+  plant = Plant {
+    capacities: device.parts.map(part => part.capacity),
+    resistances: device.parts.map(part => part.resistance),
+    rises: device.parts.map(_ => 0.0),
   }
 
-  plant.resistances[parts.size - 1] = 1.0 / @tracker.cooling_rate()
-  bursts = @bursts + [extra]
-  var edges = bursts.flat_map(burst => [burst.start, burst.start + burst.duration])
-  edges.push((edges.max() else 0s) + 30s)
+  Day { tracker: Tracker(device), device, plant, grants: [] }
+}
 
-  // In the long run, only the idle power is left.
-  var worst = -1000.0, time = @tracker.now
-  for i, part in parts {
-    settled = @device.idle_watts * plant.resistances[i..].sum()
-    worst = max(worst, 20.0 + settled - part.limit)
-  }
+fn Day.bursts(self) -> List<Burst> { @grants.map(grant => grant.burst) }
 
+fn Day.excess(self, part: Size, rise: F64) -> F64 {
+  @device.ambient + rise - @device.parts[part].limit
+}
+
+fn Day.watts_at(self, bursts: [Burst], time: Duration) -> F64 {
+  running = bursts.filter(burst => burst.start <= time < burst.start + burst.duration)
+  @device.idle_watts + running.sum(burst => burst.watts)
+}
+
+// The rises at the end of a simulation, and the most by which each part was over its limit.
+data Outcome { rises: List<F64>, excesses: List<F64> }
+
+// Simulates some bursts up to a time, which may be forever, and watches the parts from `from` on.
+fn Day.run(self, bursts: [Burst], from: Duration, until: Duration) -> Outcome {
+  edges = bursts.flat_map(burst => [burst.start, burst.start + burst.duration]) + [from, until]
+  var plant = copy @plant, excesses = @plant.rises.map(_ => -1000.0), time = @tracker.now
   loop {
-    if time >= extra.start {
-      for i, part in parts { worst = max(worst, 20.0 + plant.rises[i] - part.limit) }
+    if time >= from {
+      for part, rise in plant.rises { excesses[part] = max(excesses[part], @excess(part, rise)) }
     }
 
-    next_edge = edges.filter(edge => edge > time).min() else return worst
-    step = min(next_edge - time, 25ms)
-    running = bursts.filter(burst => burst.start <= time < burst.start + burst.duration)
-    plant.step(@device.idle_watts + running.sum(burst => burst.watts), step.float_seconds())
-    time += step
+    if time == until { return Outcome { rises: plant.rises, excesses } }
+    next_edge = edges.filter(edge => edge > time).min() else until
+    watts = @watts_at(bursts, time)
+    if next_edge == forever and plant.is_past_its_peaks(watts) {
+      for part, edit rise in plant.rises { rise = watts * plant.resistances[part..].sum() }
+      time = forever
+    } else {
+      step = min(next_edge - time, 25ms)
+      plant.step(watts, step.float_seconds())
+      time += step
+    }
   }
 }
 
+// The most by which each part is over its limit from one more burst's start onward.
+fn Day.excesses(self, extra: Burst) -> List<F64> {
+  @run(@bursts() + [extra], extra.start, forever).excesses
+}
+
+fn worst(excesses: [F64]) -> F64 { excesses.max() else panic("a device has parts") }
+
+fn Day.worst_excess(self, extra: Burst) -> F64 { worst(@excesses(extra)) }
+
+fn Day.part_named(self, name: Str) -> Size {
+  @device.parts.find_where(part => part.name == name) else panic("no part is named {name}")
+}
+
 fn Day.check_request(edit self, burst: Burst) {
-  excess = @worst_excess(burst)
+  excesses = @excesses(burst)
   match @tracker.request(burst.watts, burst.duration, burst.start) {
-    :granted(_) => {
-      expect excess < tolerance
-      @bursts.push(burst)
+    :granted(id) => {
+      expect worst(excesses) < tolerance
+      @grants.push(Grant { id, burst })
     }
     :refused(refusal) => {
-      expect excess > -tolerance
+      expect excesses[@part_named(refusal.part)] > -tolerance
 
       // No earlier start fits, of those that we try.
       searched = (refusal.fits_at else burst.start + 1m) - burst.start
@@ -89,8 +115,8 @@ fn Day.check_request(edit self, burst: Burst) {
 
 fn Day.take_offer(edit self, burst: Burst) {
   expect @worst_excess(burst) < tolerance
-  _ = granted(@tracker.request(burst.watts, burst.duration, burst.start))
-  @bursts.push(burst)
+  id = granted(@tracker.request(burst.watts, burst.duration, burst.start))
+  @grants.push(Grant { id, burst })
 }
 
 // An offer of nothing, or of anything else, has to leave no room over.
@@ -99,37 +125,99 @@ fn Day.check_offer(edit self, burst: Burst) {
   if burst.watts > 0.0 and burst.duration > 0s { @take_offer(burst) }
 }
 
+fn Day.check_predictions(self, time: Duration) {
+  for index, rise in @run(@bursts(), time, time).rises {
+    predicted = @tracker.predict(@device.parts[index].name, time)
+    expect predicted.is_near(@device.ambient + rise, tolerance)
+  }
+
+  now = @tracker.now
+  overheat = @tracker.next_overheat() else {
+    expect worst(@run(@bursts(), now, forever).excesses) < tolerance
+    return
+  }
+
+  outcome = @run(@bursts(), now, overheat.time)
+  part = @part_named(overheat.part)
+  expect @excess(part, outcome.rises[part]) > -tolerance
+  expect overheat.time == now or worst(outcome.excesses) < tolerance
+}
+
+fn Day.report_power(edit self, watts: F64, duration: Duration) {
+  @tracker.report_power(watts, until: @tracker.now + duration)
+  @plant.run(watts, duration.float_seconds(), 1 + duration.ms() / 25)
+}
+
+fn Day.report_temperature(edit self, part: Size, surprise: F64) {
+  name = @device.parts[part].name
+  @tracker.report_temperature(name, @tracker.temperature(name) + surprise)
+  @plant.rises = @device.parts.map(each => @tracker.temperature(each.name) - @device.ambient)
+  @plant.resistances[@device.parts.size - 1] = 1.0 / @tracker.cooling_rate()
+}
+
+fn Day.set_ambient(edit self, degrees: F64) {
+  @tracker.set_ambient(degrees)
+  for edit rise in @plant.rises { rise += @device.ambient - degrees }
+  @device.ambient = degrees
+}
+
+fn Day.set_idle_power(edit self, watts: F64) {
+  @tracker.set_idle_power(watts)
+  @device.idle_watts = watts
+}
+
+fn Day.cancel(edit self, index: Size) { @tracker.cancel(@grants.remove(index).id) }
+
+// Runs as planned until some way into a burst, or past its end, and then finishes it.
+fn Day.finish(edit self, index: Size, after: Duration) {
+  Grant { id, burst } = @grants[index]
+  ended = max(burst.start + after, @tracker.now)
+  edges = @bursts().flat_map(each => [each.start, each.start + each.duration])
+  for edge in (edges + [ended]).sorted() {
+    if @tracker.now < edge <= ended {
+      @report_power(@watts_at(@bursts(), @tracker.now), edge - @tracker.now)
+    }
+  }
+
+  @tracker.finish(id, ended)
+  @grants.remove(index)
+}
+
+fn Day.take_random_step(edit self, edit rng: random.Rng) {
+  watts = 25.0 + 20.0 * rng.float() - 20.0 * rng.float()
+  duration = rng.between(1, 4000) * 1ms
+  start = @tracker.now + rng.below(3) * rng.below(10_000) * 1ms
+  match rng.below(13) {
+    0 => @report_power(watts / 2.0, duration)
+    1 => @report_temperature(rng.below(@device.parts.size), rng.normal())
+    2 => if not @grants.is_empty() { @cancel(rng.below(@grants.size)) }
+    3 => if not @grants.is_empty() { @finish(rng.below(@grants.size), after: duration) }
+    4 => @set_ambient(12.0 + 14.0 * rng.float())
+    5 => @set_idle_power(6.0 * rng.float())
+    6 => @check_offer(Burst { watts: @tracker.highest_power(duration, start), start, duration })
+    7 => {
+      longest = @tracker.longest_duration(watts, start)
+      if longest < 1m or longest == forever {
+        burst = Burst { watts, start, duration: longest }
+        if longest == forever { @take_offer(burst) } else { @check_offer(burst) }
+      }
+    }
+    8 => @check_request(Burst { watts: watts / 10.0, start, duration: forever })
+    else => @check_request(Burst { watts, start, duration })
+  }
+}
+
 test "every answer agrees with a plain simulation" (seed: u64) {
   set_time_limit(120s)
-  var rng = random.new(seed)
-  device = random_device(edit rng)
-  var day = Day { tracker: Tracker(device), device, bursts: [] }
-  for _ in 0..8 {
-    watts = 25.0 + 20.0 * rng.float() - 20.0 * rng.float()
-    duration = rng.between(1, 4000) * 1ms
-    start = day.tracker.now + rng.below(3) * rng.below(10_000) * 1ms
-    match rng.below(8) {
-      0 => day.tracker.report_power(watts / 2.0, until: day.tracker.now + duration)
-      1 => {
-        part = day.device.parts[rng.below(day.device.parts.size)].name
-        day.tracker.report_temperature(part, day.tracker.temperature(part) + rng.normal())
-      }
-      2 => if day.tracker.grants().first() is some(oldest) {
-        day.tracker.cancel(oldest.id)
-        day.bursts.remove(0)
-      }
-      3 => day.check_offer(Burst {
-        watts: day.tracker.highest_power(duration, start),
-        start,
-        duration,
-      })
-      4 => {
-        longest = day.tracker.longest_duration(watts, start)
-        if longest < 1m { day.check_offer(Burst { watts, start, duration: longest }) }
-      }
-      else => day.check_request(Burst { watts, start, duration })
+  var rng = random.new(seed), day = Day(random_device(edit rng))
+  for _ in 0..13 {
+    day.take_random_step(edit rng)
+    expect day.tracker.grants() == day.grants
+    for index, part in day.device.parts {
+      simulated = day.device.ambient + day.plant.rises[index]
+      expect day.tracker.temperature(part.name).is_near(simulated, tolerance)
     }
 
-    expect day.tracker.grants().map(grant => grant.burst) == day.bursts
+    day.check_predictions(day.tracker.now + rng.below(5000) * 1ms)
   }
 }
