@@ -40,7 +40,23 @@ pub type Tracker { device: Device, estimate: Estimate, ledger: Ledger, pub reado
   // Nothing else adds, changes or drops a grant, even once its time has passed.
   claim every pub method except [request, finish, cancel] { identical(@ledger, old @ledger) }
 
+  // The parts and their limits stay as they were described, whatever the room does.
+  claim every pub method { identical(@device.parts, old @device.parts) }
+
+  // Each setting has one call that changes it, and so does the clock.
+  claim every pub method except [set_ambient] { identical(@device.ambient, old @device.ambient) }
+  claim every pub method except [set_idle_power] {
+    identical(@device.idle_watts, old @device.idle_watts)
+  }
+
+  claim every pub method except [report_power] { @now == old @now }
+
 pub fn Tracker.new(take device: Device, now: Duration = 0s) -> Tracker fails Problem {
+  claim if succeeds { identical(result.device, device) and result.now == now }
+  claim if succeeds {
+    every id: GrantId { result.granted_burst(id) is none }
+  }
+
   device.check()
   check_time(now, 0s)
   Tracker { estimate: Estimate(device), device, ledger: Ledger(), now }
@@ -50,6 +66,7 @@ pub fn Tracker.new(take device: Device, now: Duration = 0s) -> Tracker fails Pro
 // and any bursts, and moves the clock on. The power is taken to have been steady, so report each
 // large change separately.
 pub fn Tracker.report_power(edit self, watts: F64, until: Duration) fails Problem {
+  claim succeeds == (0.0 <= watts <= 1e12 and (old self).is_valid_time(until))
   claim if succeeds { @now == until } else { identical(self, old self) }
 
   check_power(watts)
@@ -72,7 +89,8 @@ pub fn Tracker.report_temperature(edit self, part: Str, degrees: F64, error: F64
 
 // Sets the temperature of the surroundings from now on.
 pub fn Tracker.set_ambient(edit self, degrees: F64) fails Problem {
-  claim if fails { identical(self, old self) }
+  claim succeeds == (-273.15 <= degrees <= 10_000.0)
+  claim if succeeds { identical(@device.ambient, degrees) } else { identical(self, old self) }
 
   check_temperature(degrees, "ambient temperature")
   @estimate.shift_ambient(degrees - @device.ambient)
@@ -81,7 +99,8 @@ pub fn Tracker.set_ambient(edit self, degrees: F64) fails Problem {
 
 // Sets the power that the device is expected to give off from now on, apart from its bursts.
 pub fn Tracker.set_idle_power(edit self, watts: F64) fails Problem {
-  claim if fails { identical(self, old self) }
+  claim succeeds == (0.0 <= watts <= 1e12)
+  claim if succeeds { identical(@device.idle_watts, watts) } else { identical(self, old self) }
 
   check_power(watts)
   @device.idle_watts = watts

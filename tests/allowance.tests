@@ -14,6 +14,16 @@ test "forever gives the continuous rating of the part that limits it" {
   expect Tracker(Device { ..motor(), idle_watts: 6.0 }).highest_power(forever).is_near(50.25, 1e-5)
 }
 
+test "a warmer room leaves less room under the same limits" {
+  var tracker = Tracker(motor())
+  ambient = each(-15.0, 45.0, 69.0)
+  tracker.set_ambient(ambient)
+  tracker.report_power(0.0, until: 24h)
+  rating = (70.0 - ambient) / 0.8
+  expect tracker.highest_power(forever).is_near(min(rating, (130.0 - ambient) / 1.5), 1e-5)
+  expect tracker.request(rating + 0.001, forever) is :refused(_)
+}
+
 test "a warm device is allowed less, until it has cooled" {
   var tracker = Tracker(motor())
   cold = tracker.highest_power(20s)

@@ -13,6 +13,22 @@ test "a burst is granted up to the limit, and refused past it" {
   expect tracker.predict("block", 69_314ms).is_near(100.0, 0.001)
 }
 
+test "a refusal names the part that would get too hot" {
+  var device = motor()
+  index = each(0..3)
+  device.parts[index].limit = 30.0
+  var tracker = Tracker(device)
+  expect tracker.request(30.0, 1h) is :refused(refusal) and refusal.part == device.parts[index].name
+}
+
+test "a room that warms up can make a grant unsafe" {
+  var tracker = Tracker(block())
+  _ = granted(tracker.request(80.0, 69s, start: 1h))
+  tracker.set_ambient(30.0)
+  expect tracker.next_overheat() is some(overheat) and 1h < overheat.time < 1h + 69s
+  expect tracker.request(80.0, 69s, start: 2h) is :refused(refusal) and refusal.fits_at is none
+}
+
 test "bursts that overlap add up" {
   var tracker = Tracker(block())
   _ = granted(tracker.request(50.0, 70s))
