@@ -125,6 +125,33 @@ test "uncertainty shrinks with a reading, and grows back without one" {
   expect tracker.uncertainty("block").is_near(1.0, 1e-6)
 }
 
+test "each part has its own uncertainty" {
+  (part, to_ambient) = each(("winding", 1.5), ("stator", 1.0), ("housing", 0.8))
+  var tracker = Tracker(motor())
+
+  // The model's doubt of one degree is shared out along the resistances.
+  model_variance = to_ambient / 1.5
+  expect tracker.uncertainty(part).is_near((100.0 + model_variance).sqrt(), 1e-9)
+  tracker.report_power(0.0, until: 24h)
+  expect tracker.uncertainty(part).is_near(model_variance.sqrt(), 1e-9)
+
+  // Every part shares the housing's rise of 4 degrees, which is in doubt by half.
+  tracker.report_power(5.0, until: 48h)
+  expect tracker.uncertainty(part).is_near((model_variance + 4.0).sqrt(), 1e-3)
+}
+
+test "a reading pins down the part that was read, and the others less" {
+  read_part = each("winding", "stator", "housing")
+  var tracker = Tracker(motor())
+  tracker.report_temperature(read_part, 25.0, error: 0.01)
+  for part in motor().parts {
+    uncertainty = tracker.uncertainty(part.name)
+    expect if part.name == read_part { uncertainty <= 0.01 } else { 0.3 < uncertainty < 1.0 }
+  }
+
+  expect tracker.uncertainty("fan") fails :unknown_part("fan")
+}
+
 test "the cooling rate can be fixed" {
   var tracker = Tracker(Device { ..block(), doubts: Doubts { cooling: 0.0 } })
   tracker.report_power(30.0, until: 1h)
