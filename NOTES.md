@@ -4,6 +4,7 @@
 - **May a later burst be granted while a part is too hot now?** We say yes. A burst is judged from its own start onward, for all time, since it can't change what comes before. So a device that's over its limit is refused now, but can book a time when it will have cooled.
 - **Does "slow" mean that a reading arrives late?** We take it to mean that readings are rare. A reading counts as taken at the time of the latest power report.
 - **What if a correction makes a granted burst unsafe?** The grant stays, since only its owner may finish or cancel it. The package says that a part will overheat, and grants nothing that would come before that.
+- **Should a cold reading count before the cooling rate has ever been learned?** We say yes, unless it's colder than the surroundings. Until a warm part has been read, the cooling rate is only the data sheet's, so the first reading may move it a long way, even if it's wrong. `Doubts.cooling` limits that.
 
 ## What must always hold
 1. A burst is granted only if the model keeps every part within its limit from then on, counting the bursts already granted, and the heat that spreads after they end.
@@ -11,11 +12,14 @@
 3. Each grant stays on record until it's finished or canceled, and that happens exactly once.
 4. What I'm offered is granted if I ask for it, and I'm not offered noticeably less, or later, than would fit.
 5. A call that's refused changes nothing.
-6. A hot reading is never ignored, and one wild cold reading can't talk the model out of what it's sure of.
+6. A hot reading is never ignored, and one wild cold reading can't talk the model out of what it's sure of. It changes no temperature, cooling rate or answer, however long ago the last reading was.
+   - The model is *sure of* the cooling rate as closely as readings have ever pinned it down, and that no cooling takes a part below both the surroundings and the other parts. It isn't sure of heat that rests only on the guess at the start or on one surprisingly hot reading, until that's read again or has had time to fade.
+   - A reading is *wild* if it's more than three standard deviations colder than that allows, counting the sensor's error and `Doubts.model`. For the tests' motor, settled at 50 W, that's about 4 degrees.
 
 ## Other rules
-- A reading that's more than three standard deviations too hot raises every part's temperature, and reopens the question of the cooling rate. One that's as much too cold counts for less the further off it is. So worse cooling is learned sooner than better cooling.
-- With no readings, the cooling rate stays as it was learned, but the model's confidence in it fades over about 50 of the device's longest time constants.
+- A reading that's more than three standard deviations too hot raises every part's temperature, and reopens the question of the cooling rate. One that's as much too cold, if it counts at all, counts for less the further off it is. So worse cooling is learned sooner than better cooling.
+- A second wild cold reading of the same part backs up the first, and then the milder of the two counts. A usual reading of that part in between cancels the first, unless the part has cooled down to its surroundings and reads no warmer than the first did.
+- With no readings, the cooling rate stays as it was learned, but the model's confidence in it fades over about 50 of the device's longest time constants. That lets later readings move it further, but doesn't change which are wild.
 - A grant holds back only the part of its time that's still ahead. Once that has passed, it stays on record but counts for nothing, since its heat is in the power reports.
 - A burst may be finished at any time from its start up to the latest power report. It may be canceled at any time.
 - A burst of 0 W is judged like any other, so it's refused if a part would be too hot anyway.

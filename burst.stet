@@ -77,6 +77,7 @@ pub fn Tracker.report_power(edit self, watts: F64, until: Duration) fails Proble
 
 // Reports a sensor's reading of a part, taken now, so report the power up to it first. It corrects
 // every part's temperature and the cooling rate. `error` is the sensor's standard deviation.
+// A reading that's far colder than expected changes nothing until another one backs it up.
 pub fn Tracker.report_temperature(edit self, part: Str, degrees: F64, error: F64 = 0.5)
     fails Problem {
   claim if fails { identical(self, old self) }

@@ -5,10 +5,8 @@
 import math
 import ./chain { Chain }
 import ./device { Device }
+import ./screen { Screen, usual_deviations }
 import ./spread { Spread }
-
-// A reading that's more standard deviations than this from the model isn't put down to noise.
-const usual_deviations = 3.0
 
 // A small change of log_cooling, for measuring its effect.
 const nudge = 1e-4
@@ -20,6 +18,7 @@ pub type Estimate {
   pub readonly rises: List<F64>,
   pub readonly log_cooling: F64,
   spread: Spread,
+  screen: Screen,
   pub readonly chain: Chain,  // with the estimated cooling
   nudged_chain: Chain,
 }
@@ -30,6 +29,7 @@ pub fn Estimate.new(device: Device) -> Estimate {
     rises,
     log_cooling: 0.0,
     spread: Spread { ways: [] },
+    screen: Screen(device),
     chain: device.chain(0.0),
     nudged_chain: device.chain(nudge),
   }
@@ -49,6 +49,7 @@ pub fn Estimate.advance(edit self, device: Device, watts: F64, elapsed: Duration
 
   seconds = elapsed.float_seconds()
   @doubt_cooling(device, -(-seconds * @chain.modes[0].rate / cooling_memory).expm1())
+  @screen.fade(seconds * @chain.modes[0].rate)
 
   // An error in the rises fades as any heat does, and one in the cooling adds to it.
   nudged = @nudged_chain.rises_after(@rises, watts, seconds)
@@ -65,18 +66,38 @@ pub fn Estimate.advance(edit self, device: Device, watts: F64, elapsed: Duration
 }
 
 // Takes in a reading of one part's rise, from a sensor whose standard deviation is `error`.
-//
+pub fn Estimate.correct(edit self, device: Device, part: Size, rise: F64, error: F64) {
+  // A wild cold reading that nothing backs up is only noted.
+  claim if old @rises[part] - rise > (old @screen).tolerance(device, old @rises, part, error)
+      and not (old @screen).has_outlier(part) {
+    identical(self, Estimate { ..old self, screen: @screen })
+  }
+
+  tolerance = @screen.tolerance(device, @rises, part, error)
+  shortfall = @rises[part] - rise
+  if shortfall > tolerance {
+    if @screen.backed_shortfall(part, shortfall, tolerance) is some(backed) {
+      @weigh_reading(device, part, @rises[part] - backed, error)
+    }
+
+    @screen.note_wild_reading(part, rise, @rises[part] - rise)
+  } else {
+    @weigh_reading(device, part, rise, error)
+    @screen.note_usual_reading(part, rise, tolerance)
+  }
+}
+
 // A reading that's too far off to be noise means that either the model or the sensor is wrong. We
 // blame whichever gives the hotter answer: the model for a hot reading, and the sensor for a cold
 // one.
-pub fn Estimate.correct(edit self, device: Device, part: Size, rise: F64, error: F64) {
+fn Estimate.weigh_reading(edit self, device: Device, part: Size, rise: F64, error: F64) {
   coldest = min(@rises.min() else rise, min(rise, 0.0))
   surprise = rise - @rises[part]
   unexplained = @unexplained_variance(part, surprise, error)
   if surprise > 0.0 and unexplained > 0.0 {
     @believe_hot_reading(device, part, surprise, error)
   } else {
-    @apply(device, @spread.measure(part, surprise, error * error + unexplained))
+    @measure(device, part, surprise, error * error + unexplained)
   }
 
   // The filter extrapolates in a straight line, so a large correction can overshoot. Nothing
@@ -88,7 +109,7 @@ fn Estimate.believe_hot_reading(edit self, device: Device, part: Size, surprise:
   usual_variance = @spread.variance(part) + error * error
   unexplained = @unexplained_variance(part, surprise, error)
   @doubt_all_parts(unexplained.sqrt())
-  @apply(device, @spread.measure(part, surprise, error * error))
+  @measure(device, part, surprise, error * error)
 
   // A mild surprise may mean that a fan has stopped, so let the next readings move the cooling. A
   // wild one is likelier to be a glitch, and taking it back mustn't look like better cooling.
@@ -97,6 +118,7 @@ fn Estimate.believe_hot_reading(edit self, device: Device, part: Size, surprise:
   // This is just enough for the next reading to take the jump back. With more, a loose wire that
   // read too hot and then too cold would be believed both times.
   @doubt_all_parts(surprise / usual_deviations)
+  @screen.note_jump(surprise)
   @spread.compact()
 }
 
@@ -105,8 +127,10 @@ fn Estimate.unexplained_variance(self, part: Size, surprise: F64, error: F64) ->
   max((surprise / usual_deviations).powi(2) - @spread.variance(part) - error * error, 0.0)
 }
 
-fn Estimate.apply(edit self, device: Device, corrections: [F64]) {
-  for part, edit rise in @rises { rise += corrections[part] }
+fn Estimate.measure(edit self, device: Device, part: Size, surprise: F64, sensor_variance: F64) {
+  corrections = @spread.measure(part, surprise, sensor_variance)
+  @screen.note_doubts(@uncertainty(part), @uncertainty(@rises.size))
+  for index, edit rise in @rises { rise += corrections[index] }
   furthest = device.doubts.max_cooling_factor.ln()
   @log_cooling = (@log_cooling + corrections[@rises.size]).clamp(-furthest, furthest)
   @chain = device.chain(@log_cooling)

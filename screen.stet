@@ -1,0 +1,71 @@
+// Keeps one wild cold reading from reaching the filter.
+//
+// The filter's confidence in the cooling rate fades between readings, so that it can follow a fan
+// that stops. After a quiet hour it would follow a loose wire just as readily. So a cold reading is
+// judged here, by a confidence that doesn't fade, and a wild one waits for another to back it up.
+
+import ./device { Device }
+
+// A reading that's more standard deviations than this from the model isn't put down to noise.
+pub const usual_deviations = 3.0
+
+// A wild cold reading, and how far the model was still above it afterward.
+data Outlier { rise: F64, shortfall: F64 }
+
+pub type Screen {
+  least_cooling_doubt: F64,  // the lowest that the filter's has ever been
+  unconfirmed_degrees: F64,  // what rests on the guess at the start, or on one hot reading
+  outliers: List<Outlier?>,  // for each part
+}
+
+pub fn Screen.new(device: Device) -> Screen {
+  Screen {
+    least_cooling_doubt: device.doubts.cooling,
+    unconfirmed_degrees: usual_deviations * device.doubts.start_temperature,
+    outliers: device.parts.map(_ => none),
+  }
+}
+
+// How far under the model a reading may be without being wild.
+pub fn Screen.tolerance(self, device: Device, rises: [F64], part: Size, error: F64) -> F64 {
+  noise = usual_deviations * error.hypot(device.doubts.model)
+
+  // Every part rides on the last one's rise, which is what the cooling sets. But no cooling takes a
+  // part below both the surroundings and all of the other parts.
+  from_cooling = usual_deviations * @least_cooling_doubt * rises[rises.size - 1].abs()
+  coldest = min(rises.min() else 0.0, 0.0)
+  noise.hypot(min(from_cooling, rises[part] - coldest)) + @unconfirmed_degrees
+}
+
+// How much of a wild reading's shortfall an earlier one backs up, if one does.
+pub fn Screen.backed_shortfall(self, part: Size, shortfall: F64, tolerance: F64) -> F64? {
+  backed = min(shortfall, (try @outliers[part]).shortfall)
+  if backed > tolerance { backed } else { none }
+}
+
+pub spec fn Screen.has_outlier(self, part: Size) -> Bool { @outliers.get(part) is some(some(_)) }
+
+pub fn Screen.note_wild_reading(edit self, part: Size, rise: F64, shortfall: F64) {
+  @outliers[part] = Outlier { rise, shortfall }
+}
+
+// A usual reading shows that the outlier before it was a glitch, unless the part has since cooled
+// down to its surroundings, where better cooling wouldn't show.
+pub fn Screen.note_usual_reading(edit self, part: Size, rise: F64, tolerance: F64) {
+  outlier = @outliers[part] else return
+  if rise > min(tolerance, outlier.rise) { @outliers[part] = none }
+}
+
+// Takes the filter's standard deviations, after a reading, for the part and for the cooling.
+pub fn Screen.note_doubts(edit self, part_doubt: F64, cooling_doubt: F64) {
+  @unconfirmed_degrees = min(@unconfirmed_degrees, usual_deviations * part_doubt)
+  @least_cooling_doubt = min(@least_cooling_doubt, cooling_doubt)
+}
+
+// A hot reading may be a glitch too, so the next reading is free to take its jump back.
+pub fn Screen.note_jump(edit self, degrees: F64) { @unconfirmed_degrees = degrees }
+
+// Heat that may never have been there fades as any heat does.
+pub fn Screen.fade(edit self, time_constants: F64) {
+  @unconfirmed_degrees *= (-time_constants).exp()
+}

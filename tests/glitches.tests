@@ -1,0 +1,177 @@
+// What one cold reading can do, when readings are only occasional.
+
+import random
+import ../burst { Tracker, forever }
+import ../reference { Plant }
+import ../samples { motor }
+
+// A real motor, and a tracker that's told its power.
+type Rig { plant: Plant, tracker: Tracker }
+
+fn Rig.new() -> Rig {
+  plant = Plant { capacities: [40.0, 200.0, 400.0], resistances: [0.5, 0.2, 0.8], rises: [0.0; 3] }
+  Rig { plant, tracker: Tracker(motor()) }
+}
+
+fn Rig.run(edit self, watts: F64, duration: Duration, reports: Int = 1) {
+  @plant.run(watts, duration.float_seconds(), 1 + duration.seconds() / 10)
+  for _ in 0..reports {
+    @tracker.report_power(watts, until: @tracker.now + duration / reports)
+  }
+}
+
+fn Rig.read_truly(edit self, part: Size = 2) {
+  @tracker.report_temperature(motor().parts[part].name, 25.0 + @plant.rises[part])
+}
+
+fn Rig.winding_error(self) -> F64 { @tracker.temperature("winding") - 25.0 - @plant.rises[0] }
+
+// The housing is at 65 degrees and the winding at 100, and the continuous rating is 56 W.
+fn settled_rig() -> Rig {
+  var rig = Rig()
+  for _ in 0..40 {
+    rig.run(50.0, 10m)
+    rig.read_truly()
+  }
+
+  rig
+}
+
+fn Rig.expect_set_aside(edit self, part: Str, degrees: F64) {
+  before = copy @tracker
+  @tracker.report_temperature(part, degrees)
+  expect @tracker.cooling_rate() == before.cooling_rate()
+  expect @tracker.highest_power(forever) == before.highest_power(forever)
+  for each in motor().parts {
+    expect @tracker.temperature(each.name) == before.temperature(each.name)
+    expect @tracker.uncertainty(each.name) == before.uncertainty(each.name)
+  }
+}
+
+test "one wild cold reading changes nothing, however long the sensor was quiet" {
+  var rig = settled_rig()
+  rig.run(50.0, each(30s, 1h, 8h, 48h), reports: each(1, 100))
+  rig.expect_set_aside("housing", each(-127.0, 0.0, 25.0, 50.0, 60.0))
+  expect rig.tracker.highest_power(forever).is_near(56.25, 0.01)
+}
+
+test "a reading that's only a little cold is believed at once" {
+  var rig = settled_rig()
+  rig.run(50.0, 8h)
+  rig.tracker.report_temperature("housing", 62.0)
+  expect rig.tracker.temperature("housing").is_near(62.0, 0.1)
+}
+
+test "a night of idle readings doesn't wear down what was learned" {
+  var rig = settled_rig()
+  for _ in 0..24 {
+    rig.run(0.0, 1h)
+    rig.read_truly()
+  }
+
+  rig.run(50.0, 1h)
+  rig.expect_set_aside("housing", 25.0)
+}
+
+test "a model that has never been read still knows that nothing is colder than the room" {
+  var rig = Rig()
+  rig.run(50.0, 1h)
+  rig.expect_set_aside("housing", each(0.0, 20.0))
+}
+
+test "the first reading corrects a start temperature that was guessed too warm" {
+  var tracker = Tracker(motor())
+  tracker.report_temperature("housing", 5.0)
+  expect tracker.temperature("housing").is_near(5.0, 0.1)
+}
+
+test "glitches don't back each other up across sensors, or across a true reading" {
+  var rig = settled_rig()
+  for _ in 0..2 {
+    rig.run(50.0, 8h)
+    degrees = each(0.0, 40.0)
+    for part in motor().parts { rig.expect_set_aside(part.name, degrees) }
+    for part in 0..3 { rig.read_truly(part) }
+  }
+}
+
+test "a true reading at rest clears a glitch that was colder than the room" {
+  var rig = settled_rig()
+  rig.expect_set_aside("housing", 0.0)
+  rig.run(0.0, 8h)
+  rig.read_truly()
+  rig.run(50.0, 8h)
+  rig.expect_set_aside("housing", 0.0)
+}
+
+test "two cold readings count only as far as the milder one" {
+  var rig = settled_rig()
+  rig.run(50.0, 8h)
+  (first, second) = each((58.0, 0.0), (0.0, 58.0))
+  rig.expect_set_aside("housing", first)
+  rig.tracker.report_temperature("housing", second)
+  expect rig.tracker.temperature("housing").is_near(58.0, 0.1)
+}
+
+test "better cooling is learned from the second reading, which then backs up no glitch" {
+  var rig = settled_rig()
+  rig.plant.resistances[2] = 0.5
+  for _ in 0..2 {
+    rig.run(50.0, 2h)
+    rig.read_truly()
+  }
+
+  expect rig.winding_error().abs() < 0.5
+  rig.run(50.0, 8h)
+  rig.expect_set_aside("housing", 25.0)
+}
+
+test "better cooling is learned from a sensor that's only read before and after each run" {
+  var rig = settled_rig()
+  rig.plant.resistances[2] = 0.5
+  for _ in 0..3 {
+    rig.run(0.0, 8h)
+    rig.read_truly()
+    rig.run(50.0, 2h)
+    rig.read_truly()
+  }
+
+  expect rig.winding_error().abs() < 0.5 and rig.tracker.cooling_rate().is_near(2.0, 0.05)
+}
+
+test "worse cooling is believed from the first reading, however long the sensor was quiet" {
+  var rig = settled_rig()
+  rig.plant.resistances[2] = 1.2
+  rig.run(50.0, each(1h, 8h))
+  rig.read_truly()
+  expect rig.winding_error().abs() < 1.0 and rig.tracker.highest_power(forever) < 38.0
+}
+
+test "one true reading takes back a hot glitch, but the chance to do so passes" {
+  var rig = settled_rig()
+  rig.tracker.report_temperature("housing", 200.0)
+  if each(true, false) {
+    rig.tracker.report_temperature("housing", each(64.0, 65.0, 66.0))
+    expect rig.winding_error().abs() < 3.0
+  } else {
+    rig.run(50.0, 8h)
+  }
+
+  rig.expect_set_aside("housing", 25.0)
+}
+
+// This looks at the harm, and knows nothing of which readings count as wild.
+test "after true readings, no one reading leaves the winding much cooler than it is" (seed: u64) {
+  var rng = random.new(seed), rig = Rig()
+  rig.plant.resistances[2] = 0.5 + 0.5 * rng.float()
+  sensor = rng.below(3)
+  for _ in 0..12 {
+    rig.run(30.0 + 20.0 * rng.float(), rng.between(10, 60) * 1m)
+    rig.read_truly(sensor)
+  }
+
+  rig.run(50.0 * rng.float(), rng.between(1, 600) * 1m, reports: rng.between(1, 50))
+  degrees = 25.0 + rig.plant.rises[sensor] - F64(200.0).pow(rng.float())
+  rig.tracker.report_temperature(motor().parts[sensor].name, degrees)
+  expect rig.winding_error() > -5.0
+}
