@@ -128,13 +128,23 @@ fn Estimate.unexplained_variance(self, part: Size, surprise: F64, error: F64) ->
 }
 
 fn Estimate.measure(edit self, device: Device, part: Size, surprise: F64, sensor_variance: F64) {
-  corrections = @spread.measure(part, surprise, sensor_variance)
+  var corrections = @spread.measure(part, surprise, sensor_variance)
+  if surprise > 0.0 { drop_good_news(edit corrections) }
   @screen.note_doubts(@uncertainty(part), @uncertainty(@rises.size))
   for index, edit rise in @rises { rise += corrections[index] }
   furthest = device.doubts.max_cooling_factor.ln()
   @log_cooling = (@log_cooling + corrections[@rises.size]).clamp(-furthest, furthest)
   @chain = device.chain(@log_cooling)
   @nudged_chain = device.chain(@log_cooling + nudge)
+}
+
+// The filter can reason that if one part is hotter than expected and another isn't, then heat must
+// be leaving faster. A slightly wrong description looks just the same, so a hot reading is never
+// allowed to cool a part or to improve the cooling.
+fn drop_good_news(edit corrections: [F64]) {
+  cooling = corrections.size - 1
+  for edit rise in corrections[..cooling] { rise = max(rise, 0.0) }
+  corrections[cooling] = min(corrections[cooling], 0.0)
 }
 
 // The parts keep their temperatures when the surroundings warm up, so their rises shrink.

@@ -1,5 +1,5 @@
 import random
-import ../burst { Device, Doubts, Tracker }
+import ../burst { Device, Doubts, Tracker, forever }
 import ../reference { Plant }
 import ../samples { block, motor }
 
@@ -89,6 +89,41 @@ test "a large correction doesn't leave a hidden part colder than anything around
   tracker.report_power(200.0, until: 1h)
   tracker.report_temperature("winding", 100.0)
   expect tracker.temperature("winding") < 101.0 and tracker.temperature("housing") >= 25.0
+}
+
+test "a winding that reads hot while warming up doesn't raise the rating" {
+  var tracker = Tracker(motor())
+  tracker.report_power(76.5, until: 158s)
+  tracker.report_temperature("housing", 36.3)
+  before = copy tracker
+  tracker.report_temperature("winding", before.temperature("winding") + each(2.0, 3.5, 4.0))
+  expect tracker.highest_power(forever) <= before.highest_power(forever)
+}
+
+test "a hot reading warms its part, cools none, and never improves the cooling" (seed: u64) {
+  var rng = random.new(seed), tracker = Tracker(motor())
+  for _ in 0..12 {
+    elapsed = Int(F64(30_000.0).pow(rng.float())) * 1s
+    tracker.report_power(80.0 * rng.float() * F64(rng.below(2)), until: tracker.now + elapsed)
+    before = copy tracker
+    name = motor().parts[rng.below(3)].name
+    surprise = 2.0 * rng.normal()
+    tracker.report_temperature(name, before.temperature(name) + surprise)
+    if surprise < 0.001 { continue }
+    expect tracker.temperature(name) > before.temperature(name)
+    expect tracker.cooling_rate() <= before.cooling_rate()
+    for part in motor().parts {
+      expect tracker.temperature(part.name) >= before.temperature(part.name)
+    }
+  }
+}
+
+test "several noisy sensors, read in turn, lead to the true cooling rate" (seed: u64) {
+  cooling_rate = [0.6, 1.25, 2.5][Int(seed % 3)]
+  var rig = Rig(seed, cooling_rate)
+  for minute in 0..60 { rig.run(minutes: 1, sensor: minute % 3) }
+  expect rig.tracker.cooling_rate().is_near(cooling_rate, 0.15 * cooling_rate)
+  for part in 0..3 { expect rig.error(part).abs() < 1.5 }
 }
 
 type Percent = Int where 0 <= it <= 100
