@@ -222,7 +222,11 @@ pub fn Tracker.cancel(edit self, id: GrantId) fails Problem {
 pub fn Tracker.granted_burst(self, id: GrantId) -> Burst? { @ledger.get(id) }
 
 // The grants on record, in the order in which they were made.
-pub fn Tracker.grants(self) -> List<Grant> { @ledger.grants() }
+pub fn Tracker.grants(self) -> List<Grant> {
+  claim @ledger.is_listed_by(result)
+
+  @ledger.grants()
+}
 
 fn Tracker.check_burst(self, burst: Burst) {
   check_power(burst.watts)

@@ -27,6 +27,8 @@ pub fn Ledger.get(self, id: GrantId) -> Burst? { try @bursts.get(id.number) }
 
 // In the order in which they were granted.
 pub fn Ledger.grants(self) -> List<Grant> {
+  claim @is_listed_by(result)
+
   var grants = @bursts.map((number, burst) => Grant { id: GrantId { number }, burst })
   grants.sort_by_int(grant => grant.id.number)
   grants
@@ -59,4 +61,11 @@ pub spec fn Ledger.has_closed(self, id: GrantId) -> Bool { @has_issued(id) and @
 pub spec fn Ledger.differs_only_at(self, before: Ledger, id: GrantId) -> Bool {
   @issued >= before.issued
     and every other: GrantId { other == id or identical(@get(other), before.get(other)) }
+}
+
+// Whether a list has every grant on record once, in order, and nothing else.
+pub spec fn Ledger.is_listed_by(self, grants: [Grant]) -> Bool {
+  grants.all(grant => identical(@get(grant.id), some(grant.burst)))
+    and (every id: GrantId { @get(id) is none or grants.any(grant => grant.id == id) })
+    and every i in 1..grants.size { grants[i - 1].id.number < grants[i].id.number }
 }
