@@ -37,6 +37,8 @@ pub data Refusal {
 pub data Overheat { part: Text, time: Duration }
 
 pub type Tracker { device: Device, estimate: Estimate, ledger: Ledger, pub readonly now: Duration }
+  claim @now <= problem.last_time
+
   // Nothing else adds, changes or drops a grant, even once its time has passed.
   claim every pub method except [request, finish, cancel] { identical(@ledger, old @ledger) }
 
@@ -235,6 +237,10 @@ fn Tracker.check_burst(self, burst: Burst) {
 }
 
 fn Tracker.forecast(self) -> Forecast {
+  // At every moment, it counts the idle power and each grant on record that's running then.
+  claim result.counts(@device.idle_watts, @grants().map(grant => grant.burst), @now)
+  claim result.has_limits_of(@device)
+
   Forecast(@device, @estimate, @now, @grants().map(grant => grant.burst))
 }
 

@@ -1,11 +1,11 @@
 // The model's future, if the device gives off its idle power and the granted bursts.
 
-import math
 import ./chain { Chain }
 import ./curve { Curve }
 import ./device { Device }
 import ./estimate { Estimate }
 import ./ledger { Burst }
+import ./power { Power, exact, is_rounded }
 import ./problem { forever }
 
 // A burst is granted if every part stays this many degrees under its limit, which is far more than
@@ -15,11 +15,9 @@ pub const grant_margin = 1e-6
 // A stretch of time with constant power, and the modes' levels at its start.
 data Stretch { start: Duration, end: Duration, watts: F64, levels: List<F64> }
 
-pub type Forecast {
-  chain: Chain,
-  pub readonly allowed_rises: List<F64>,
-  stretches: List<Stretch>,  // from now to forever, with no gaps
-}
+pub type Forecast { chain: Chain, pub readonly allowed_rises: List<F64>, stretches: List<Stretch> }
+  // The stretches run from now to forever, with no gaps.
+  claim not @stretches.is_empty() and leads_to(@stretches, forever)
 
 // A part that gets too hot. It's at its worst at `time`, and all is well before `safe_until`.
 pub data Breach { part: Size, time: Duration, safe_until: Duration }
@@ -30,14 +28,31 @@ pub fn Forecast.new(
   now: Duration,
   bursts: [Burst],
 ) -> Forecast {
-  // The sum is exact, so that a huge burst leaves nothing behind when it's subtracted again.
-  var power = math.ExactSum.new()
+  proved require now < forever, bursts.all(burst => burst.is_valid())
+
+  claim result.counts(device.idle_watts, bursts, now)
+  claim result.has_limits_of(device)
+
+  var power = Power()
   power.add(device.idle_watts)
 
   var stretches = List<Stretch>(), start = now, levels = estimate.chain.levels_of(estimate.rises)
-  for (time, change) in power_changes(bursts, now) {
+  changes = power_changes(bursts, now)
+  for at, (time, change) in changes {
+    invariant now <= start and changes[..at].all(((done, _)) => done <= start)
+    invariant power.total() == exact(device.idle_watts) + net_change(changes[..at])
+    invariant leads_to(stretches, start)
+    invariant if stretches.is_empty() { start == now } else { stretches[0].start == now }
+    invariant stretches.all(stretch => stretch.counts(device.idle_watts, bursts))
+
     if time > start {
-      watts = power.value()
+      prove every moment: Duration {
+        if start <= moment < time { net_change(changes[..at]) == granted_power(bursts, moment) }
+      } by {
+        net_change_so_far(changes, at, moment)
+      }
+
+      watts = power.watts()
       end_levels = estimate.chain.levels_after(levels, watts, (time - start).float_seconds())
       stretches.push(Stretch { start, end: time, watts, levels: replace(edit levels, end_levels) })
       start = time
@@ -52,8 +67,24 @@ pub fn Forecast.new(
 
 // The steps up and down in power, in order. The last is at forever.
 fn power_changes(bursts: [Burst], now: Duration) -> List<(Duration, F64)> {
+  proved require bursts.all(burst => burst.is_valid())
+
+  claim result.sorted((a, b) => a.0 < b.0) and result.any(((time, _)) => time == forever)
+  claim every time: Duration {
+    if now <= time < forever { net_change_by(result, time) == granted_power(bursts, time) }
+  }
+
   var changes: List<(Duration, F64)> = [(forever, 0.0)]
-  for burst in bursts {
+  for at, burst in bursts {
+    invariant changes.size > 0 and changes[0].0 == forever
+    invariant every time: Duration {
+      if now <= time < forever {
+        net_change_by(changes, time) == granted_power(bursts[..at], time)
+      }
+    }
+
+    proof power.exact_negates(burst.watts)
+
     // What a burst gave off before now is in the power reports.
     if burst.end() > now {
       changes.extend([(burst.start, burst.watts), (burst.end(), -burst.watts)])
@@ -178,3 +209,50 @@ pub fn Forecast.first_time_under(self, part: Size, target: F64, from: Duration) 
 }
 
 fn no_burst(start: Duration) -> Burst { Burst { watts: 0.0, start, duration: 0s } }
+
+// The exact total of the bursts that are running at a time.
+spec fn granted_power(bursts: [Burst], time: Duration) -> Int {
+  bursts.sum(burst => if burst.is_running(time) { exact(burst.watts) } else { 0 })
+}
+
+// Whether, at every moment from now on, the power is the idle power plus each burst that's running.
+pub spec fn Forecast.counts(self, idle_watts: F64, bursts: [Burst], now: Duration) -> Bool {
+  @stretches.size > 0
+    and @stretches[0].start == now
+    and @stretches.all(stretch => stretch.counts(idle_watts, bursts))
+}
+
+spec fn Stretch.counts(self, idle_watts: F64, bursts: [Burst]) -> Bool {
+  every time: Duration {
+    if @start <= time < @end {
+      is_rounded(@watts, exact(idle_watts) + granted_power(bursts, time))
+    }
+  }
+}
+
+pub spec fn Forecast.has_limits_of(self, device: Device) -> Bool {
+  @allowed_rises.size == device.parts.size and every index, part in device.parts {
+    identical(@allowed_rises[index], part.limit - device.ambient)
+  }
+}
+
+spec fn leads_to(stretches: [Stretch], end: Duration) -> Bool {
+  every index, stretch in stretches {
+    stretch.start < stretch.end
+      and stretch.end == if index + 1 < stretches.size { stretches[index + 1].start } else { end }
+  }
+}
+
+spec fn net_change(changes: [(Duration, F64)]) -> Int { changes.sum(change => exact(change.1)) }
+
+spec fn net_change_by(changes: [(Duration, F64)], time: Duration) -> Int {
+  changes.sum(change => if change.0 <= time { exact(change.1) } else { 0 })
+}
+
+proof fn net_change_so_far(changes: [(Duration, F64)], done: Int, time: Duration) {
+  require 0 <= done <= changes.size
+  require changes[..done].all(change => change.0 <= time),
+    changes[done..].all(change => change.0 > time)
+
+  claim net_change_by(changes, time) == net_change(changes[..done])
+}

@@ -7,6 +7,10 @@ pub data Burst { watts: F64, start: Duration, duration: Duration }
 
 pub fn Burst.end(self) -> Duration { @start + @duration }
 
+pub spec fn Burst.is_valid(self) -> Bool { 0.0 <= @watts <= 1e12 and @duration > 0s }
+
+pub spec fn Burst.is_running(self, time: Duration) -> Bool { @start <= time < @start + @duration }
+
 // Names a grant. Nothing ties it to one tracker, so use it only with the one that it came from.
 pub type GrantId { pub readonly number: Int }
 
@@ -16,6 +20,7 @@ pub data Grant { id: GrantId, burst: Burst }
 
 pub type Ledger { bursts: Map<Int, Burst>, issued: Int }
   claim every number, _ in @bursts { number <= @issued }
+  claim every _, burst in @bursts { burst.is_valid() }
 
 pub fn Ledger.new() -> Ledger {
   claim every id: GrantId { result.get(id) is none }
@@ -28,6 +33,7 @@ pub fn Ledger.get(self, id: GrantId) -> Burst? { try @bursts.get(id.number) }
 // In the order in which they were granted.
 pub fn Ledger.grants(self) -> List<Grant> {
   claim @is_listed_by(result)
+  claim result.all(grant => grant.burst.is_valid())
 
   var grants = @bursts.map((number, burst) => Grant { id: GrantId { number }, burst })
   grants.sort_by_int(grant => grant.id.number)
@@ -35,6 +41,8 @@ pub fn Ledger.grants(self) -> List<Grant> {
 }
 
 pub fn Ledger.open(edit self, burst: Burst) -> GrantId {
+  proved require burst.is_valid()
+
   claim not (old self).has_issued(result) and (old self).get(result) is none
   claim identical(@get(result), some(burst))
   claim @differs_only_at(old self, result)
