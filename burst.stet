@@ -180,6 +180,11 @@ pub fn Tracker.request(edit self, watts: F64, duration: Duration, start: Duratio
     (result is :granted(_)) == ((old self).forecast().overheated_part(asked) is none)
   }
 
+  // No moment from the burst's start onward, and no part, is left out of that check.
+  claim if succeeds and result is :granted(_) {
+    (old self).forecast().stays_under_limits(asked, asked.start, 1e-6)
+  }
+
   claim if succeeds and result is :granted(id) {
     not (old @ledger).has_issued(id)
       and identical(@granted_burst(id), some(asked))

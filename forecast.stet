@@ -1,5 +1,7 @@
 // The model's future, if the device gives off its idle power and the granted bursts.
 
+part walk
+
 import ./chain { Chain }
 import ./curve { Curve }
 import ./device { Device }
@@ -121,6 +123,16 @@ pub fn Forecast.rise_added(self, burst: Burst, part: Size, time: Duration) -> F6
   @chain.rise_of(@levels_added(burst, time), part)
 }
 
+fn Forecast.levels_with(self, burst: Burst, time: Duration) -> List<F64> {
+  var levels = @levels_at(time)
+  for k, added in @levels_added(burst, time) { levels[k] += added }
+  levels
+}
+
+fn Forecast.end_levels(self, stretch: Stretch) -> List<F64> {
+  @chain.levels_after(stretch.levels, stretch.watts, (stretch.end - stretch.start).float_seconds())
+}
+
 // Shows `look` each stretch from a time onward, with the levels at its end, until it returns an
 // answer. The stretches include one more burst, which has started by that time.
 fn Forecast.search<R: Owned>(
@@ -131,9 +143,27 @@ fn Forecast.search<R: Owned>(
 ) -> R? {
   require burst.start <= from
 
-  var levels = @levels_at(from), index = @stretch_index(from), start = from
-  for k, added in @levels_added(burst, from) { levels[k] += added }
+  claim if result is none {
+    any walk: Walk {
+      @is_walk(walk, burst, from, forever) and walk.finds_nothing(look)
+    }
+  }
+
+  var levels = @levels_with(burst, from), index = @stretch_index(from), start = from
+  spec var walk = Walk { steps: [] }
   while start < forever {
+    invariant burst.start <= start
+    invariant start == forever
+      or index < @stretches.size and @stretches[index].start <= start < @stretches[index].end
+    invariant @is_walk(walk, burst, from, start)
+    invariant if walk.steps.last() is some(last) {
+      identical(levels, last.end_levels)
+    } else {
+      identical(levels, @levels_with(burst, from))
+    }
+
+    invariant walk.finds_nothing(look)
+
     planned = @stretches[index]
     stretch = if start < burst.end() {
       Stretch {
@@ -146,9 +176,10 @@ fn Forecast.search<R: Owned>(
       Stretch { start, end: planned.end, watts: planned.watts, levels }
     }
 
-    levels =
-      @chain.levels_after(stretch.levels, stretch.watts, (stretch.end - start).float_seconds())
+    levels = @end_levels(stretch)
     if look(stretch, levels) is some(answer) { return answer }
+    prove @adds_burst(stretch, burst)
+    spec walk = Walk { steps: walk.steps + [Step { stretch, end_levels: levels }] }
     start = stretch.end
     if start == planned.end { index += 1 }
   }
@@ -163,20 +194,39 @@ fn Forecast.curve(self, stretch: Stretch, part: Size) -> Curve {
 // Looks from a time onward for a part that one more burst would leave less than `margin` under its
 // limit. It returns the worst in the first stretch that has any.
 pub fn Forecast.first_breach(self, burst: Burst, from: Duration, margin: F64) -> Breach? {
-  @search(burst, from, (stretch, end_levels) => {
-    var breach: Breach? = none, worst = -margin
-    for part, allowed in @allowed_rises {
-      if @chain.rise_bound(stretch.levels, end_levels, part) - allowed <= worst { continue }
-      curve = @curve(stretch, part)
-      peak_time = curve.peak_time()
-      excess = curve.at(peak_time) - allowed
-      if excess <= worst { continue }
-      worst = excess
-      breach = Breach { part, time: stretch.start + peak_time, safe_until: stretch.start }
+  claim if result is none { @stays_under_limits(burst, from, margin) }
+
+  @search(burst, from, (stretch, end_levels) => @worst_breach(stretch, end_levels, margin))
+}
+
+fn Forecast.worst_breach(self, stretch: Stretch, end_levels: [F64], margin: F64) -> Breach? {
+  claim if result is none {
+    every part in 0..@allowed_rises.size { @is_under_limit(stretch, end_levels, part, margin) }
+  }
+
+  var breach: Breach? = none, worst = -margin
+  for part, allowed in @allowed_rises {
+    invariant if breach is none {
+      identical(worst, -margin)
+        and every done in 0..part { @is_under_limit(stretch, end_levels, done, margin) }
     }
 
-    breach
-  })
+    if @chain.rise_bound(stretch.levels, end_levels, part) - allowed <= worst { continue }
+    (peak_time, peak) = @peak(stretch, part)
+    excess = peak - allowed
+    if excess <= worst { continue }
+    worst = excess
+    breach = Breach { part, time: stretch.start + peak_time, safe_until: stretch.start }
+  }
+
+  breach
+}
+
+// How far into a stretch a part is at its hottest, and its rise then.
+fn Forecast.peak(self, stretch: Stretch, part: Size) -> (Duration, F64) {
+  curve = @curve(stretch, part)
+  time = curve.peak_time()
+  (time, curve.at(time))
 }
 
 // The part that rules out one more burst, if any does.

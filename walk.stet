@@ -1,0 +1,88 @@
+// What it means for a search to have looked at all of a forecast. This file is only for claims.
+
+part of forecast
+
+// The stretches that a search has looked at.
+spec data Walk { steps: List<Step> }
+
+spec data Step { stretch: Stretch, end_levels: List<F64> }
+
+// Whether, with one more burst, every part stays `margin` under its limit from a time to forever.
+pub spec fn Forecast.stays_under_limits(self, burst: Burst, from: Duration, margin: F64) -> Bool {
+  any walk: Walk {
+    @is_walk(walk, burst, from, forever) and walk.steps.all(step => {
+      every part in 0..@allowed_rises.size {
+        @is_under_limit(step.stretch, step.end_levels, part, margin)
+      }
+    })
+  }
+}
+
+// A walk leaves no gap in time, and each of its steps starts with the heat that the last one left.
+spec fn Forecast.is_walk(self, walk: Walk, burst: Burst, from: Duration, until: Duration) -> Bool {
+  (if walk.steps.last() is some(last) { last.stretch.end == until } else { from == until })
+    and every index, step in walk.steps {
+      @is_step(step, burst)
+        and if index == 0 {
+          @levels_with(burst, from) returns _ and step.starts_at(from, @levels_with(burst, from))
+        } else {
+          step.starts_at(walk.steps[index - 1].stretch.end, walk.steps[index - 1].end_levels)
+        }
+    }
+}
+
+spec fn Step.starts_at(self, time: Duration, levels: [F64]) -> Bool {
+  @stretch.start == time and identical(@stretch.levels, levels)
+}
+
+spec fn Forecast.is_step(self, step: Step, burst: Burst) -> Bool {
+  @adds_burst(step.stretch, burst)
+    and @end_levels(step.stretch) returns _
+    and identical(step.end_levels, @end_levels(step.stretch))
+}
+
+// Whether a stretch's power is the planned power, plus the burst's at just the moments that it
+// runs.
+spec fn Forecast.adds_burst(self, stretch: Stretch, burst: Burst) -> Bool {
+  opaque
+  any planned in @stretches {
+    planned.start <= stretch.start < stretch.end <= planned.end and every time: Duration {
+      if stretch.start <= time < stretch.end {
+        identical(
+          stretch.watts,
+          if burst.is_running(time) { planned.watts + burst.watts } else { planned.watts },
+        )
+      }
+    }
+  }
+}
+
+// That the bound is a bound, and that the peak is the highest point, is only tested.
+spec fn Forecast.is_under_limit(
+  self,
+  stretch: Stretch,
+  end_levels: [F64],
+  part: Size,
+  margin: F64,
+) -> Bool {
+  allowed = @allowed_rises.get(part) else return false
+  @chain.rise_bound(stretch.levels, end_levels, part) returns _
+      and @chain.rise_bound(stretch.levels, end_levels, part) - allowed <= -margin
+    or @peak(stretch, part) returns _ and @peak(stretch, part).1 - allowed <= -margin
+}
+
+spec fn Walk.finds_nothing<R: Owned>(self, look: fn(Stretch, [F64]) -> R?) -> Bool {
+  @steps.all(step => {
+    has_no_answer(look, step.stretch, step.end_levels) returns _
+      and has_no_answer(look, step.stretch, step.end_levels)
+  })
+}
+
+// To a proof, an optional result is also none if its call panics. A Bool keeps the two apart.
+fn has_no_answer<R: Owned>(
+  look: fn(Stretch, [F64]) -> R?,
+  stretch: Stretch,
+  levels: [F64],
+) -> Bool {
+  look(stretch, levels) is none
+}
