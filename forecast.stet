@@ -45,6 +45,8 @@ pub fn Forecast.new(
     invariant power.total() == exact(device.idle_watts) + net_change(changes[..at])
     invariant leads_to(stretches, start)
     invariant if stretches.is_empty() { start == now } else { stretches[0].start == now }
+
+    // The changes are in order, so those made so far are the ones in force over each stretch.
     invariant stretches.all(stretch => stretch.counts(device.idle_watts, bursts))
 
     if time > start {
@@ -79,6 +81,8 @@ fn power_changes(bursts: [Burst], now: Duration) -> List<(Duration, F64)> {
   var changes: List<(Duration, F64)> = [(forever, 0.0)]
   for at, burst in bursts {
     invariant changes.size > 0 and changes[0].0 == forever
+
+    // A burst's two steps cancel out, except while it runs.
     invariant every time: Duration {
       if now <= time < forever {
         net_change_by(changes, time) == granted_power(bursts[..at], time)
