@@ -1,9 +1,9 @@
 // What one cold reading can do, when readings are only occasional.
 
 import random
-import ../burst { Tracker, forever }
+import ../burst { Device, Doubts, Tracker, forever }
 import ../reference { Plant }
-import ../samples { motor }
+import ../samples { block, motor }
 
 // A real motor, and a tracker that's told its power.
 type Rig { plant: Plant, tracker: Tracker }
@@ -62,6 +62,17 @@ test "a reading that's only a little cold is believed at once" {
   expect rig.tracker.temperature("housing").is_near(62.0, 0.1)
 }
 
+test "a reading is wild beyond three deviations of the sensor and the model together" {
+  (error, model) = each((3.0, 4.0), (4.0, 3.0))
+  var device = Device { ..block(), doubts: Doubts { start_temperature: 0.0, model } }
+  start = each(20.0, -20.0)
+  device.parts[0].start_temperature = start
+  var tracker = Tracker(device)
+  shortfall = each(14.9, 15.1)
+  tracker.report_temperature("block", start - shortfall, error)
+  expect (tracker.temperature("block") == start) == (shortfall > 15.0)
+}
+
 test "a night of idle readings doesn't wear down what was learned" {
   var rig = settled_rig()
   for _ in 0..24 {
@@ -102,6 +113,25 @@ test "a true reading at rest clears a glitch that was colder than the room" {
   rig.read_truly()
   rig.run(50.0, 8h)
   rig.expect_set_aside("housing", 0.0)
+}
+
+test "a true reading under a lighter load clears a glitch that was warmer than it" {
+  var rig = settled_rig()
+  rig.expect_set_aside("housing", 55.0)
+  rig.run(20.0, 2h)
+  rig.read_truly()
+  rig.run(50.0, 8h)
+  rig.expect_set_aside("housing", 0.0)
+}
+
+test "two wild readings in a row count for less the further off they are" {
+  drops = [55.0, 25.0, -127.0].map(degrees => {
+    var rig = settled_rig()
+    for _ in 0..2 { rig.tracker.report_temperature("housing", degrees) }
+    -rig.winding_error()
+  })
+
+  expect 0.5 > drops[0] > drops[1] > drops[2] > 0.0
 }
 
 test "two cold readings count only as far as the milder one" {
@@ -151,6 +181,7 @@ test "one true reading takes back a hot glitch, but the chance to do so passes" 
   var rig = settled_rig()
   rig.tracker.report_temperature("housing", 200.0)
   if each(true, false) {
+    rig.run(50.0, each(0s, 1m))
     rig.tracker.report_temperature("housing", each(64.0, 65.0, 66.0))
     expect rig.winding_error().abs() < 3.0
   } else {
@@ -158,6 +189,13 @@ test "one true reading takes back a hot glitch, but the chance to do so passes" 
   }
 
   rig.expect_set_aside("housing", 25.0)
+}
+
+test "a hot glitch opens no door for a cold one" {
+  var rig = settled_rig()
+  (hot, cold) = each((70.0, 55.0), (200.0, 25.0))
+  rig.tracker.report_temperature("housing", hot)
+  rig.expect_set_aside("housing", cold)
 }
 
 // This looks at the harm, and knows nothing of which readings count as wild.

@@ -103,6 +103,13 @@ test "a reading that makes a grant unsafe leaves it on record, and raises the al
   expect tracker.next_overheat() is none
 }
 
+test "the alarm is raised for a part that's only just over its limit" {
+  var device = block()
+  excess = each(-1e-9, 1e-9)
+  device.parts[0].start_temperature = 100.0 + excess
+  expect (Tracker(device).next_overheat() is not none) == (excess > 0.0)
+}
+
 test "a device that's too hot is refused now, and can book a later time" {
   var tracker = Tracker(motor())
   tracker.report_temperature("housing", 75.0)

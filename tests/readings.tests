@@ -194,6 +194,38 @@ test "the cooling rate can be fixed" {
   expect tracker.cooling_rate() == 0.5
 }
 
+test "a reading is weighed by its sensor's error, in any room" {
+  var tracker = Tracker(block())
+  tracker.set_ambient(each(-10.0, 20.0, 45.0))
+  (surprise, error) = (each(-10.0, 10.0), each(0.5, 10.0))
+  tracker.report_temperature("block", 20.0 + surprise, error)
+  expect tracker.temperature("block")
+    .is_near(20.0 + surprise * 101.0 / (101.0 + error * error), 1e-9)
+}
+
+test "the doubts that were given are the ones that count" {
+  doubts = Doubts { start_temperature: 4.0, model: 3.0, cooling: 2.0, max_cooling_factor: 2.0 }
+  var tracker = Tracker(Device { ..block(), doubts })
+  expect tracker.uncertainty("block").is_near(5.0, 1e-9)
+  tracker.report_power(10.0, until: 1h)
+  (degrees, furthest) = each((21.0, 1.0), (95.0, 0.25))
+  tracker.report_temperature("block", degrees)
+  expect tracker.cooling_rate().is_near(furthest, 1e-9)
+}
+
+test "a correction may take a hidden part below the reading, and leaves a colder one cold" {
+  var hot = Tracker(motor())
+  hot.report_power(50.0, until: 1h)
+  hot.report_temperature("winding", 90.0)
+  expect hot.temperature("housing").is_near(55.0, 0.5)
+
+  var device = motor()
+  device.parts[0].start_temperature = -20.0
+  var chilled = Tracker(device)
+  chilled.report_temperature("housing", 25.0)
+  expect chilled.temperature("winding") == -20.0
+}
+
 test "a bad reading or doubt is refused" {
   var tracker = Tracker(block())
   bad = each(-500.0, F64.nan(), F64.infinity())

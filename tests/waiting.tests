@@ -77,6 +77,15 @@ test "a grant that never ends leaves room for some bursts and not others" {
   expect tracker.earliest_start(50.0, 10s, from: 1h) is none
 }
 
+test "a wait is as long near the end of time, and no start is offered past it" {
+  var device = block()
+  device.parts[0].start_temperature = 90.0
+  wait = Tracker(device).earliest_start(80.0, 30s) else panic("it fits when cold")
+  last = forever / 2
+  expect Tracker(device, now: last - wait).earliest_start(80.0, 30s) == last
+  expect Tracker(device, now: last - wait + 1ms).earliest_start(80.0, 30s) is none
+}
+
 test "a wait that makes no sense fails" {
   tracker = Tracker(block(), now: 10s)
   expect tracker.earliest_start(F64.nan(), 1s) fails :out_of_range("power")
