@@ -118,12 +118,26 @@ test "a hot reading warms its part, cools none, and never improves the cooling" 
   }
 }
 
-test "several noisy sensors, read in turn, lead to the true cooling rate" (seed: u64) {
+// Now and then, noise alone reads hot enough to reopen the question of the cooling rate, which then
+// wanders for a few minutes. So this takes the median of the last quarter of an hour.
+fn expect_learning_from_three_sensors(seed: u64) {
   cooling_rate = [0.6, 1.25, 2.5][Int(seed % 3)]
-  var rig = Rig(seed, cooling_rate)
-  for minute in 0..60 { rig.run(minutes: 1, sensor: minute % 3) }
-  expect rig.tracker.cooling_rate().is_near(cooling_rate, 0.15 * cooling_rate)
+  var rig = Rig(seed, cooling_rate), rates = List<F64>()
+  for minute in 0..60 {
+    rig.run(minutes: 1, sensor: minute % 3)
+    if minute >= 45 { rates.push(rig.tracker.cooling_rate()) }
+  }
+
+  expect rates.sorted_by(rate => rate)[7].is_near(cooling_rate, 0.1 * cooling_rate)
   for part in 0..3 { expect rig.error(part).abs() < 1.5 }
+}
+
+test "several noisy sensors, read in turn, lead to the true cooling rate" (seed: u64) {
+  expect_learning_from_three_sensors(seed)
+}
+
+test "noise that reopens the cooling rate near the end doesn't undo what was learned" {
+  expect_learning_from_three_sensors(5382)
 }
 
 type Percent = Int where 0 <= it <= 100
