@@ -1,5 +1,6 @@
 // Devices and helpers that several test files use.
 
+import random
 import ./burst { Answer, Device, GrantId, Part }
 
 // A single store, whose answers can be worked out by hand. Its time constant is 100 s, and it can
@@ -20,6 +21,19 @@ pub fn motor() -> Device {
     ],
     ambient: 25.0,
   }
+}
+
+// Something like a motor, with limits that are out of the way. Its last part rises by at least half
+// a degree for each watt, and its longest time constant is from 2 to 40 minutes.
+pub fn random_chain(edit rng: random.Rng, size: Size) -> Device {
+  parts = List.filled_by(size, index => Part {
+    name: "part {index}",
+    capacity: 400.0 * F64(index + 1) / F64(size) * (0.6 + 0.4 * rng.float()),
+    resistance: 0.5 * rng.float() + if index + 1 == size { 0.5 } else { 0.05 },
+    limit: 1000.0,
+  })
+
+  Device { parts, ambient: 25.0 }
 }
 
 pub fn granted(answer: Answer) -> GrantId {

@@ -1,7 +1,8 @@
 // Devices with more than one sensor, whose readings mustn't undo each other.
 
+import random
 import ../burst { Tracker }
-import ../samples { motor }
+import ../samples { motor, random_chain }
 
 // The winding is at 100 degrees, the stator at 75 and the housing at 65.
 fn settled_motor() -> Tracker {
@@ -29,5 +30,27 @@ test "two sensors find a motor that started warm, in either order" {
 
   for (part, degrees) in readings + [("stator", 75.0)] {
     expect tracker.temperature(part).is_near(degrees, 0.5)
+  }
+}
+
+// A reading may leave its part three sensor errors cooler than it said, and the others together may
+// take off as much again.
+test "after a round of true readings, no part is much cooler than it read" (seed: u64) {
+  var rng = random.new(seed)
+  device = random_chain(edit rng, rng.between(2, 5))
+  var real = Tracker(device), tracker = Tracker(device)
+  for _ in 0..8 {
+    watts = 60.0 * rng.float()
+    seconds = Int(F64(3000.0).pow(rng.float()))
+    unreported_joules = F64(rng.below(2)) * 10_000.0 * rng.float()
+    real.report_power(watts + unreported_joules / F64(seconds), until: real.now + seconds * 1s)
+    tracker.report_power(watts, until: real.now)
+
+    var sensors = device.parts.map(part => part.name).filter(_ => rng.chance(0.7))
+    rng.shuffle(edit sensors)
+    for part in sensors { tracker.report_temperature(part, real.temperature(part)) }
+    for part in sensors {
+      expect tracker.temperature(part) > real.temperature(part) - 3.0
+    }
   }
 }
