@@ -13,19 +13,20 @@
 4. What I'm offered is granted if I ask for it, and I'm not offered noticeably less, or later, than would fit.
 5. A call that's refused changes nothing.
 6. A hot reading is never ignored, and one wild cold reading can't talk the model out of what it's sure of. It changes no temperature, cooling rate or answer, however long ago the last reading was.
-   - The model is *sure of* the cooling rate as closely as readings have ever pinned it down, and that no cooling takes a part below both the surroundings and the other parts. It isn't sure of heat that rests only on the guess at the start or on one surprisingly hot reading, until that's read again or has had time to fade.
+   - The model is *sure of* the cooling rate as closely as readings have ever pinned it down, and that no cooling takes a part below both the surroundings and the other parts. It isn't sure of heat that rests only on the guess at the start or on one surprisingly hot reading, until the same part is read again or the heat has had time to fade.
    - A reading is *wild* if it's more than three standard deviations colder than that allows, counting the sensor's error and `Doubts.model`. For the tests' motor, settled at 50 W, that's about 4 degrees.
 
 ## Other rules
 - A reading that's hotter than the model never lowers a part's temperature or raises the cooling rate.
 - A reading that's more than three standard deviations too hot is taken to hold for the hidden parts too, and reopens the question of the cooling rate. One that's as much too cold, if it counts at all, counts for less the further off it is. So worse cooling is learned sooner than better cooling.
+- Only a part's own sensor can take back what it read. A usual reading of another part takes that heat back from its own part and those beyond it, and in proportion from those in between.
 - A second wild cold reading of the same part backs up the first, and then the milder of the two counts. A usual reading of that part in between cancels the first, unless the part has cooled down to its surroundings and reads no warmer than the first did.
 - With no readings, the cooling rate stays as it was learned, but the model's confidence in it fades over about 50 of the device's longest time constants. That lets later readings move it further, but doesn't change which are wild.
 - A grant holds back only the part of its time that's still ahead. Once that has passed, it stays on record but counts for nothing, since its heat is in the power reports.
 - A burst may be finished at any time from its start up to the latest power report. It may be canceled at any time.
 - A burst of 0 W is judged like any other, so it's refused if a part would be too hot anyway.
 - If the idle power alone would overheat a part in the long run, every burst is refused.
-- A reading never leaves a part colder than all of these: the surroundings, the reading, and the coldest part before it.
+- A reading never leaves a part colder than all of these: the surroundings, the reading, and the coldest part before it. Nor does it cool a part to more than three sensor errors under what that part has read since the clock last moved.
 - An offer leaves about two millionths of a degree under a limit, where a grant needs one, so that rounding can't get it refused. If a grant is already closer to a limit than that, nothing is offered before it.
 - A predicted start reserves nothing. It holds while the device does what's forecast and nothing more is granted.
 - Limits are checked at whole microseconds. Times run from 0 to about 18,000 years, and `forever` is twice that.

@@ -69,6 +69,10 @@ internal fn Device.cooling_rate(self, log_cooling: F64) -> F64 {
   log_cooling.exp() / @parts[@parts.size - 1].resistance
 }
 
+internal fn Device.resistance_between(self, one: Size, other: Size) -> F64 {
+  @parts[min(one, other)..max(one, other)].sum(part => part.resistance)
+}
+
 internal fn Device.chain(self, log_cooling: F64) -> Chain {
   var resistances = @parts.map(part => part.resistance)
   resistances[@parts.size - 1] = 1.0 / @cooling_rate(log_cooling)

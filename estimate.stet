@@ -5,6 +5,7 @@
 import math
 import ./chain { Chain }
 import ./device { Device }
+import ./jump { Jumps }
 import ./screen { Screen, usual_deviations }
 import ./spread { Spread }
 
@@ -14,10 +15,14 @@ const nudge = 1e-4
 // With no readings, what was learned about the cooling fades over this many time constants.
 const cooling_memory = 50.0
 
+const no_floor = -F64.infinity()
+
 pub type Estimate {
   pub readonly rises: List<F64>,
   pub readonly log_cooling: F64,
   spread: Spread,
+  floors: List<F64>,  // the least rise that each part's sensor allows, if it was read just now
+  jumps: Jumps,
   screen: Screen,
   pub readonly chain: Chain,  // with the estimated cooling
   nudged_chain: Chain,
@@ -29,6 +34,8 @@ pub fn Estimate.new(device: Device) -> Estimate {
     rises,
     log_cooling: 0.0,
     spread: Spread { ways: [] },
+    floors: rises.map(_ => no_floor),
+    jumps: Jumps(),
     screen: Screen(device),
     chain: device.chain(0.0),
     nudged_chain: device.chain(nudge),
@@ -41,7 +48,9 @@ pub fn Estimate.new(device: Device) -> Estimate {
   estimate
 }
 
-pub fn Estimate.uncertainty(self, part: Size) -> F64 { @spread.variance(part).sqrt() }
+pub fn Estimate.uncertainty(self, part: Size) -> F64 {
+  @spread.variance(part).sqrt().hypot(@jumps.rise_of(part) / usual_deviations)
+}
 
 pub fn Estimate.advance(edit self, device: Device, watts: F64, elapsed: Duration) {
   // Even no time at all would round the rises.
@@ -50,6 +59,8 @@ pub fn Estimate.advance(edit self, device: Device, watts: F64, elapsed: Duration
   seconds = elapsed.float_seconds()
   @doubt_cooling(device, -(-seconds * @chain.modes[0].rate / cooling_memory).expm1())
   @screen.fade(seconds * @chain.modes[0].rate)
+  @jumps.fade(@chain, seconds)
+  for edit floor in @floors { floor = no_floor }
 
   // An error in the rises fades as any heat does, and one in the cooling adds to it.
   nudged = @nudged_chain.rises_after(@rises, watts, seconds)
@@ -68,12 +79,15 @@ pub fn Estimate.advance(edit self, device: Device, watts: F64, elapsed: Duration
 // Takes in a reading of one part's rise, from a sensor whose standard deviation is `error`.
 pub fn Estimate.correct(edit self, device: Device, part: Size, rise: F64, error: F64) {
   // A wild cold reading that nothing backs up is only noted.
-  claim if old @rises[part] - rise > (old @screen).tolerance(device, old @rises, part, error)
+  claim if old @rises[part] - rise > (old self).tolerance(device, part, error)
       and not (old @screen).has_outlier(part) {
-    identical(self, Estimate { ..old self, screen: @screen })
+    identical(self, Estimate { ..old self, screen: @screen, floors: @floors })
   }
 
-  tolerance = @screen.tolerance(device, @rises, part, error)
+  // Even a reading that's too cold to believe says that its part is no colder.
+  @floors[part] = rise - usual_deviations * error
+
+  tolerance = @tolerance(device, part, error)
   shortfall = @rises[part] - rise
   if shortfall > tolerance {
     if @screen.backed_shortfall(part, shortfall, tolerance) is some(backed) {
@@ -87,11 +101,18 @@ pub fn Estimate.correct(edit self, device: Device, part: Size, rise: F64, error:
   }
 }
 
+// How far under the model a reading may be without being wild. It's free to take a jump back.
+fn Estimate.tolerance(self, device: Device, part: Size, error: F64) -> F64 {
+  @screen.tolerance(device, @rises, part, error) + @jumps.rise_of(part)
+}
+
 // A reading that's too far off to be noise means that either the model or the sensor is wrong. We
 // blame whichever gives the hotter answer: the model for a hot reading, and the sensor for a cold
 // one.
 fn Estimate.weigh_reading(edit self, device: Device, part: Size, rise: F64, error: F64) {
+  before = copy @rises
   coldest = min(@rises.min() else rise, min(rise, 0.0))
+  @settle_jumps(device, part, rise, error)
   surprise = rise - @rises[part]
   unexplained = @unexplained_variance(part, surprise, error)
   if surprise > 0.0 and unexplained > 0.0 {
@@ -101,24 +122,35 @@ fn Estimate.weigh_reading(edit self, device: Device, part: Size, rise: F64, erro
   }
 
   // The filter extrapolates in a straight line, so a large correction can overshoot. Nothing
-  // suggests that a part is colder than the surroundings, the reading and every part before it.
-  for edit each in @rises { each = max(each, coldest) }
+  // suggests that a part is colder than the surroundings, the reading and every part before it,
+  // or colder than its own sensor just read.
+  for index, edit each in @rises {
+    each = max(each, max(coldest, min(before[index], @floors[index])))
+  }
+}
+
+// Weighs a reading against the heat that earlier hot ones added. It may double that heat or take it
+// back. With more, a loose wire that read too hot and then too cold would be believed both times.
+fn Estimate.settle_jumps(edit self, device: Device, part: Size, rise: F64, error: F64) {
+  jump = @jumps.hand_over(device, part)
+  deviation = jump[part] / usual_deviations
+  total_variance = deviation * deviation + @spread.variance(part) + error * error
+  deviations = deviation * (rise - @rises[part]) / total_variance
+  share = (deviations / usual_deviations).clamp(-1.0, 1.0)
+  for index, edit each in @rises { each += share * jump[index] }
 }
 
 fn Estimate.believe_hot_reading(edit self, device: Device, part: Size, surprise: F64, error: F64) {
   usual_variance = @spread.variance(part) + error * error
   unexplained = @unexplained_variance(part, surprise, error)
+  before = copy @rises
   @doubt_all_parts(unexplained.sqrt())
   @measure(device, part, surprise, error * error)
+  @jumps.add(part, List.filled_by(before.size, each => @rises[each] - before[each]))
 
   // A mild surprise may mean that a fan has stopped, so let the next readings move the cooling. A
   // wild one is likelier to be a glitch, and taking it back mustn't look like better cooling.
   @doubt_cooling(device, usual_variance / (usual_variance + unexplained))
-
-  // This is just enough for the next reading to take the jump back. With more, a loose wire that
-  // read too hot and then too cold would be believed both times.
-  @doubt_all_parts(surprise / usual_deviations)
-  @screen.note_jump(surprise)
   @spread.compact()
 }
 
@@ -130,7 +162,7 @@ fn Estimate.unexplained_variance(self, part: Size, surprise: F64, error: F64) ->
 fn Estimate.measure(edit self, device: Device, part: Size, surprise: F64, sensor_variance: F64) {
   var corrections = @spread.measure(part, surprise, sensor_variance)
   if surprise > 0.0 { drop_good_news(edit corrections) }
-  @screen.note_doubts(@uncertainty(part), @uncertainty(@rises.size))
+  @screen.note_doubts(@spread.variance(part).sqrt(), @spread.variance(@rises.size).sqrt())
   for index, edit rise in @rises { rise += corrections[index] }
   furthest = device.doubts.max_cooling_factor.ln()
   @log_cooling = (@log_cooling + corrections[@rises.size]).clamp(-furthest, furthest)
@@ -150,6 +182,7 @@ fn drop_good_news(edit corrections: [F64]) {
 // The parts keep their temperatures when the surroundings warm up, so their rises shrink.
 pub fn Estimate.shift_ambient(edit self, degrees: F64) {
   for edit rise in @rises { rise -= degrees }
+  for edit floor in @floors { floor -= degrees }
 }
 
 // Allows that all of the parts may be off by the same amount.

@@ -14,7 +14,7 @@ data Outlier { rise: F64, shortfall: F64 }
 
 pub type Screen {
   least_cooling_doubt: F64,  // the lowest that the filter's has ever been
-  unconfirmed_degrees: F64,  // what rests on the guess at the start, or on one hot reading
+  unconfirmed_degrees: F64,  // what rests on the guess at the start
   outliers: List<Outlier?>,  // for each part
 }
 
@@ -61,9 +61,6 @@ pub fn Screen.note_doubts(edit self, part_doubt: F64, cooling_doubt: F64) {
   @unconfirmed_degrees = min(@unconfirmed_degrees, usual_deviations * part_doubt)
   @least_cooling_doubt = min(@least_cooling_doubt, cooling_doubt)
 }
-
-// A hot reading may be a glitch too, so the next reading is free to take its jump back.
-pub fn Screen.note_jump(edit self, degrees: F64) { @unconfirmed_degrees = degrees }
 
 // Heat that may never have been there fades as any heat does.
 pub fn Screen.fade(edit self, time_constants: F64) {

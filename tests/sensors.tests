@@ -33,9 +33,8 @@ test "two sensors find a motor that started warm, in either order" {
   }
 }
 
-// A reading may leave its part three sensor errors cooler than it said, and the others together may
-// take off as much again.
-test "after a round of true readings, no part is much cooler than it read" (seed: u64) {
+// A reading may leave its part three sensor errors cooler than it said.
+fn expect_rounds_of_readings_to_stand(seed: u64) {
   var rng = random.new(seed)
   device = random_chain(edit rng, rng.between(2, 5))
   var real = Tracker(device), tracker = Tracker(device)
@@ -50,7 +49,44 @@ test "after a round of true readings, no part is much cooler than it read" (seed
     rng.shuffle(edit sensors)
     for part in sensors { tracker.report_temperature(part, real.temperature(part)) }
     for part in sensors {
-      expect tracker.temperature(part) > real.temperature(part) - 3.0
+      expect tracker.temperature(part) > real.temperature(part) - 1.501
     }
   }
+}
+
+test "after a round of true readings, no part is much cooler than it read" (seed: u64) {
+  expect_rounds_of_readings_to_stand(seed)
+}
+
+test "a reading stands even if it was too cold to count in full" {
+  expect_rounds_of_readings_to_stand(each(22, 1_111_556_105))
+}
+
+test "a reading that was set aside stands when the room changes, but not once time has passed" {
+  var tracker = settled_motor()
+  tracker.report_power(50.0, until: 16h)
+  tracker.report_temperature("winding", 90.0)
+  tracker.report_temperature("housing", 45.0)
+  is_later = each(false, true)
+  if is_later { tracker.report_power(50.0, until: 17h) } else { tracker.set_ambient(26.0) }
+  tracker.report_temperature("housing", 45.0)
+  expect tracker.temperature("winding").is_near(if is_later { 80.0 } else { 88.5 }, 0.2)
+}
+
+test "a hot glitch is taken back by its own sensor, even after another has been read" {
+  var tracker = settled_motor()
+  (glitched, other) = each(("winding", "housing"), ("housing", "winding"), ("stator", "housing"))
+  before = copy tracker
+  tracker.report_temperature(glitched, 200.0)
+  tracker.report_temperature(other, before.temperature(other))
+  tracker.report_temperature(glitched, before.temperature(glitched))
+  for part in motor().parts {
+    expect tracker.temperature(part.name).is_near(before.temperature(part.name), 0.5)
+  }
+}
+
+test "the parts that a hot reading only implies are as uncertain as a third of the jump" {
+  var tracker = settled_motor()
+  tracker.report_temperature("housing", 95.0)
+  expect tracker.uncertainty("winding").is_near(10.0, 0.1)
 }
