@@ -1,0 +1,67 @@
+// What the cooling rate may be learned from, and what it mustn't be.
+
+import random
+import ../burst { Device, Tracker, forever }
+import ../samples { motor }
+
+// `real` stands in for the hardware. It's never corrected, so it only follows the physics.
+type Rig { real: Tracker, tracker: Tracker }
+
+fn Rig.new(device: Device) -> Rig { Rig { real: Tracker(device), tracker: Tracker(device) } }
+
+fn Rig.run(edit self, watts: F64, duration: Duration) {
+  @real.report_power(watts, until: @real.now + duration)
+  @tracker.report_power(watts, until: @real.now)
+}
+
+fn Rig.read(edit self, part: Str, off_by: F64 = 0.0) {
+  @tracker.report_temperature(part, @real.temperature(part) + off_by)
+}
+
+// The motor can give off 56.25 W for ever.
+fn Rig.rating(self) -> F64 { @tracker.highest_power(forever) }
+
+fn settled_motor() -> Rig {
+  var rig = Rig(motor())
+  for _ in 0..40 {
+    rig.run(50.0, 10m)
+    rig.read("housing")
+  }
+
+  rig
+}
+
+test "a weekend of noisy readings at rest leaves the rating alone" {
+  var rig = settled_motor(), rng = random.new(1)
+  sensor = each("housing", "winding")
+  for _ in 0..48 * 120 {
+    rig.run(0.0, 30s)
+    rig.read(sensor, off_by: 0.5 * rng.normal())
+  }
+
+  expect rig.rating().is_near(56.25, 2.0)
+}
+
+test "a night's idling with a sensor that's a degree off barely moves the rating" {
+  var rig = settled_motor()
+  (idle_watts, off_by) = (each(0.0, 2.0), each(-1.0, 1.0))
+  for _ in 0..16 * 60 {
+    rig.run(idle_watts, 1m)
+    rig.read("housing", off_by)
+  }
+
+  expect rig.rating().is_near(56.25, 6.0)
+}
+
+test "a start that was guessed too warm isn't taken for good cooling" {
+  var guess = motor()
+  for edit part in guess.parts { part.start_temperature = part.limit }
+  var rig = Rig { real: Tracker(motor()), tracker: Tracker(guess) }
+  gap = each(1s, 30s)
+  for _ in 0..1000 {
+    rig.run(0.0, gap)
+    rig.read("housing")
+  }
+
+  expect rig.rating().is_near(56.25, 0.1)
+}
