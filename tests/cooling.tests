@@ -2,7 +2,7 @@
 
 import random
 import ../burst { Device, Tracker, forever }
-import ../samples { motor }
+import ../samples { motor, random_chain }
 
 // `real` stands in for the hardware. It's never corrected, so it only follows the physics.
 type Rig { real: Tracker, tracker: Tracker }
@@ -64,4 +64,37 @@ test "a start that was guessed too warm isn't taken for good cooling" {
   }
 
   expect rig.rating().is_near(56.25, 0.1)
+}
+
+fn any_gap(edit rng: random.Rng) -> Duration { Int(F64(3000.0).pow(rng.float())) * 1s }
+
+fn any_part(edit rng: random.Rng, device: Device) -> Text {
+  device.parts[rng.below(device.parts.size)].name
+}
+
+test "with no power, no guess or reading changes the cooling rate" (seed: u64) {
+  var rng = random.new(seed), device = random_chain(edit rng, rng.between(1, 5))
+  for edit part in device.parts { part.start_temperature = 150.0 * rng.float() - 50.0 }
+  var tracker = Tracker(device)
+  described = tracker.cooling_rate()
+  for _ in 0..30 {
+    tracker.report_power(0.0, until: tracker.now + any_gap(edit rng))
+    off_by = F64(100.0).pow(rng.float()) * (rng.float() - 0.5)
+    tracker.report_temperature(any_part(edit rng, device), 25.0 + off_by)
+    expect tracker.cooling_rate() == described
+  }
+}
+
+test "with too little power to measure, a sensor's error doesn't change the cooling rate" (
+  seed: u64,
+) {
+  var rng = random.new(seed)
+  device = random_chain(edit rng, rng.between(1, 5))
+  var rig = Rig(device)
+  offset = 2.0 * rng.float() - 1.0
+  for _ in 0..30 {
+    rig.run(rng.float(), any_gap(edit rng))
+    rig.read(any_part(edit rng, device), off_by: offset + rng.float() - 0.5)
+    expect rig.tracker.cooling_rate() == rig.real.cooling_rate()
+  }
 }
