@@ -3,14 +3,12 @@
 // than its description says.
 
 import math
+import ./baseline { Baseline, nudge }
 import ./chain { Chain }
 import ./device { Device }
 import ./jump { Jumps }
 import ./screen { Screen, usual_deviations }
 import ./spread { Spread }
-
-// A small change of log_cooling, for measuring its effect.
-const nudge = 1e-4
 
 // With no readings, what was learned about the cooling fades over this many time constants.
 const cooling_memory = 50.0
@@ -21,6 +19,7 @@ pub type Estimate {
   pub readonly rises: List<F64>,
   pub readonly log_cooling: F64,
   spread: Spread,
+  baseline: Baseline,
   floors: List<F64>,  // the least rise that each part's sensor allows, if it was read just now
   jumps: Jumps,
   screen: Screen,
@@ -34,6 +33,7 @@ pub fn Estimate.new(device: Device) -> Estimate {
     rises,
     log_cooling: 0.0,
     spread: Spread { ways: [] },
+    baseline: Baseline(rises),
     floors: rises.map(_ => no_floor),
     jumps: Jumps(),
     screen: Screen(device),
@@ -62,18 +62,28 @@ pub fn Estimate.advance(edit self, device: Device, watts: F64, elapsed: Duration
   @jumps.fade(@chain, seconds)
   for edit floor in @floors { floor = no_floor }
 
-  // An error in the rises fades as any heat does, and one in the cooling adds to it.
-  nudged = @nudged_chain.rises_after(@rises, watts, seconds)
   @rises = @chain.rises_after(@rises, watts, seconds)
+  var effects = @baseline.advance(@chain, @nudged_chain, watts, seconds)
+  if not @shows_cooling(device) { effects = effects.map(_ => 0.0) }
+
+  // An error in the rises fades as any heat does, and one in the cooling adds to it.
   cooling = @rises.size
   for edit way in @spread.ways {
     for part, faded in @chain.rises_after(copy way[..cooling], 0.0, seconds) {
-      way[part] = faded + way[cooling] * (nudged[part] - @rises[part]) / nudge
+      way[part] = faded + way[cooling] * effects[part]
     }
   }
 
   @doubt_model(device, seconds)
   @spread.compact()
+}
+
+// Whether the last part is warm enough for its cooling to be measured. Within the model's own doubt
+// of the surroundings, a sensor that was a degree off would pass for twice the cooling, or half.
+fn Estimate.shows_cooling(self, device: Device) -> Bool {
+  last = @rises.size - 1
+  @baseline.rises[last] > 0.0
+    and max(@baseline.rises[last], @rises[last]) > usual_deviations * device.doubts.model
 }
 
 // Takes in a reading of one part's rise, from a sensor whose standard deviation is `error`.
@@ -183,6 +193,7 @@ fn drop_good_news(edit corrections: [F64]) {
 pub fn Estimate.shift_ambient(edit self, degrees: F64) {
   for edit rise in @rises { rise -= degrees }
   for edit floor in @floors { floor -= degrees }
+  @baseline.shift_ambient(degrees)
 }
 
 // Allows that all of the parts may be off by the same amount.

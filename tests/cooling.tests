@@ -1,7 +1,7 @@
 // What the cooling rate may be learned from, and what it mustn't be.
 
 import random
-import ../burst { Device, Tracker, forever }
+import ../burst { Device, Doubts, Tracker, forever }
 import ../samples { motor, random_chain }
 
 // `real` stands in for the hardware. It's never corrected, so it only follows the physics.
@@ -97,4 +97,39 @@ test "with too little power to measure, a sensor's error doesn't change the cool
     rig.read(any_part(edit rng, device), off_by: offset + rng.float() - 0.5)
     expect rig.tracker.cooling_rate() == rig.real.cooling_rate()
   }
+}
+
+test "the cooling is measured once the last part is three of the model's doubts above the room" {
+  model = each(0.5, 2.0)
+  var rig = Rig(Device { ..motor(), doubts: Doubts { model } })
+  doubts_above = each(2.9, 3.1)
+  rig.run(doubts_above * model / 0.8, 8h)
+  rig.read("housing", off_by: 0.5)
+  expect (rig.tracker.cooling_rate() < 1.25) == (doubts_above > 3.0)
+}
+
+test "cooling that has failed is noticed, even where the data sheet's would be too good to measure" {
+  var described = motor()
+  described.parts[2].resistance = 0.05
+  var rig = Rig { real: Tracker(motor()), tracker: Tracker(described) }
+  for _ in 0..60 {
+    rig.run(50.0, 1m)
+    rig.read("housing")
+  }
+
+  expect rig.rating().is_near(56.25, 1.0)
+}
+
+test "a room that turns colder shows the cooling, as power would" {
+  var real = motor()
+  real.parts[2].resistance = 1.6
+  var rig = Rig { real: Tracker(real), tracker: Tracker(motor()) }
+  rig.real.set_ambient(-5.0)
+  rig.tracker.set_ambient(-5.0)
+  for _ in 0..60 {
+    rig.read("housing")
+    rig.run(0.0, 1m)
+  }
+
+  expect rig.tracker.cooling_rate().is_near(0.625, 0.06)
 }
