@@ -31,6 +31,12 @@ fn settled_motor() -> Rig {
   rig
 }
 
+fn motor_at_its_limits() -> Device {
+  var device = motor()
+  for edit part in device.parts { part.start_temperature = part.limit }
+  device
+}
+
 test "a weekend of noisy readings at rest leaves the rating alone" {
   var rig = settled_motor(), rng = random.new(1)
   sensor = each("housing", "winding")
@@ -54,9 +60,7 @@ test "a night's idling with a sensor that's a degree off barely moves the rating
 }
 
 test "a start that was guessed too warm isn't taken for good cooling" {
-  var guess = motor()
-  for edit part in guess.parts { part.start_temperature = part.limit }
-  var rig = Rig { real: Tracker(motor()), tracker: Tracker(guess) }
+  var rig = Rig { real: Tracker(motor()), tracker: Tracker(motor_at_its_limits()) }
   gap = each(1s, 30s)
   for _ in 0..1000 {
     rig.run(0.0, gap)
@@ -132,4 +136,41 @@ test "a room that turns colder shows the cooling, as power would" {
   }
 
   expect rig.tracker.cooling_rate().is_near(0.625, 0.06)
+}
+
+// Reads the housing truly for a while, and returns the highest rating on the way.
+fn Rig.highest_rating(edit self, watts: F64, gap: Duration) -> F64 {
+  var highest = 0.0
+  for _ in 0..40 {
+    @run(watts, gap)
+    @read("housing")
+    highest = max(highest, @rating())
+  }
+
+  highest
+}
+
+test "taking back readings that were too hot doesn't raise the rating" {
+  var rig = settled_motor()
+  (glitches, gap) = each((1, 5m), (2, 1s), (2, 30s), (5, 30s))
+  for _ in 0..glitches {
+    rig.run(50.0, gap)
+    rig.read("housing", off_by: 10.0)
+  }
+
+  expect 40.0 < rig.highest_rating(50.0, gap) < 56.5
+}
+
+test "a start that was guessed too warm doesn't raise the rating under load" {
+  var rig = Rig { real: Tracker(motor()), tracker: Tracker(motor_at_its_limits()) }
+  expect rig.highest_rating(30.0, gap: 30s).is_near(56.25, 0.25)
+}
+
+test "noise that reopens the cooling rate doesn't let it run high" {
+  var rig = settled_motor(), rng = random.new(1)
+  for _ in 0..4000 {
+    rig.run(40.0, 1s)
+    for part in motor().parts { rig.read(part.name, off_by: 0.5 * rng.normal()) }
+    expect rig.tracker.cooling_rate() < 1.06 * 1.25
+  }
 }
