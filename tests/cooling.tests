@@ -174,3 +174,24 @@ test "noise that reopens the cooling rate doesn't let it run high" {
     expect rig.tracker.cooling_rate() < 1.06 * 1.25
   }
 }
+
+// This looks at the harm, and knows nothing of how a reading is weighed.
+test "if no reading is too cold, the cooling is never thought better than it is" (seed: u64) {
+  var rng = random.new(seed)
+  device = random_chain(edit rng, rng.between(1, 5))
+  var guess = copy device, real = copy device
+  for edit part in guess.parts { part.start_temperature = 25.0 + F64(rng.below(2)) * 80.0 }
+  real.parts[real.parts.size - 1].resistance *= F64(0.5).pow(rng.float())
+  var rig = Rig { real: Tracker(real), tracker: Tracker(guess) }
+  for _ in 0..40 {
+    if rng.chance(0.1) {
+      rig.real.report_power(1000.0 * rng.float(), until: rig.real.now + 1s)
+      rig.tracker.report_power(0.0, until: rig.real.now)
+    }
+
+    rig.run(60.0 * rng.float(), any_gap(edit rng))
+    off_by = if rng.chance(0.2) { F64(100.0).pow(rng.float()) } else { 0.0 }
+    rig.read(any_part(edit rng, device), off_by)
+    expect rig.tracker.cooling_rate() < 1.01 * rig.real.cooling_rate()
+  }
+}
