@@ -173,9 +173,16 @@ fn Estimate.measure(edit self, device: Device, part: Size, surprise: F64, sensor
   var corrections = @spread.measure(part, surprise, sensor_variance)
   if surprise > 0.0 { drop_good_news(edit corrections) }
   @screen.note_doubts(@spread.variance(part).sqrt(), @spread.variance(@rises.size).sqrt())
+  shown = @baseline.improvement_shown(part, @rises[part] + surprise)
   for index, edit rise in @rises { rise += corrections[index] }
+  @set_cooling(device, @log_cooling + min(corrections[@rises.size], shown))
+}
+
+fn Estimate.set_cooling(edit self, device: Device, wanted: F64) {
   furthest = device.doubts.max_cooling_factor.ln()
-  @log_cooling = (@log_cooling + corrections[@rises.size]).clamp(-furthest, furthest)
+  log_cooling = wanted.clamp(-furthest, furthest)
+  @baseline.change_cooling(log_cooling - @log_cooling)
+  @log_cooling = log_cooling
   @chain = device.chain(@log_cooling)
   @nudged_chain = device.chain(@log_cooling + nudge)
 }

@@ -15,7 +15,7 @@ test "the hoist's cooling is learned, and its second lift waits" {
       winding 86 C, cooling 0.84 W/K
       up to 428 W for 5 s
       up to 113 W for 1 min
-      up to 44 W for 10 min
+      up to 43 W for 10 min
       up to 37 W for ever
     A lift of 150 W for 20 s:
       granted, and the winding reached 124 C

@@ -176,7 +176,7 @@ test "noise that reopens the cooling rate doesn't let it run high" {
 }
 
 // This looks at the harm, and knows nothing of how a reading is weighed.
-test "if no reading is too cold, the cooling is never thought better than it is" (seed: u64) {
+fn expect_cooling_no_better_than_it_is(seed: u64) {
   var rng = random.new(seed)
   device = random_chain(edit rng, rng.between(1, 5))
   var guess = copy device, real = copy device
@@ -192,6 +192,22 @@ test "if no reading is too cold, the cooling is never thought better than it is"
     rig.run(60.0 * rng.float(), any_gap(edit rng))
     off_by = if rng.chance(0.2) { F64(100.0).pow(rng.float()) } else { 0.0 }
     rig.read(any_part(edit rng, device), off_by)
-    expect rig.tracker.cooling_rate() < 1.01 * rig.real.cooling_rate()
+    expect rig.tracker.cooling_rate() < 1.0001 * rig.real.cooling_rate()
   }
+}
+
+test "if no reading is too cold, the cooling is never thought better than it is" (seed: u64) {
+  expect_cooling_no_better_than_it_is(seed)
+}
+
+test "a cooling rate that glitches drove far down doesn't overshoot on its way back" {
+  expect_cooling_no_better_than_it_is(each(10, 101, 11_534))
+}
+
+test "a room that has just warmed up isn't taken for good cooling" {
+  var rig = settled_motor()
+  rig.real.set_ambient(35.0)
+  rig.tracker.set_ambient(35.0)
+  rig.read("housing", off_by: 10.0)
+  expect rig.highest_rating(40.0, gap: 5m).is_near(43.75, 0.1)
 }

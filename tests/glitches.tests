@@ -159,7 +159,7 @@ test "better cooling is learned from the second reading, which then backs up no 
 test "better cooling is learned from a sensor that's only read before and after each run" {
   var rig = settled_rig()
   rig.plant.resistances[2] = 0.5
-  for _ in 0..3 {
+  for _ in 0..4 {
     rig.run(0.0, 8h)
     rig.read_truly()
     rig.run(50.0, 2h)

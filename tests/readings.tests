@@ -221,9 +221,12 @@ test "the doubts that were given are the ones that count" {
   doubts = Doubts { start_temperature: 4.0, model: 3.0, cooling: 2.0, max_cooling_factor: 2.0 }
   var tracker = Tracker(Device { ..block(), doubts })
   expect tracker.uncertainty("block").is_near(5.0, 1e-9)
-  tracker.report_power(10.0, until: 1h)
   (degrees, furthest) = each((21.0, 1.0), (95.0, 0.25))
-  tracker.report_temperature("block", degrees)
+  for hour in 1..=2 {
+    tracker.report_power(10.0, until: hour * 1h)
+    tracker.report_temperature("block", degrees)
+  }
+
   expect tracker.cooling_rate().is_near(furthest, 1e-9)
 }
 
