@@ -92,3 +92,16 @@ test "a wait that makes no sense fails" {
   expect tracker.earliest_start(1.0, 0s) fails :out_of_range("duration")
   expect tracker.earliest_start(1.0, 1s, from: 9s) fails :in_the_past
 }
+
+test "a burst that was booked for when it would just fit tomorrow doesn't hold back today" {
+  var tracker = Tracker(block())
+  free = copy tracker
+  duration = tracker.longest_duration(59.0, start: 24h)
+  _ = granted(tracker.request(59.0, duration, start: 24h))
+  fits_at = refused_until(tracker.request(59.0, duration, start: 24h)) else panic("it fitted once")
+  _ = granted(tracker.request(59.0, duration, start: fits_at))
+
+  expect tracker.highest_power(10s).is_near(free.highest_power(10s), 1e-4)
+  expect tracker.longest_duration(80.0) == free.longest_duration(80.0)
+  expect tracker.earliest_start(10.0, 10s) == 0s
+}
