@@ -1,5 +1,6 @@
+import random
 import ../burst { Answer, Device, Tracker, forever }
-import ../samples { block, granted, motor }
+import ../samples { block, granted, motor, random_chain }
 
 fn refused_until(answer: Answer) -> Duration? {
   :refused(refusal) = answer else panic("the burst was granted")
@@ -104,4 +105,27 @@ test "a burst that was booked for when it would just fit tomorrow doesn't hold b
   expect tracker.highest_power(10s).is_near(free.highest_power(10s), 1e-4)
   expect tracker.longest_duration(80.0) == free.longest_duration(80.0)
   expect tracker.earliest_start(10.0, 10s) == 0s
+}
+
+test "whatever offers are taken up for next week, today's stay the same" (seed: u64) {
+  var rng = random.new(seed)
+  free = Tracker(random_chain(edit rng, rng.between(1, 4)))
+  var tracker = copy free, from = 7 * 24h
+  for _ in 0..3 {
+    var duration = Int(F64(30_000.0).pow(rng.float())) * 1s
+    watts = tracker.highest_power(duration, from)
+    if rng.chance(0.5) { duration = min(tracker.longest_duration(watts, from), 24h) }
+    for _ in 0..rng.between(1, 3) {
+      from = tracker.earliest_start(watts, duration, from) else panic("it fitted once")
+      _ = granted(tracker.request(watts, duration, start: from))
+    }
+
+    from += 48h
+  }
+
+  today = rng.between(1, 600) * 1s
+  most = free.highest_power(today)
+  expect tracker.highest_power(today).is_near(most, 1e-6 * most)
+  expect (tracker.longest_duration(most) - free.longest_duration(most)).abs() <= 1us
+  expect tracker.earliest_start(0.9 * most, today) == 0s
 }
