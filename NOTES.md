@@ -29,7 +29,7 @@
 - A burst of 0 W is judged like any other, so it's refused if a part would be too hot anyway.
 - If the idle power alone would overheat a part in the long run, every burst is refused.
 - A reading never leaves a part colder than all of these: the surroundings, the reading, and the coldest part before it. Nor does it cool a part to more than three sensor errors under what that part has read since the clock last moved.
-- An offer leaves about two millionths of a degree under a limit, where a grant needs one, so that rounding can't get it refused. If a grant is already closer to a limit than that, nothing is offered before it.
+- An offer leaves about two millionths of a degree under a limit, where a grant needs one, so that rounding can't get it refused. If a grant is already closer to a limit than that, a burst is offered before it only if its heat will have gone by then. Nothing is offered before one that's within 1.25 millionths, which is closer than any offer comes.
 - A predicted start reserves nothing. It holds while the device does what's forecast and nothing more is granted.
 - Limits are checked at whole microseconds. Times run from 0 to about 18,000 years, and `forever` is twice that.
 - A capacity or a resistance is between 1e-30 and 1e30, and a sensor's error is at least 1e-9 degrees.

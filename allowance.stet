@@ -8,6 +8,14 @@ import ./problem { forever, last_time, max_watts }
 // An offer leaves more room than a grant needs, so that rounding can't get it refused.
 const offer_margin = 2.0 * grant_margin
 
+// The least room that any offer leaves, which is for a burst that only fits a cold device.
+const thin_margin = 1.5 * grant_margin
+
+// Once a burst adds fewer degrees than this, the room that's left is down to the other grants. They
+// may have been offered at the thin margin, so from then on it only has to leave a thinner one.
+const faded_rise = 0.001 * grant_margin
+const faded_margin = 1.25 * grant_margin
+
 // Each step of a search aims for this much more than its margin, so that it always makes headway.
 const headway = 0.25 * grant_margin
 
@@ -59,8 +67,8 @@ fn within(watts: F64, least: F64, most: F64) -> F64 {
 fn solve_power(forecast: Forecast, start: Duration, duration: Duration, most: F64) -> F64 {
   var watts = most, from = start
   loop {
-    breach =
-      forecast.first_breach(Burst { watts, start, duration }, from, offer_margin) else return watts
+    burst = Burst { watts, start, duration }
+    breach = offer_breach(forecast, burst, from, offer_margin) else return watts
 
     // This aims lower than first_fit does, so that it can find a start for the same burst again.
     room = room_at(forecast, breach, offer_margin + headway)
@@ -92,7 +100,7 @@ pub fn longest_duration(forecast: Forecast, start: Duration, watts: F64) -> Dura
 pub fn earliest_start(forecast: Forecast, burst: Burst) -> Duration? {
   // The most that a cold device is offered uses up the offer margin, and earlier heat never quite
   // fades. It would be granted again in the end, so try a thinner margin before saying never.
-  first_fit(forecast, burst, offer_margin) else first_fit(forecast, burst, 1.5 * grant_margin)
+  first_fit(forecast, burst, offer_margin) else first_fit(forecast, burst, thin_margin)
 }
 
 // A burst may fit in a gap between grants and not just after it, so this can't be a bisection.
@@ -100,7 +108,7 @@ pub fn earliest_start(forecast: Forecast, burst: Burst) -> Duration? {
 fn first_fit(forecast: Forecast, asked: Burst, margin: F64) -> Duration? {
   var burst = asked
   while burst.start <= last_time {
-    breach = forecast.first_breach(burst, burst.start, margin) else return burst.start
+    breach = offer_breach(forecast, burst, burst.start, margin) else return burst.start
     cool_enough = try start_when_cooler(forecast, burst, breach, margin)
     burst.start = max(cool_enough, start_clear_of(forecast, burst, breach, margin))
   }
@@ -127,7 +135,22 @@ fn start_clear_of(forecast: Forecast, burst: Burst, breach: Breach, margin: F64)
 }
 
 fn can_offer(forecast: Forecast, burst: Burst) -> Bool {
-  forecast.first_breach(burst, burst.start, offer_margin) is none
+  offer_breach(forecast, burst, burst.start, offer_margin) is none
+}
+
+// The first breach from a time onward that keeps a burst from being offered.
+fn offer_breach(forecast: Forecast, burst: Burst, from: Duration, margin: F64) -> Breach? {
+  breach = try forecast.first_breach(burst, from, margin)
+  if not has_faded(forecast, burst, breach.safe_until) { return breach }
+  forecast.first_breach(burst, breach.safe_until, faded_margin)
+}
+
+fn has_faded(forecast: Forecast, burst: Burst, time: Duration) -> Bool {
+  for part in 0..forecast.allowed_rises.size {
+    if forecast.rise_added(burst, part, time) >= faded_rise { return false }
+  }
+
+  time >= burst.end()
 }
 
 pub proof fn longer_is_never_higher(
