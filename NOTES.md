@@ -4,7 +4,11 @@
 - **May a later burst be granted while a part is too hot now?** We say yes. A burst is judged from its own start onward, for all time, since it can't change what comes before. So a device that's over its limit is refused now, but can book a time when it will have cooled.
 - **Does "slow" mean that a reading arrives late?** We take it to mean that readings are rare. A reading counts as taken at the time of the latest power report.
 - **What if a correction makes a granted burst unsafe?** The grant stays, since only its owner may finish or cancel it. The package says that a part will overheat, and grants nothing that would come before that.
-- **Should a cold reading count before the cooling rate has ever been learned?** We say yes, unless it's colder than the surroundings. Until a warm part has been read, the cooling rate is only the data sheet's, so the first reading may move it a long way, even if it's wrong. `Doubts.cooling` limits that.
+- **Should a cold reading count before the cooling rate has ever been learned?** We say yes, unless it's colder than the surroundings. Until a warm part has been read, the cooling rate is only the data sheet's, so the first reading may move it a long way, even if it's wrong. `Doubts.cooling` limits that. If the tests' motor first reads 30 C when it's at 65, its continuous rating goes from 56 W to 93 W. The alternative is to wait for a second reading before any large improvement.
+- **How far should a sensor that reads low be believed?** We believe it, since it looks just like better cooling. For the same motor, one reading that's 4 degrees low after a long gap gives 62 W. A sensor that's always 1 degree low gives 75 W after a night at 5 W, and two readings from one that has come loose give 95 W. The alternative is never to rate a device above its data sheet, or only by a small factor. Today `max_cooling_factor` limits better and worse cooling alike.
+- **What should a first reading say about the hidden parts?** We take them to be as much warmer as the part that was read. If the program restarts while the motor runs at 50 W, and reads only the housing, it puts the winding at 65 C and not 100, and offers 328 W for 10 s where 201 W fits. The alternative is to assume that the heat came from steady running, which would offer too little to a device that was warmed from outside.
+- **Should a grant's id be tied to its tracker?** It isn't, so one motor's id cancels another motor's grant with the same number, and no call fails. Telling trackers apart would take a name from the caller or a source of random numbers.
+- **Should `report_temperature` say that it set a reading aside?** It returns nothing, so a caller can only tell by comparing `temperature` with the reading. A result would let callers report a loose wire, but each would have to handle it.
 
 ## What must always hold
 1. A burst is granted only if the model keeps every part within its limit from then on, counting the bursts already granted, and the heat that spreads after they end.
@@ -20,7 +24,7 @@
 - A reading that's hotter than the model never lowers a part's temperature or raises the cooling rate.
 - A reading that's more than three standard deviations too hot is taken to hold for the hidden parts too, and reopens the question of the cooling rate. One that's as much too cold, if it counts at all, counts for less the further off it is. So worse cooling is learned sooner than better cooling.
 - Only a part's own sensor can take back what it read. A usual reading of another part takes that heat back from its own part and those beyond it, and in proportion from those in between.
-- A second wild cold reading of the same part backs up the first, and then the milder of the two counts. A usual reading of that part in between cancels the first, unless the part has cooled down to its surroundings and reads no warmer than the first did.
+- A second wild cold reading of the same part backs up the first, and then the milder of the two counts. A usual reading of that part in between cancels the first, unless the part has cooled down to its surroundings and reads no further above them than the first did.
 - The cooling rate is learned only from heat that the reported power, or a fall in the ambient temperature, accounts for. So a device that starts warm and just cools down teaches nothing. Nor does one whose last part is within three times `Doubts.model` of its surroundings.
 - A reading raises the cooling rate only as far as its part is colder than the reported power alone would make it. So taking back a hot glitch, a warm guess or unreported heat never passes for better cooling, and much better cooling takes a few readings to learn.
 - With no readings, the cooling rate stays as it was learned, but the model's confidence in it fades over about 50 of the device's longest time constants. That lets later readings move it further, but doesn't change which are wild.
