@@ -8,7 +8,6 @@
 - **How far should a sensor that reads low be believed?** We believe it, since it looks just like better cooling. For the same motor, one reading that's 4 degrees low after a long gap gives 62 W. A sensor that's always 1 degree low gives 75 W after a night at 5 W, and two readings from one that has come loose give 95 W. The alternative is never to rate a device above its data sheet, or only by a small factor. Today `max_cooling_factor` limits better and worse cooling alike.
 - **What should a first reading say about the hidden parts?** We take them to be as much warmer as the part that was read. If the program restarts while the motor runs at 50 W, and reads only the housing, it puts the winding at 65 C and not 100, and offers 328 W for 10 s where 201 W fits. The alternative is to assume that the heat came from steady running, which would offer too little to a device that was warmed from outside.
 - **Should a grant's id be tied to its tracker?** It isn't, so one motor's id cancels another motor's grant with the same number, and no call fails. Telling trackers apart would take a name from the caller or a source of random numbers.
-- **Should `report_temperature` say that it set a reading aside?** It returns nothing, so a caller can only tell by comparing `temperature` with the reading. A result would let callers report a loose wire, but each would have to handle it.
 
 ## What must always hold
 1. A burst is granted only if the model keeps every part within its limit from then on, counting the bursts already granted, and the heat that spreads after they end.
@@ -19,6 +18,7 @@
 6. A hot reading is never ignored, and one wild cold reading can't talk the model out of what it's sure of. It changes no temperature, cooling rate or answer, however long ago the last reading was.
    - The model is *sure of* the cooling rate as closely as readings have ever pinned it down, and that no cooling takes a part below both the surroundings and the other parts. It isn't sure of heat that rests only on the guess at the start or on one surprisingly hot reading, until the same part is read again or the heat has had time to fade.
    - A reading is *wild* if it's more than three standard deviations colder than that allows, counting the sensor's error and `Doubts.model`. For the tests' motor, settled at 50 W, that's about 4 degrees.
+7. A reading that's reported as set aside has changed no temperature, cooling rate or answer.
 
 ## Other rules
 - A reading that's hotter than the model never lowers a part's temperature or raises the cooling rate.

@@ -15,6 +15,7 @@ import ./estimate { Estimate }
 import ./forecast { Forecast }
 import ./ledger { Ledger }
 import ./problem { check_duration, check_power, check_sensor_error, check_temperature, check_time }
+import ./screen
 
 pub type Part = device.Part
 pub type Device = device.Device
@@ -23,6 +24,7 @@ pub type Problem = problem.Problem
 pub type Burst = ledger.Burst
 pub type Grant = ledger.Grant
 pub type GrantId = ledger.GrantId
+pub type Verdict = screen.Verdict
 
 // As a burst's duration, it means that the burst goes on until it's finished or canceled.
 pub const forever: Duration = problem.forever
@@ -79,10 +81,22 @@ pub fn Tracker.report_power(edit self, watts: F64, until: Duration) fails Proble
 
 // Reports a sensor's reading of a part, taken now, so report the power up to it first. It corrects
 // every part's temperature and the cooling rate. `error` is the sensor's standard deviation.
-// A reading that's far colder than expected changes nothing until another one backs it up.
-pub fn Tracker.report_temperature(edit self, part: Str, degrees: F64, error: F64 = 0.5)
-    fails Problem {
+// A reading that's far colder than expected changes nothing until another one backs it up. The
+// result says which happened, so that you can raise an alarm for a bad wire.
+pub fn Tracker.report_temperature(
+  edit self,
+  part: Str,
+  degrees: F64,
+  error: F64 = 0.5,
+) -> ignorable Verdict fails Problem {
   claim if fails { identical(self, old self) }
+
+  // Every offer, grant and prediction is worked out from the forecast.
+  claim if succeeds and result is :set_aside {
+    identical(@estimate.rises, old @estimate.rises)
+      and identical(@cooling_rate(), (old self).cooling_rate())
+      and identical(@forecast(), (old self).forecast())
+  }
 
   index = @device.find(part)
   check_temperature(degrees, "reading")
@@ -246,7 +260,7 @@ fn Tracker.forecast(self) -> Forecast {
   claim result.counts(@device.idle_watts, @grants().map(grant => grant.burst), @now)
   claim result.has_limits_of(@device)
 
-  Forecast(@device, @estimate, @now, @grants().map(grant => grant.burst))
+  Forecast(@device, @estimate.chain, @estimate.rises, @now, @grants().map(grant => grant.burst))
 }
 
 spec fn Tracker.is_valid_time(self, time: Duration) -> Bool {

@@ -7,7 +7,7 @@ import ./baseline { Baseline, nudge }
 import ./chain { Chain }
 import ./device { Device }
 import ./jump { Jumps }
-import ./screen { Screen, usual_deviations }
+import ./screen { Screen, Verdict, usual_deviations }
 import ./spread { Spread }
 
 // With no readings, what was learned about the cooling fades over this many time constants.
@@ -87,10 +87,14 @@ fn Estimate.shows_cooling(self, device: Device) -> Bool {
 }
 
 // Takes in a reading of one part's rise, from a sensor whose standard deviation is `error`.
-pub fn Estimate.correct(edit self, device: Device, part: Size, rise: F64, error: F64) {
+pub fn Estimate.correct(edit self, device: Device, part: Size, rise: F64, error: F64) -> Verdict {
+  spec is_wild = old @rises[part] - rise > (old self).tolerance(device, part, error)
+
+  claim (result is :counted) == not is_wild
+
   // A wild cold reading that nothing backs up is only noted.
-  claim if old @rises[part] - rise > (old self).tolerance(device, part, error)
-      and not (old @screen).has_outlier(part) {
+  claim if is_wild and not (old @screen).has_outlier(part) { result is :set_aside }
+  claim if result is :set_aside {
     identical(self, Estimate { ..old self, screen: @screen, floors: @floors })
   }
 
@@ -100,15 +104,15 @@ pub fn Estimate.correct(edit self, device: Device, part: Size, rise: F64, error:
   tolerance = @tolerance(device, part, error)
   shortfall = @rises[part] - rise
   if shortfall > tolerance {
-    if @screen.backed_shortfall(part, shortfall, tolerance) is some(backed) {
-      @weigh_reading(device, part, @rises[part] - backed, error)
-    }
-
+    backed = @screen.backed_shortfall(part, shortfall, tolerance)
+    if backed is some(degrees) { @weigh_reading(device, part, @rises[part] - degrees, error) }
     @screen.note_wild_reading(part, rise, @rises[part] - rise)
-  } else {
-    @weigh_reading(device, part, rise, error)
-    @screen.note_usual_reading(part, rise, tolerance)
+    return if backed is none { :set_aside } else { :backed_up }
   }
+
+  @weigh_reading(device, part, rise, error)
+  @screen.note_usual_reading(part, rise, tolerance)
+  :counted
 }
 
 // How far under the model a reading may be without being wild. It's free to take a jump back.

@@ -5,7 +5,6 @@ part walk
 import ./chain { Chain }
 import ./curve { Curve }
 import ./device { Device }
-import ./estimate { Estimate }
 import ./ledger { Burst }
 import ./power { Power, exact, is_rounded }
 import ./problem { forever }
@@ -26,7 +25,8 @@ pub data Breach { part: Size, time: Duration, safe_until: Duration }
 
 pub fn Forecast.new(
   device: Device,
-  estimate: Estimate,
+  chain: Chain,
+  rises: [F64],
   now: Duration,
   bursts: [Burst],
 ) -> Forecast {
@@ -38,7 +38,7 @@ pub fn Forecast.new(
   var power = Power()
   power.add(device.idle_watts)
 
-  var stretches = List<Stretch>(), start = now, levels = estimate.chain.levels_of(estimate.rises)
+  var stretches = List<Stretch>(), start = now, levels = chain.levels_of(rises)
   changes = power_changes(bursts, now)
   for at, (time, change) in changes {
     invariant now <= start and changes[..at].all(((done, _)) => done <= start)
@@ -57,7 +57,7 @@ pub fn Forecast.new(
       }
 
       watts = power.watts()
-      end_levels = estimate.chain.levels_after(levels, watts, (time - start).float_seconds())
+      end_levels = chain.levels_after(levels, watts, (time - start).float_seconds())
       stretches.push(Stretch { start, end: time, watts, levels: replace(edit levels, end_levels) })
       start = time
     }
@@ -66,7 +66,7 @@ pub fn Forecast.new(
   }
 
   allowed_rises = device.parts.map(part => part.limit - device.ambient)
-  Forecast { chain: estimate.chain, allowed_rises, stretches }
+  Forecast { chain, allowed_rises, stretches }
 }
 
 // The steps up and down in power, in order. The last is at forever.

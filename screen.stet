@@ -9,6 +9,12 @@ import ./device { Device }
 // A reading that's more standard deviations than this from the model isn't put down to noise.
 pub const usual_deviations = 3.0
 
+// What became of a reading.
+pub type Verdict =
+  | counted
+  | set_aside  // It was too cold to believe, and changed no temperature, cooling rate or answer.
+  | backed_up  // It was wild, but counted because an earlier one backed it up.
+
 // A wild cold reading, and how far the model was still above it afterward.
 data Outlier { rise: F64, shortfall: F64 }
 

@@ -1,7 +1,7 @@
 // What one cold reading can do, when readings are only occasional.
 
 import random
-import ../burst { Device, Doubts, Tracker, forever }
+import ../burst { Device, Doubts, Tracker, Verdict, forever }
 import ../reference { Plant }
 import ../samples { block, motor }
 
@@ -39,7 +39,7 @@ fn settled_rig() -> Rig {
 
 fn Rig.expect_set_aside(edit self, part: Str, degrees: F64) {
   before = copy @tracker
-  @tracker.report_temperature(part, degrees)
+  expect @tracker.report_temperature(part, degrees) == :set_aside
   expect @tracker.cooling_rate() == before.cooling_rate()
   expect @tracker.highest_power(forever) == before.highest_power(forever)
   for each in motor().parts {
@@ -60,6 +60,24 @@ test "a reading that's only a little cold is believed at once" {
   rig.run(50.0, 8h)
   rig.tracker.report_temperature("housing", 62.0)
   expect rig.tracker.temperature("housing").is_near(62.0, 0.1)
+}
+
+test "the caller is told what became of each reading" {
+  var rig = settled_rig()
+  readings: List<(F64, Verdict)> = [
+    (64.0, :counted),
+    (40.0, :set_aside),
+    (40.0, :backed_up),
+    (65.0, :counted),
+    (200.0, :counted),
+  ]
+
+  for (degrees, verdict) in readings {
+    rig.run(50.0, 1m)
+    before = rig.tracker.temperature("housing")
+    expect rig.tracker.report_temperature("housing", degrees) == verdict
+    expect (rig.tracker.temperature("housing") == before) == (verdict == :set_aside)
+  }
 }
 
 test "a reading is wild beyond three deviations of the sensor and the model together" {
