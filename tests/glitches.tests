@@ -216,6 +216,37 @@ test "a hot glitch opens no door for a cold one" {
   rig.expect_set_aside("housing", cold)
 }
 
+// Runs at 50 W, with a true reading each minute.
+fn Rig.run_and_read(edit self, minutes: Int) {
+  for _ in 0..minutes {
+    @run(50.0, 1m)
+    @read_truly()
+  }
+}
+
+fn Rig.read_housing_each_second(edit self, readings: [F64]) {
+  for degrees in readings {
+    @run(50.0, 1s)
+    @tracker.report_temperature("housing", degrees)
+  }
+}
+
+test "taking back a hot glitch doesn't make a cold one believed" {
+  var rig = Rig()
+  rig.run_and_read(minutes: 120)
+  rig.read_housing_each_second([85.0, 45.0, 45.0])
+  expect rig.tracker.temperature("winding").is_near(100.0, 1.0)
+}
+
+test "cold glitches do no more harm after a hot one than they would alone" (seed: u64) {
+  var rng = random.new(seed), alone = settled_rig()
+  var after_hot = copy alone
+  (hot, cold) = (70.0 + 100.0 * rng.float(), 25.0 + 30.0 * rng.float())
+  alone.read_housing_each_second([cold, cold])
+  after_hot.read_housing_each_second([hot, cold, cold])
+  expect after_hot.winding_error() > alone.winding_error() - 1.0
+}
+
 // This looks at the harm, and knows nothing of which readings count as wild.
 test "after true readings, no one reading leaves the winding much cooler than it is" (seed: u64) {
   var rng = random.new(seed), rig = Rig()
