@@ -37,15 +37,16 @@ fn settled_rig() -> Rig {
   rig
 }
 
+fn answers(tracker: Tracker) -> List<F64> {
+  [tracker.cooling_rate(), tracker.highest_power(10s), tracker.highest_power(forever)]
+    + motor().parts.map(part => tracker.temperature(part.name))
+    + motor().parts.map(part => tracker.uncertainty(part.name))
+}
+
 fn Rig.expect_set_aside(edit self, part: Str, degrees: F64) {
-  before = copy @tracker
+  before = answers(@tracker)
   expect @tracker.report_temperature(part, degrees) == :set_aside
-  expect @tracker.cooling_rate() == before.cooling_rate()
-  expect @tracker.highest_power(forever) == before.highest_power(forever)
-  for each in motor().parts {
-    expect @tracker.temperature(each.name) == before.temperature(each.name)
-    expect @tracker.uncertainty(each.name) == before.uncertainty(each.name)
-  }
+  expect answers(@tracker) == before
 }
 
 test "one wild cold reading changes nothing, however long the sensor was quiet" {
@@ -261,4 +262,35 @@ test "after true readings, no one reading leaves the winding much cooler than it
   degrees = 25.0 + rig.plant.rises[sensor] - F64(200.0).pow(rng.float())
   rig.tracker.report_temperature(motor().parts[sensor].name, degrees)
   expect rig.winding_error() > -5.0
+}
+
+test "an unplugged sensor is set aside for as long as it's unplugged" {
+  var rig = Rig()
+  rig.run_and_read(minutes: 60)
+  var unread = copy rig
+  degrees = each(-127.0, 0.0)
+  for _ in 0..60 {
+    rig.run(50.0, 1m)
+    unread.run(50.0, 1m)
+    expect rig.tracker.report_temperature("housing", degrees) == :set_aside
+  }
+
+  expect answers(rig.tracker) == answers(unread.tracker)
+}
+
+test "an impossible reading neither backs up a wild one nor cancels it" {
+  var rig = Rig()
+  rig.run_and_read(minutes: 60)
+  verdicts = [-127.0, 26.0, -127.0, 26.0, 65.0].map(degrees => {
+    rig.run(50.0, 1m)
+    rig.tracker.report_temperature("housing", degrees)
+  })
+
+  expect verdicts == [:set_aside, :set_aside, :set_aside, :backed_up, :counted]
+}
+
+test "a sensor that's unplugged just after a hot reading doesn't take it back" {
+  var rig = Rig()
+  rig.tracker.report_temperature("housing", 65.0)
+  for _ in 0..3 { rig.expect_set_aside("housing", each(-127.0, 0.0, 15.0)) }
 }
