@@ -294,3 +294,36 @@ test "a sensor that's unplugged just after a hot reading doesn't take it back" {
   rig.tracker.report_temperature("housing", 65.0)
   for _ in 0..3 { rig.expect_set_aside("housing", each(-127.0, 0.0, 15.0)) }
 }
+
+// Twins get the same day, with true readings and glitches, but one has a bad wire as well. They're
+// compared all day, so a bad reading mustn't change what's made of a later one either.
+test "readings that are colder than anything around leave no trace" (seed: u64) {
+  var rng = random.new(seed)
+  doubts = Doubts { start_temperature: F64(rng.below(2)) * 10.0, model: 2.0 * rng.float() }
+  device = Device { ..motor(), doubts }
+  var real = Tracker(device), sound = Tracker(device), loose = Tracker(device)
+  for _ in 0..12 {
+    for _ in 0..rng.below(4) {
+      error = 0.1 + 2.0 * rng.float()
+
+      // The guess at the start may be too warm, and then a reading that's as much colder isn't
+      // wild.
+      coldest = 25.0 - 3.0 * (error.hypot(doubts.model) + doubts.start_temperature)
+      degrees = coldest - 0.01 * F64(10_000.0).pow(rng.float())
+      name = device.parts[rng.below(3)].name
+      expect loose.report_temperature(name, degrees, error) == :set_aside
+    }
+
+    if rng.chance(0.5) {
+      (watts, until) = (60.0 * rng.float(), real.now + Int(F64(3000.0).pow(rng.float())) * 1s)
+      real.report_power(watts, until)
+      sound.report_power(watts, until)
+      loose.report_power(watts, until)
+    }
+
+    name = device.parts[rng.below(3)].name
+    degrees = if rng.chance(0.5) { real.temperature(name) } else { 25.0 + 100.0 * rng.float() }
+    expect loose.report_temperature(name, degrees) == sound.report_temperature(name, degrees)
+    expect answers(loose) == answers(sound)
+  }
+}
