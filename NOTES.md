@@ -18,13 +18,14 @@
 6. A hot reading is never ignored, and one wild cold reading can't talk the model out of what it's sure of. It changes no temperature, cooling rate or answer, however long ago the last reading was.
    - The model is *sure of* the cooling rate as closely as readings have ever pinned it down, and that no cooling takes a part below both the surroundings and the other parts. It isn't sure of heat that rests only on the guess at the start or on one surprisingly hot reading, until the same part is read again or the heat has had time to fade.
    - A reading is *wild* if it's more than three standard deviations colder than that allows, counting the sensor's error and `Doubts.model`. For the tests' motor, settled at 50 W, that's about 4 degrees.
-7. A reading that's reported as set aside has changed no temperature, cooling rate or answer.
+7. Impossible readings, however many, change no temperature, cooling rate or answer. A wild reading is *impossible* if it's also more than three standard deviations colder than the surroundings and than every part, counted in the same way. It's always set aside, and neither backs up nor cancels another.
+8. A reading that's reported as set aside has changed no temperature, cooling rate or answer.
 
 ## Other rules
 - A reading that's hotter than the model never lowers a part's temperature or raises the cooling rate.
 - A reading that's more than three standard deviations too hot is taken to hold for the hidden parts too, and reopens the question of the cooling rate. One that's as much too cold, if it counts at all, counts for less the further off it is. So worse cooling is learned sooner than better cooling.
 - Only a part's own sensor can take back what it read. A usual reading of another part takes that heat back from its own part and those beyond it, and in proportion from those in between.
-- A second wild cold reading of the same part backs up the first, and then the milder of the two counts. A usual reading of that part in between cancels the first, unless the part has cooled down to its surroundings and reads no further above them than the first did.
+- Unless one is impossible, a second wild cold reading of the same part backs up the first, and then the milder of the two counts. A usual reading of that part in between cancels the first, unless the part has cooled down to its surroundings and reads no further above them than the first did.
 - The cooling rate is learned only from heat that the reported power, or a fall in the ambient temperature, accounts for. So a device that starts warm and just cools down teaches nothing. Nor does one whose last part is within three times `Doubts.model` of its surroundings.
 - A reading raises the cooling rate only as far as its part is colder than the reported power alone would make it. So taking back a hot glitch, a warm guess or unreported heat never passes for better cooling, and much better cooling takes a few readings to learn.
 - With no readings, the cooling rate stays as it was learned, but the model's confidence in it fades over about 50 of the device's longest time constants. That lets later readings move it further, but doesn't change which are wild.

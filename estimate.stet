@@ -7,7 +7,7 @@ import ./baseline { Baseline, nudge }
 import ./chain { Chain }
 import ./device { Device }
 import ./jump { Jumps }
-import ./screen { Screen, Verdict, usual_deviations }
+import ./screen { Screen, Verdict, is_impossible, usual_deviations }
 import ./spread { Spread }
 
 // With no readings, what was learned about the cooling fades over this many time constants.
@@ -98,18 +98,31 @@ pub fn Estimate.correct(edit self, device: Device, part: Size, rise: F64, error:
     identical(self, Estimate { ..old self, screen: @screen, floors: @floors })
   }
 
-  // Even a reading that's too cold to believe says that its part is no colder.
-  @floors[part] = rise - usual_deviations * error
+  // An impossible one isn't even noted, so it can't change what's made of any other.
+  claim if is_wild and is_impossible(device, old @rises, rise, error) {
+    result is :set_aside and identical(self, old self)
+  }
 
   tolerance = @tolerance(device, part, error)
   shortfall = @rises[part] - rise
+  floor = rise - usual_deviations * error
   if shortfall > tolerance {
-    backed = @screen.backed_shortfall(part, shortfall, tolerance)
-    if backed is some(degrees) { @weigh_reading(device, part, @rises[part] - degrees, error) }
+    if is_impossible(device, @rises, rise, error) { return :set_aside }
+
+    backed = @screen.backed_shortfall(part, shortfall, tolerance) else {
+      // Even a reading that's too cold to believe says that its part is no colder.
+      @floors[part] = max(@floors[part], floor)
+      @screen.note_wild_reading(part, rise, shortfall)
+      return :set_aside
+    }
+
+    @floors[part] = floor
+    @weigh_reading(device, part, @rises[part] - backed, error)
     @screen.note_wild_reading(part, rise, @rises[part] - rise)
-    return if backed is none { :set_aside } else { :backed_up }
+    return :backed_up
   }
 
+  @floors[part] = floor
   @weigh_reading(device, part, rise, error)
   @screen.note_usual_reading(part, rise, tolerance)
   :counted
@@ -117,7 +130,7 @@ pub fn Estimate.correct(edit self, device: Device, part: Size, rise: F64, error:
 
 // How far under the model a reading may be without being wild. It's free to take a jump back.
 fn Estimate.tolerance(self, device: Device, part: Size, error: F64) -> F64 {
-  @screen.tolerance(device, @rises, part, error) + @jumps.rise_of(part)
+  @screen.tolerance(device, @rises, part, @jumps.rise_of(part), error)
 }
 
 // A reading that's too far off to be noise means that either the model or the sensor is wrong. We

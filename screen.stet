@@ -3,6 +3,7 @@
 // The filter's confidence in the cooling rate fades between readings, so that it can follow a fan
 // that stops. After a quiet hour it would follow a loose wire just as readily. So a cold reading is
 // judged here, by a confidence that doesn't fade, and a wild one waits for another to back it up.
+// One that no cooling could explain is impossible, and nothing backs it up.
 
 import ./device { Device }
 
@@ -32,16 +33,31 @@ pub fn Screen.new(device: Device) -> Screen {
   }
 }
 
-// How far under the model a reading may be without being wild.
-pub fn Screen.tolerance(self, device: Device, rises: [F64], part: Size, error: F64) -> F64 {
-  noise = usual_deviations * error.hypot(device.doubts.model)
-
-  // Every part rides on the last one's rise, which is what the cooling sets. But no cooling takes a
-  // part below both the surroundings and all of the other parts.
+// How far under the model a reading may be without being wild. It's free to take back the part's
+// `unsure` degrees.
+pub fn Screen.tolerance(
+  self,
+  device: Device,
+  rises: [F64],
+  part: Size,
+  unsure: F64,
+  error: F64,
+) -> F64 {
+  // Every part rides on the last one's rise, which is what the cooling sets.
   from_cooling = usual_deviations * @least_cooling_doubt * rises[rises.size - 1].abs()
-  coldest = min(rises.min() else 0.0, 0.0)
-  noise.hypot(min(from_cooling, rises[part] - coldest)) + @unconfirmed_degrees
+  room_to_cool = max(rises[part] - unsure - coldest(rises), 0.0)
+  noise(device, error).hypot(min(from_cooling, room_to_cool)) + @unconfirmed_degrees + unsure
 }
+
+// Whether a wild reading is too cold for any cooling to explain.
+pub fn is_impossible(device: Device, rises: [F64], rise: F64, error: F64) -> Bool {
+  rise < coldest(rises) - noise(device, error)
+}
+
+// No cooling takes a part below both the surroundings and all of the other parts.
+fn coldest(rises: [F64]) -> F64 { min(rises.min() else 0.0, 0.0) }
+
+fn noise(device: Device, error: F64) -> F64 { usual_deviations * error.hypot(device.doubts.model) }
 
 // How much of a wild reading's shortfall an earlier one backs up, if one does.
 pub fn Screen.backed_shortfall(self, part: Size, shortfall: F64, tolerance: F64) -> F64? {

@@ -144,7 +144,7 @@ test "a true reading under a lighter load clears a glitch that was warmer than i
 }
 
 test "two wild readings in a row count for less the further off they are" {
-  drops = [55.0, 25.0, -127.0].map(degrees => {
+  drops = [55.0, 40.0, 25.0].map(degrees => {
     var rig = settled_rig()
     for _ in 0..2 { rig.tracker.report_temperature("housing", degrees) }
     -rig.winding_error()
@@ -156,7 +156,7 @@ test "two wild readings in a row count for less the further off they are" {
 test "two cold readings count only as far as the milder one" {
   var rig = settled_rig()
   rig.run(50.0, 8h)
-  (first, second) = each((58.0, 0.0), (0.0, 58.0))
+  (first, second) = each((58.0, 25.0), (25.0, 58.0))
   rig.expect_set_aside("housing", first)
   rig.tracker.report_temperature("housing", second)
   expect rig.tracker.temperature("housing").is_near(58.0, 0.1)
@@ -287,6 +287,19 @@ test "an impossible reading neither backs up a wild one nor cancels it" {
   })
 
   expect verdicts == [:set_aside, :set_aside, :set_aside, :backed_up, :counted]
+}
+
+test "a wild reading is impossible beyond three deviations under the room and every part" {
+  (error, model) = each((3.0, 4.0), (4.0, 3.0))
+  var device = Device { ..motor(), doubts: Doubts { start_temperature: 0.0, model, cooling: 0.0 } }
+  (winding, coldest) = each((60.0, 25.0), (5.0, 5.0))
+  for edit part in device.parts { part.start_temperature = 60.0 }
+  device.parts[0].start_temperature = winding
+  var tracker = Tracker(device)
+  under = each(14.9, 15.1)
+  expect tracker.report_temperature("housing", coldest - under, error) == :set_aside
+  expect tracker.report_temperature("housing", coldest - under, error)
+    == if under > 15.0 { :set_aside } else { :backed_up }
 }
 
 test "a sensor that's unplugged just after a hot reading doesn't take it back" {

@@ -73,6 +73,15 @@ test "a reading that was set aside stands when the room changes, but not once ti
   expect tracker.temperature("winding").is_near(if is_later { 80.0 } else { 88.5 }, 0.2)
 }
 
+test "a reading that was set aside doesn't undo an earlier one of its part" {
+  var tracker = settled_motor()
+  tracker.report_power(50.0, until: 16h)
+  tracker.report_temperature("winding", 100.0, error: 3.0)
+  expect tracker.report_temperature("winding", each(-127.0, 30.0)) == :set_aside
+  for _ in 0..4 { tracker.report_temperature("housing", 45.0) }
+  expect tracker.temperature("winding").is_near(91.0, 1e-9)
+}
+
 test "a hot glitch is taken back by its own sensor, even after another has been read" {
   var tracker = settled_motor()
   (glitched, other) = each(("winding", "housing"), ("housing", "winding"), ("stator", "housing"))
