@@ -211,3 +211,23 @@ test "a room that has just warmed up isn't taken for good cooling" {
   rig.read("housing", off_by: 10.0)
   expect rig.highest_rating(40.0, gap: 5m).is_near(43.75, 0.1)
 }
+
+fn Rig.run_and_read(edit self, watts: F64, minutes: Int, off_by: F64 = 0.0) {
+  for _ in 0..minutes {
+    @run(watts, 1m)
+    @read("housing", off_by)
+  }
+}
+
+test "a night with a sensor that reads a degree low raises the rating by a tenth at most" {
+  var rig = Rig(motor())
+  rig.run_and_read(5.0, minutes: 8 * 60, off_by: -1.0)
+  expect rig.tracker.cooling_rate() <= 1.375 and rig.rating() <= 61.9
+}
+
+test "one wrong first reading raises the rating by a tenth at most" {
+  var rig = Rig(motor())
+  rig.run(50.0, 8h)
+  expect rig.tracker.report_temperature("housing", 30.0) == :counted
+  expect rig.rating() <= 61.9
+}
