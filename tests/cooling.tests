@@ -231,3 +231,18 @@ test "one wrong first reading raises the rating by a tenth at most" {
   expect rig.tracker.report_temperature("housing", 30.0) == :counted
   expect rig.rating() <= 61.9
 }
+
+// This looks at the harm: what the real device is offered for ever, on a sensor's word alone.
+test "whatever the sensors say, the cooling is at most a tenth better than described" (seed: u64) {
+  var rng = random.new(seed)
+  device = random_chain(edit rng, rng.between(1, 5))
+  var rig = Rig(device)
+  for _ in 0..30 {
+    rig.run(60.0 * rng.float(), any_gap(edit rng))
+    rig.read(any_part(edit rng, device), off_by: F64(100.0).pow(rng.float()) * (rng.float() - 0.8))
+    expect rig.tracker.cooling_rate() <= rig.real.cooling_rate() * 1.1
+  }
+
+  rig.run(0.0, 1000h)
+  expect rig.rating() <= rig.real.highest_power(forever) * 1.100001
+}
