@@ -4,8 +4,6 @@
 - **May a later burst be granted while a part is too hot now?** We say yes. A burst is judged from its own start onward, for all time, since it can't change what comes before. So a device that's over its limit is refused now, but can book a time when it will have cooled.
 - **Does "slow" mean that a reading arrives late?** We take it to mean that readings are rare. A reading counts as taken at the time of the latest power report.
 - **What if a correction makes a granted burst unsafe?** The grant stays, since only its owner may finish or cancel it. The package says that a part will overheat, and grants nothing that would come before that.
-- **Should a cold reading count before the cooling rate has ever been learned?** We say yes, unless it's colder than the surroundings. Until a warm part has been read, the cooling rate is only the data sheet's, so the first reading may move it a long way, even if it's wrong. `Doubts.cooling` limits that. If the tests' motor first reads 30 C when it's at 65, its continuous rating goes from 56 W to 93 W. The alternative is to wait for a second reading before any large improvement.
-- **How far should a sensor that reads low be believed?** We believe it, since it looks just like better cooling. For the same motor, one reading that's 4 degrees low after a long gap gives 62 W. A sensor that's always 1 degree low gives 75 W after a night at 5 W, and two readings from one that has come loose give 95 W. The alternative is never to rate a device above its data sheet, or only by a small factor. Today `max_cooling_factor` limits better and worse cooling alike.
 - **What should a first reading say about the hidden parts?** We take them to be as much warmer as the part that was read. If the program restarts while the motor runs at 50 W, and reads only the housing, it puts the winding at 65 C and not 100, and offers 328 W for 10 s where 201 W fits. The alternative is to assume that the heat came from steady running, which would offer too little to a device that was warmed from outside.
 - **Should a grant's id be tied to its tracker?** It isn't, so one motor's id cancels another motor's grant with the same number, and no call fails. Telling trackers apart would take a name from the caller or a source of random numbers.
 
@@ -20,8 +18,11 @@
    - A reading is *wild* if it's more than three standard deviations colder than that allows, counting the sensor's error and `Doubts.model`. For the tests' motor, settled at 50 W, that's about 4 degrees.
 7. Impossible readings, however many, change no temperature, cooling rate or answer. A wild reading is *impossible* if it's also more than three standard deviations colder than the surroundings and than every part, counted in the same way. It's always set aside, and neither backs up nor cancels another.
 8. A reading that's reported as set aside has changed no temperature, cooling rate or answer.
+9. Whatever the sensors say, the cooling rate is never above the described one times `Doubts.max_cooling_improvement`.
 
 ## Other rules
+- `max_cooling_improvement` is 1.1 by default, and is a finite number of at least 1. If `max_cooling_factor` is tighter, that holds instead. Readings still correct the temperatures when the rate is at its ceiling.
+- A cold reading counts before the cooling rate has ever been learned, unless it's colder than the surroundings by enough to be wild. Until a warm part has been read, the rate is only the data sheet's, so the first reading may take it to its ceiling.
 - A reading that's hotter than the model never lowers a part's temperature or raises the cooling rate.
 - A reading that's more than three standard deviations too hot is taken to hold for the hidden parts too, and reopens the question of the cooling rate. One that's as much too cold, if it counts at all, counts for less the further off it is. So worse cooling is learned sooner than better cooling.
 - Only a part's own sensor can take back what it read. A usual reading of another part takes that heat back from its own part and those beyond it, and in proportion from those in between.

@@ -41,11 +41,15 @@ pub data Overheat { part: Text, time: Duration }
 pub type Tracker { device: Device, estimate: Estimate, ledger: Ledger, pub readonly now: Duration }
   claim @now <= problem.last_time
 
+  // Whatever the sensors say, the cooling rate is never above what the description allows.
+  claim @device.allows_cooling(@estimate.cooling_rate)
+
   // Nothing else adds, changes or drops a grant, even once its time has passed.
   claim every pub method except [request, finish, cancel] { identical(@ledger, old @ledger) }
 
-  // The parts and their limits stay as they were described, whatever the room does.
+  // The parts, their limits and the doubts stay as they were described, whatever the room does.
   claim every pub method { identical(@device.parts, old @device.parts) }
+  claim every pub method { identical(@device.doubts, old @device.doubts) }
 
   // Each setting has one call that changes it, and so does the clock.
   claim every pub method except [set_ambient] { identical(@device.ambient, old @device.ambient) }
@@ -134,7 +138,7 @@ pub fn Tracker.uncertainty(self, part: Str) -> F64 fails Problem {
 }
 
 // The model's rate of cooling from the last part to the surroundings, in W/K.
-pub fn Tracker.cooling_rate(self) -> F64 { @device.cooling_rate(@estimate.log_cooling) }
+pub fn Tracker.cooling_rate(self) -> F64 { @estimate.cooling_rate }
 
 // A part's temperature at a later time, given the idle power and the granted bursts.
 pub fn Tracker.predict(self, part: Str, time: Duration) -> F64 fails Problem {

@@ -37,6 +37,10 @@ pub fn Chain.new(capacities: [F64], resistances: [F64]) -> Chain {
   Chain { capacities, resistances, modes }
 }
 
+pub spec fn Chain.cools_at(self, cooling_rate: F64) -> Bool {
+  identical(@resistances.last(), some(1.0 / cooling_rate))
+}
+
 pub fn Chain.levels_of(self, rises: [F64]) -> List<F64> {
   heat = List.filled_by(rises.size, store => @capacities[store] * rises[store])
   @modes.map(mode => math.dot(mode.shape, heat))

@@ -25,6 +25,9 @@ pub data Doubts {
   cooling: F64 = 0.5,  // as a fraction of the cooling rate, where 0 keeps it fixed
   // The cooling rate stays within this factor of the described one.
   max_cooling_factor: F64 = 20.0,
+  // Nor is it ever more than this many times the described one. A sensor that reads low looks just
+  // like better cooling, so this is how far one can get the device overrated.
+  max_cooling_improvement: F64 = 1.1,
 }
 
 pub data Device {
@@ -49,7 +52,8 @@ internal fn Device.check(self) {
   @doubts.check()
   furthest = @doubts.max_cooling_factor.ln()
   for log_cooling in [-furthest, 0.0, furthest] {
-    if not @chain(log_cooling).is_accurate() { fail Problem.sizes_too_far_apart }
+    cooling_rate = @described_cooling_rate() * log_cooling.exp()
+    if not @chain(cooling_rate).is_accurate() { fail Problem.sizes_too_far_apart }
   }
 }
 
@@ -58,23 +62,34 @@ fn Doubts.check(self) {
   check_range(@model, 0.0, max_temperature, "doubt about the model")
   check_range(@cooling, 0.0, max_cooling_doubt, "doubt about the cooling")
   check_range(@max_cooling_factor, 1.0, 1e30, "max_cooling_factor")
+  check_range(@max_cooling_improvement, 1.0, F64.max_value(), "max_cooling_improvement")
 }
 
 internal fn Device.find(self, name: Str) -> Size {
   @parts.find_where(part => part.name == name) else fail Problem.unknown_part(name)
 }
 
-// The last part's cooling rate in W/K, if that's e^log_cooling times what was described.
+// From the last part to the surroundings, in W/K.
+internal fn Device.described_cooling_rate(self) -> F64 { 1.0 / @parts[@parts.size - 1].resistance }
+
+// The cooling rate that's e^log_cooling times the described one. Rounding can't take it over the
+// ceiling.
 internal fn Device.cooling_rate(self, log_cooling: F64) -> F64 {
-  log_cooling.exp() / @parts[@parts.size - 1].resistance
+  described = @described_cooling_rate()
+  min(described * log_cooling.exp(), described * @doubts.max_cooling_improvement)
+}
+
+internal spec fn Device.allows_cooling(self, cooling_rate: F64) -> Bool {
+  @parts.last() is some(last)
+    and not (cooling_rate > 1.0 / last.resistance * @doubts.max_cooling_improvement)
 }
 
 internal fn Device.resistance_between(self, one: Size, other: Size) -> F64 {
   @parts[min(one, other)..max(one, other)].sum(part => part.resistance)
 }
 
-internal fn Device.chain(self, log_cooling: F64) -> Chain {
+internal fn Device.chain(self, cooling_rate: F64) -> Chain {
   var resistances = @parts.map(part => part.resistance)
-  resistances[@parts.size - 1] = 1.0 / @cooling_rate(log_cooling)
+  resistances[@parts.size - 1] = 1.0 / cooling_rate
   Chain(@parts.map(part => part.capacity), resistances)
 }

@@ -17,7 +17,8 @@ const no_floor = -F64.infinity()
 
 pub type Estimate {
   pub readonly rises: List<F64>,
-  pub readonly log_cooling: F64,
+  pub readonly cooling_rate: F64,  // W/K
+  log_cooling: F64,
   spread: Spread,
   baseline: Baseline,
   floors: List<F64>,  // the least rise that each part's sensor allows, if it was read just now
@@ -26,19 +27,22 @@ pub type Estimate {
   pub readonly chain: Chain,  // with the estimated cooling
   nudged_chain: Chain,
 }
+  claim @chain.cools_at(@cooling_rate)
 
 pub fn Estimate.new(device: Device) -> Estimate {
   rises = device.parts.map(part => (part.start_temperature else device.ambient) - device.ambient)
+  cooling_rate = device.cooling_rate(0.0)
   var estimate = Estimate {
     rises,
+    cooling_rate,
     log_cooling: 0.0,
     spread: Spread { ways: [] },
     baseline: Baseline(rises),
     floors: rises.map(_ => no_floor),
     jumps: Jumps(),
     screen: Screen(device),
-    chain: device.chain(0.0),
-    nudged_chain: device.chain(nudge),
+    chain: device.chain(cooling_rate),
+    nudged_chain: device.chain(cooling_rate * nudge.exp()),
   }
 
   estimate.doubt_all_parts(device.doubts.start_temperature)
@@ -91,6 +95,7 @@ pub fn Estimate.correct(edit self, device: Device, part: Size, rise: F64, error:
   spec is_wild = old @rises[part] - rise > (old self).tolerance(device, part, error)
 
   claim (result is :counted) == not is_wild
+  claim if device.allows_cooling(old @cooling_rate) { device.allows_cooling(@cooling_rate) }
 
   // A wild cold reading that nothing backs up is only noted.
   claim if is_wild and not (old @screen).has_outlier(part) { result is :set_aside }
@@ -197,11 +202,12 @@ fn Estimate.measure(edit self, device: Device, part: Size, surprise: F64, sensor
 
 fn Estimate.set_cooling(edit self, device: Device, wanted: F64) {
   furthest = device.doubts.max_cooling_factor.ln()
-  log_cooling = wanted.clamp(-furthest, furthest)
+  log_cooling = wanted.clamp(-furthest, min(furthest, device.doubts.max_cooling_improvement.ln()))
   @baseline.change_cooling(log_cooling - @log_cooling)
   @log_cooling = log_cooling
-  @chain = device.chain(@log_cooling)
-  @nudged_chain = device.chain(@log_cooling + nudge)
+  @cooling_rate = device.cooling_rate(@log_cooling)
+  @chain = device.chain(@cooling_rate)
+  @nudged_chain = device.chain(@cooling_rate * nudge.exp())
 }
 
 // The filter can reason that if one part is hotter than expected and another isn't, then heat must

@@ -1,7 +1,13 @@
 import ./samples { block, motor }
 
 fn forecast_of(device: Device, bursts: [Burst], now: Duration = 0s) -> Forecast {
-  Forecast(device, device.chain(0.0), device.parts.map(_ => 0.0), now, bursts)
+  Forecast(
+    device,
+    device.chain(device.described_cooling_rate()),
+    device.parts.map(_ => 0.0),
+    now,
+    bursts,
+  )
 }
 
 test "the power is the idle power and what's left of each burst" {

@@ -1,7 +1,7 @@
 // Devices and helpers that several test files use.
 
 import random
-import ./burst { Answer, Device, GrantId, Part }
+import ./burst { Answer, Device, Doubts, GrantId, Part }
 
 // A single store, whose answers can be worked out by hand. Its time constant is 100 s, and it can
 // give off 40 W for ever.
@@ -21,6 +21,12 @@ pub fn motor() -> Device {
     ],
     ambient: 25.0,
   }
+}
+
+// Lets the cooling be found far better than described, so that the default ceiling neither stops a
+// test from learning it nor hides a rate that runs high.
+pub fn uncapped(take device: Device) -> Device {
+  Device { ..device, doubts: Doubts { ..device.doubts, max_cooling_improvement: 20.0 } }
 }
 
 // Something like a motor, with limits that are out of the way. Its last part rises by at least half

@@ -2,7 +2,7 @@
 
 import random
 import ../burst { Device, Doubts, Tracker, forever }
-import ../samples { motor, random_chain }
+import ../samples { motor, random_chain, uncapped }
 
 // `real` stands in for the hardware. It's never corrected, so it only follows the physics.
 type Rig { real: Tracker, tracker: Tracker }
@@ -22,7 +22,7 @@ fn Rig.read(edit self, part: Str, off_by: F64 = 0.0) {
 fn Rig.rating(self) -> F64 { @tracker.highest_power(forever) }
 
 fn settled_motor() -> Rig {
-  var rig = Rig(motor())
+  var rig = Rig(uncapped(motor()))
   for _ in 0..40 {
     rig.run(50.0, 10m)
     rig.read("housing")
@@ -32,7 +32,7 @@ fn settled_motor() -> Rig {
 }
 
 fn motor_at_its_limits() -> Device {
-  var device = motor()
+  var device = uncapped(motor())
   for edit part in device.parts { part.start_temperature = part.limit }
   device
 }
@@ -179,7 +179,7 @@ test "noise that reopens the cooling rate doesn't let it run high" {
 fn expect_cooling_no_better_than_it_is(seed: u64) {
   var rng = random.new(seed)
   device = random_chain(edit rng, rng.between(1, 5))
-  var guess = copy device, real = copy device
+  var guess = uncapped(device), real = copy device
   for edit part in guess.parts { part.start_temperature = 25.0 + F64(rng.below(2)) * 80.0 }
   real.parts[real.parts.size - 1].resistance *= F64(0.5).pow(rng.float())
   var rig = Rig { real: Tracker(real), tracker: Tracker(guess) }
@@ -230,6 +230,39 @@ test "one wrong first reading raises the rating by a tenth at most" {
   rig.run(50.0, 8h)
   expect rig.tracker.report_temperature("housing", 30.0) == :counted
   expect rig.rating() <= 61.9
+}
+
+fn motor_with(doubts: Doubts) -> Device { Device { ..motor(), doubts } }
+
+test "with a factor of 1, a low sensor never raises the rating" {
+  var rig = Rig(motor_with(Doubts { max_cooling_improvement: 1.0 }))
+  rig.run_and_read(5.0, minutes: 8 * 60, off_by: -1.0)
+  expect rig.tracker.cooling_rate() <= 1.25 and rig.rating() <= 56.25
+}
+
+// Two hours of true readings, from a motor whose housing has another resistance than described.
+fn misdescribed_motor(resistance: F64, watts: F64, doubts: Doubts = Doubts {}) -> Tracker {
+  var real = motor()
+  real.parts[2].resistance = resistance
+  var rig = Rig { real: Tracker(real), tracker: Tracker(motor_with(doubts)) }
+  rig.run_and_read(watts, minutes: 120)
+  rig.tracker
+}
+
+test "readings still correct the temperatures when the cooling rate is at its ceiling" {
+  tracker = misdescribed_motor(0.4, 50.0)
+  expect tracker.cooling_rate() == 1.375 and 79.0 <= tracker.temperature("winding") <= 85.0
+}
+
+test "better cooling is learned as far as the tighter of the two factors allows" {
+  (max_cooling_improvement, max_cooling_factor, rate) =
+    each((3.0, 20.0, 2.5), (1e300, 20.0, 2.5), (3.0, 1.6, 2.0), (1.6, 3.0, 2.0))
+  tracker = misdescribed_motor(0.4, 50.0, Doubts { max_cooling_improvement, max_cooling_factor })
+  expect tracker.cooling_rate().is_near(rate, 0.02 * rate)
+}
+
+test "the ceiling doesn't stop worse cooling from being learned" {
+  expect misdescribed_motor(1.6, 25.0).cooling_rate().is_near(0.625, 0.02 * 0.625)
 }
 
 // This looks at the harm: what the real device is offered for ever, on a sensor's word alone.

@@ -3,14 +3,14 @@
 import random
 import ../burst { Device, Doubts, Tracker, Verdict, forever }
 import ../reference { Plant }
-import ../samples { block, motor }
+import ../samples { block, motor, uncapped }
 
 // A real motor, and a tracker that's told its power.
 type Rig { plant: Plant, tracker: Tracker }
 
-fn Rig.new() -> Rig {
+fn Rig.new(device: Device = motor()) -> Rig {
   plant = Plant { capacities: [40.0, 200.0, 400.0], resistances: [0.5, 0.2, 0.8], rises: [0.0; 3] }
-  Rig { plant, tracker: Tracker(motor()) }
+  Rig { plant, tracker: Tracker(device) }
 }
 
 fn Rig.run(edit self, watts: F64, duration: Duration, reports: Int = 1) {
@@ -28,7 +28,7 @@ fn Rig.winding_error(self) -> F64 { @tracker.temperature("winding") - 25.0 - @pl
 
 // The housing is at 65 degrees and the winding at 100, and the continuous rating is 56 W.
 fn settled_rig() -> Rig {
-  var rig = Rig()
+  var rig = Rig(uncapped(motor()))
   for _ in 0..40 {
     rig.run(50.0, 10m)
     rig.read_truly()
@@ -250,7 +250,7 @@ test "cold glitches do no more harm after a hot one than they would alone" (seed
 
 // This looks at the harm, and knows nothing of which readings count as wild.
 test "after true readings, no one reading leaves the winding much cooler than it is" (seed: u64) {
-  var rng = random.new(seed), rig = Rig()
+  var rng = random.new(seed), rig = Rig(uncapped(motor()))
   rig.plant.resistances[2] = 0.5 + 0.5 * rng.float()
   sensor = rng.below(3)
   for _ in 0..12 {

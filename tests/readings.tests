@@ -1,7 +1,7 @@
 import random
 import ../burst { Device, Doubts, Tracker, forever }
 import ../reference { Plant }
-import ../samples { block, motor }
+import ../samples { block, motor, uncapped }
 
 // A real motor, whose cooling and start may differ from the description, and a tracker that only
 // sees its power and one noisy sensor.
@@ -14,7 +14,7 @@ fn Rig.new(seed: u64, cooling_rate: F64, start_rise: F64 = 0.0) -> Rig {
     rises: List.filled(3, start_rise),
   }
 
-  Rig { plant, tracker: Tracker(motor()), rng: random.new(seed) }
+  Rig { plant, tracker: Tracker(uncapped(motor())), rng: random.new(seed) }
 }
 
 // Runs at random powers, and reads the sensor every 30 seconds.
@@ -146,7 +146,7 @@ type Report = power(u16, u16) | absurd_power | reading(u8, Percent) | long_wait
 test "whatever came before, a part is never left much cooler than it just read" (
   reports: List<Report>,
 ) {
-  var tracker = Tracker(motor())
+  var tracker = Tracker(uncapped(motor()))
   for report in reports {
     match report {
       :power(watts, ms) => tracker.report_power(F64(watts), until: tracker.now + Int(ms) * 1ms)
@@ -219,7 +219,7 @@ test "a reading is weighed by its sensor's error, in any room" {
 
 test "the doubts that were given are the ones that count" {
   doubts = Doubts { start_temperature: 4.0, model: 3.0, cooling: 2.0, max_cooling_factor: 2.0 }
-  var tracker = Tracker(Device { ..block(), doubts })
+  var tracker = Tracker(uncapped(Device { ..block(), doubts }))
   expect tracker.uncertainty("block").is_near(5.0, 1e-9)
   (degrees, furthest) = each((21.0, 1.0), (95.0, 0.25))
   for hour in 1..=2 {
@@ -255,6 +255,8 @@ test "a bad reading or doubt is refused" {
     Doubts { model: bad },
     Doubts { cooling: bad },
     Doubts { max_cooling_factor: bad },
+    Doubts { max_cooling_improvement: bad },
+    Doubts { max_cooling_improvement: 0.9 },
   ] {
     expect Tracker(Device { ..block(), doubts }) fails :out_of_range(_)
   }

@@ -103,6 +103,7 @@ test "after any reports, with any doubts, questions are answered" (seed: u64) {
       start_temperature: F64(rng.below(2)) * power_of_ten(edit rng, -3.0, 4.0),
       model: F64(rng.below(2)) * power_of_ten(edit rng, -3.0, 4.0),
       cooling: F64(rng.below(2)) * power_of_ten(edit rng, -3.0, 1.0),
+      max_cooling_improvement: power_of_ten(edit rng, 0.0, 3.0),
     }
   }
 
