@@ -1,7 +1,8 @@
 // A program that starts while its device is already warm.
 
+import random
 import ../burst { Tracker }
-import ../samples { motor }
+import ../samples { motor, random_chain }
 
 fn temperatures(tracker: Tracker) -> List<F64> {
   motor().parts.map(part => tracker.temperature(part.name))
@@ -54,4 +55,25 @@ test "start temperatures that were given are believed" {
 
 test "a first reading that's cold holds for every part" {
   expect_near(restarted(15.0), [15.0, 15.0, 15.0], 1.0)
+}
+
+// This looks at the harm, and knows nothing of how the hidden heat is worked out.
+test "after a restart from steady running, one true reading finds the heat behind it" (seed: u64) {
+  var rng = random.new(seed)
+  device = random_chain(edit rng, rng.between(2, 5))
+  var real = Tracker(device)
+  real.report_power(80.0 * rng.float(), until: 100h)
+  var tracker = Tracker(device, now: real.now)
+  for _ in 0..rng.below(3) {
+    watts = 80.0 * rng.float()
+    real.report_power(watts, until: real.now + Int(F64(10_000.0).pow(rng.float())) * 1s)
+    tracker.report_power(watts, until: real.now)
+  }
+
+  sensor = rng.below(device.parts.size)
+  name = device.parts[sensor].name
+  tracker.report_temperature(name, real.temperature(name), error: 0.01)
+  for part in device.parts[..=sensor] {
+    expect tracker.temperature(part.name).is_near(real.temperature(part.name), 0.5)
+  }
 }
