@@ -4,7 +4,6 @@
 - **May a later burst be granted while a part is too hot now?** We say yes. A burst is judged from its own start onward, for all time, since it can't change what comes before. So a device that's over its limit is refused now, but can book a time when it will have cooled.
 - **Does "slow" mean that a reading arrives late?** We take it to mean that readings are rare. A reading counts as taken at the time of the latest power report.
 - **What if a correction makes a granted burst unsafe?** The grant stays, since only its owner may finish or cancel it. The package says that a part will overheat, and grants nothing that would come before that.
-- **What should a first reading say about the hidden parts?** We take them to be as much warmer as the part that was read. If the program restarts while the motor runs at 50 W, and reads only the housing, it puts the winding at 65 C and not 100, and offers 328 W for 10 s where 201 W fits. The alternative is to assume that the heat came from steady running, which would offer too little to a device that was warmed from outside.
 - **Should a grant's id be tied to its tracker?** It isn't, so one motor's id cancels another motor's grant with the same number, and no call fails. Telling trackers apart would take a name from the caller or a source of random numbers.
 
 ## What must always hold
@@ -14,7 +13,7 @@
 4. What I'm offered is granted if I ask for it, and I'm not offered noticeably less, or later, than would fit.
 5. A call that's refused changes nothing.
 6. A hot reading is never ignored, and one wild cold reading can't talk the model out of what it's sure of. It changes no temperature, cooling rate or answer, however long ago the last reading was.
-   - The model is *sure of* the cooling rate as closely as readings have ever pinned it down, and that no cooling takes a part below both the surroundings and the other parts. It isn't sure of heat that rests only on the guess at the start or on one surprisingly hot reading, until the same part is read again or the heat has had time to fade.
+   - The model is *sure of* the cooling rate as closely as readings have ever pinned it down, and that no cooling takes a part below both the surroundings and the other parts. It isn't sure of heat that rests only on the guess at the start, on one surprisingly hot reading or on a first reading that's put down to steady running, until a part that can judge it is read or the heat has had time to fade.
    - A reading is *wild* if it's more than three standard deviations colder than that allows, counting the sensor's error and `Doubts.model`. For the tests' motor, settled at 50 W, that's about 4 degrees.
 7. Impossible readings, however many, change no temperature, cooling rate or answer. A wild reading is *impossible* if it's also more than three standard deviations colder than the surroundings and than every part, counted in the same way. It's always set aside, and neither backs up nor cancels another.
 8. A reading that's reported as set aside has changed no temperature, cooling rate or answer.
@@ -23,6 +22,10 @@
 ## Other rules
 - `max_cooling_improvement` is 1.1 by default, and is a finite number of at least 1. If `max_cooling_factor` is tighter, that holds instead. Readings still correct the temperatures when the rate is at its ceiling.
 - A cold reading counts before the cooling rate has ever been learned, unless it's colder than the surroundings by enough to be wild. Until a warm part has been read, the rate is only the data sheet's, so the first reading may take it to its ceiling.
+- If no part was given a start temperature, the heat that the first reading finds is taken to have come from steady running, as far as it can have been there since the start. So each part nearer the power is as much hotter as steady running would make it, less what has spread since.
+  - Heat *can have been there* if it would remain of a start at which the part that was read was no hotter than its limit, or than the reading. The cooling rate takes its share of the blame as for any hot reading.
+  - The first reading is the first that counts, of any part. This adds nothing to the parts beyond it, or if it's colder than the model.
+  - The next reading of the same part can take all of that heat back. A hidden part's reading can take back what was assumed, until that part or one nearer the power has been read. Neither takes back more than it finds missing.
 - A reading that's hotter than the model never lowers a part's temperature or raises the cooling rate.
 - A reading that's more than three standard deviations too hot is taken to hold for the hidden parts too, and reopens the question of the cooling rate. One that's as much too cold, if it counts at all, counts for less the further off it is. So worse cooling is learned sooner than better cooling.
 - Only a part's own sensor can take back what it read. A usual reading of another part takes that heat back from its own part and those beyond it, and in proportion from those in between.

@@ -9,6 +9,7 @@ import ./device { Device }
 import ./jump { Jumps }
 import ./screen { Screen, Verdict, is_impossible, usual_deviations }
 import ./spread { Spread }
+import ./warm_start { WarmStart }
 
 // With no readings, what was learned about the cooling fades over this many time constants.
 const cooling_memory = 50.0
@@ -23,6 +24,7 @@ pub type Estimate {
   baseline: Baseline,
   floors: List<F64>,  // the least rise that each part's sensor allows, if it was read just now
   jumps: Jumps,
+  warm_start: WarmStart,
   screen: Screen,
   pub readonly chain: Chain,  // with the estimated cooling
   nudged_chain: Chain,
@@ -40,6 +42,7 @@ pub fn Estimate.new(device: Device) -> Estimate {
     baseline: Baseline(rises),
     floors: rises.map(_ => no_floor),
     jumps: Jumps(),
+    warm_start: WarmStart(device),
     screen: Screen(device),
     chain: device.chain(cooling_rate),
     nudged_chain: device.chain(cooling_rate * nudge.exp()),
@@ -53,7 +56,12 @@ pub fn Estimate.new(device: Device) -> Estimate {
 }
 
 pub fn Estimate.uncertainty(self, part: Size) -> F64 {
-  @spread.variance(part).sqrt().hypot(@jumps.rise_of(part) / usual_deviations)
+  @spread.variance(part).sqrt().hypot(@unsure_rise(part) / usual_deviations)
+}
+
+// How much of a part's rise rests on a single reading, and may be taken back.
+fn Estimate.unsure_rise(self, part: Size) -> F64 {
+  @jumps.rise_of(part) + @warm_start.rise_of(part)
 }
 
 pub fn Estimate.advance(edit self, device: Device, watts: F64, elapsed: Duration) {
@@ -64,6 +72,7 @@ pub fn Estimate.advance(edit self, device: Device, watts: F64, elapsed: Duration
   @doubt_cooling(device, -(-seconds * @chain.modes[0].rate / cooling_memory).expm1())
   @screen.fade(seconds * @chain.modes[0].rate)
   @jumps.fade(@chain, seconds)
+  @warm_start.fade(@chain, seconds)
   for edit floor in @floors { floor = no_floor }
 
   @rises = @chain.rises_after(@rises, watts, seconds)
@@ -133,9 +142,9 @@ pub fn Estimate.correct(edit self, device: Device, part: Size, rise: F64, error:
   :counted
 }
 
-// How far under the model a reading may be without being wild. It's free to take a jump back.
+// How far under the model a reading may be without being wild.
 fn Estimate.tolerance(self, device: Device, part: Size, error: F64) -> F64 {
-  @screen.tolerance(device, @rises, part, @jumps.rise_of(part), error)
+  @screen.tolerance(device, @rises, part, @unsure_rise(part), error)
 }
 
 // A reading that's too far off to be noise means that either the model or the sensor is wrong. We
@@ -144,6 +153,7 @@ fn Estimate.tolerance(self, device: Device, part: Size, error: F64) -> F64 {
 fn Estimate.weigh_reading(edit self, device: Device, part: Size, rise: F64, error: F64) {
   before = copy @rises
   coldest = min(@rises.min() else rise, min(rise, 0.0))
+  @settle_warm_start(part, rise, error)
   @settle_jumps(device, part, rise, error)
   surprise = rise - @rises[part]
   unexplained = @unexplained_variance(part, surprise, error)
@@ -159,17 +169,41 @@ fn Estimate.weigh_reading(edit self, device: Device, part: Size, rise: F64, erro
   for index, edit each in @rises {
     each = max(each, max(coldest, min(before[index], @floors[index])))
   }
+
+  @assume_warm_start(device, part, rise, before)
+}
+
+// Adds the hidden heat that a first reading implies, given the rises `before` it.
+fn Estimate.assume_warm_start(edit self, device: Device, part: Size, rise: F64, before: [F64]) {
+  added = List.filled_by(before.size, each => @rises[each] - before[each])
+  share = @warm_start.assume(device, part, rise, added) else return
+  for index, edit each in @rises { each += @warm_start.rise_of(index) }
+
+  // The heat that it found can be taken back too, even if it was no surprise.
+  if @jumps.rise_of(part) == 0.0 { @jumps.add(part, added.map(each => share * each)) }
+}
+
+// Weighs a reading against the heat that was only assumed, which it can take back but not add to.
+fn Estimate.settle_warm_start(edit self, part: Size, rise: F64, error: F64) {
+  at_stake = @warm_start.at_stake(part, @jumps.rise_of(part)) else return
+  missing = (-@share_shown(at_stake, part, rise, error)).clamp(0.0, 1.0)
+  for index, taken in @warm_start.take_back(part, missing) { @rises[index] -= taken }
 }
 
 // Weighs a reading against the heat that earlier hot ones added. It may double that heat or take it
 // back. With more, a loose wire that read too hot and then too cold would be believed both times.
 fn Estimate.settle_jumps(edit self, device: Device, part: Size, rise: F64, error: F64) {
   jump = @jumps.hand_over(device, part)
-  deviation = jump[part] / usual_deviations
+  share = @share_shown(jump[part], part, rise, error).clamp(-1.0, 1.0)
+  for index, edit each in @rises { each += share * jump[index] }
+}
+
+// How many times more of some `unsure` degrees a reading shows its part to have. At -1 it has none.
+fn Estimate.share_shown(self, unsure: F64, part: Size, rise: F64, error: F64) -> F64 {
+  deviation = unsure / usual_deviations
   total_variance = deviation * deviation + @spread.variance(part) + error * error
   deviations = deviation * (rise - @rises[part]) / total_variance
-  share = (deviations / usual_deviations).clamp(-1.0, 1.0)
-  for index, edit each in @rises { each += share * jump[index] }
+  deviations / usual_deviations
 }
 
 fn Estimate.believe_hot_reading(edit self, device: Device, part: Size, surprise: F64, error: F64) {

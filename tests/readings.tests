@@ -41,10 +41,19 @@ test "one sensor is enough to learn the cooling rate and the hidden temperatures
 }
 
 test "a motor that started hot is found out by the first reading" {
-  var rig = Rig(1, 1.25, start_rise: 50.0)
+  var rig = Rig(1, 1.25)
+  rig.plant.rises = [75.0, 50.0, 40.0]
   rig.run(minutes: 1)
   expect rig.error(0).abs() < 3.0
   expect rig.tracker.cooling_rate().is_near(1.25, 0.25)
+}
+
+test "a motor that was warmed from outside is thought too hot, but not for long" {
+  var rig = Rig(1, 1.25, start_rise: 50.0)
+  rig.run(minutes: 1)
+  expect rig.error(0) > 0.0 and rig.tracker.cooling_rate().is_near(1.25, 0.25)
+  rig.run(minutes: 1)
+  expect rig.error(0).abs() < 3.0
 }
 
 test "a fan that stops is noticed within minutes, and so is its repair" {

@@ -57,6 +57,89 @@ test "a first reading that's cold holds for every part" {
   expect_near(restarted(15.0), [15.0, 15.0, 15.0], 1.0)
 }
 
+test "one start temperature is enough to turn the assumption off" {
+  var device = motor()
+  device.parts[each(0..3)].start_temperature = 25.0
+  var tracker = Tracker(device)
+  tracker.report_temperature("housing", 65.0)
+  expect_near(tracker, [65.0, 65.0, 65.0], 0.1)
+}
+
+test "the parts beyond the one that was read are only as warm as it is" {
+  var tracker = Tracker(motor())
+  tracker.report_temperature("stator", 75.0)
+  expect_near(tracker, [100.0, 75.0, 75.0], 0.2)
+}
+
+test "heat that can't have been there since the start isn't put down to it" {
+  var device = motor()
+  device.parts[0].start_temperature = 25.0
+  var tracker = Tracker(motor()), known_cold = Tracker(device)
+  (watts, until) = (each(0.0, 50.0), each(1h, 8h, 1000h))
+  tracker.report_power(watts, until)
+  known_cold.report_power(watts, until)
+  tracker.report_temperature("housing", 85.0)
+  known_cold.report_temperature("housing", 85.0)
+  expect_near(tracker, temperatures(known_cold), 0.1)
+  expect tracker.cooling_rate() == known_cold.cooling_rate()
+}
+
+test "a start over the limit is believed" {
+  var tracker = Tracker(motor())
+  tracker.report_power(75.0, until: each(0s, 1m))
+  tracker.report_temperature("housing", 85.0)
+  expect_near(tracker, [137.5, 100.0, 85.0], 0.2)
+}
+
+test "only the first reading that counts is put down to the start" {
+  var tracker = Tracker(motor())
+  first = each(-127.0, 25.0)
+  tracker.report_temperature("housing", first)
+  tracker.report_temperature("housing", 65.0)
+  expect tracker.temperature("winding").is_near(if first < 0.0 { 100.0 } else { 65.0 }, 0.2)
+}
+
+test "the assumed heat outlasts noisy readings that agree with it" {
+  var tracker = restarted(65.0), rng = random.new(1)
+  for _ in 0..600 {
+    tracker.report_power(50.0, until: tracker.now + 100ms)
+    tracker.report_temperature("housing", 65.0 + 0.5 * rng.normal())
+    expect tracker.temperature("winding").is_near(100.0, 2.0)
+  }
+}
+
+test "the winding's sensor can still take it back after the other parts are read" {
+  var tracker = restarted(65.0)
+  (part, degrees) = each(("housing", 65.0), ("stator", 75.0))
+  for _ in 0..3 { tracker.report_temperature(part, degrees) }
+  expect tracker.report_temperature("winding", degrees) == :counted
+  expect tracker.temperature("winding").is_near(degrees, 1.0)
+}
+
+test "the housing's next reading takes back as much as it finds missing" {
+  first = each(35.0, 50.0, 85.0)
+  var tracker = restarted(first)
+  second = each(25.0, 30.0, first)
+  expect tracker.report_temperature("housing", second) == :counted
+  expect_near(tracker, temperatures(restarted(second)), 1.0)
+}
+
+test "heat that a part's own sensor has confirmed is no longer in doubt" {
+  var tracker = restarted(65.0)
+  expect tracker.uncertainty("winding").is_near(25.0, 0.1)
+  tracker.report_temperature("winding", 100.0)
+  expect tracker.report_temperature("winding", 25.0) == :set_aside
+  tracker.report_temperature("housing", 25.0)
+  expect tracker.temperature("winding").is_near(100.0, 0.5)
+}
+
+test "cold glitches take back no more than was assumed" {
+  var tracker = restarted(65.0)
+  tracker.report_temperature("housing", 65.0)
+  for _ in 0..2 { tracker.report_temperature("winding", 25.0) }
+  expect tracker.temperature("winding") > 63.0
+}
+
 // This looks at the harm, and knows nothing of how the hidden heat is worked out.
 test "after a restart from steady running, one true reading finds the heat behind it" (seed: u64) {
   var rng = random.new(seed)
