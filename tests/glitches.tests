@@ -310,7 +310,7 @@ test "a sensor that's unplugged just after a hot reading doesn't take it back" {
 
 // Twins get the same day, with true readings and glitches, but one has a bad wire as well. They're
 // compared all day, so a bad reading mustn't change what's made of a later one either.
-test "readings that are colder than anything around leave no trace" (seed: u64) {
+fn expect_impossible_readings_to_leave_no_trace(seed: u64) {
   var rng = random.new(seed)
   doubts = Doubts { start_temperature: F64(rng.below(2)) * 10.0, model: 2.0 * rng.float() }
   device = Device { ..motor(), doubts }
@@ -339,4 +339,12 @@ test "readings that are colder than anything around leave no trace" (seed: u64) 
     expect loose.report_temperature(name, degrees) == sound.report_temperature(name, degrees)
     expect answers(loose) == answers(sound)
   }
+}
+
+test "readings that are colder than anything around leave no trace" (seed: u64) {
+  expect_impossible_readings_to_leave_no_trace(seed)
+}
+
+test "that holds after another sensor has cooled a part that read hot" {
+  expect_impossible_readings_to_leave_no_trace(9_744_750_708_552_192_107)
 }
