@@ -153,6 +153,8 @@ fn Estimate.tolerance(self, device: Device, part: Size, error: F64) -> F64 {
 fn Estimate.weigh_reading(edit self, device: Device, part: Size, rise: F64, error: F64) {
   before = copy @rises
   coldest = min(@rises.min() else rise, min(rise, 0.0))
+  sure_rises = List.filled_by(before.size, each => before[each] - @unsure_rise(each))
+  coldest_sure = min(sure_rises.min() else rise, coldest)
   @settle_warm_start(part, rise, error)
   @settle_jumps(device, part, rise, error)
   surprise = rise - @rises[part]
@@ -165,9 +167,11 @@ fn Estimate.weigh_reading(edit self, device: Device, part: Size, rise: F64, erro
 
   // The filter extrapolates in a straight line, so a large correction can overshoot. Nothing
   // suggests that a part is colder than the surroundings, the reading and every part before it,
-  // or colder than its own sensor just read.
-  for index, edit each in @rises {
-    each = max(each, max(coldest, min(before[index], @floors[index])))
+  // or colder than its own sensor just read. Nor may it end up so once its unsure heat is taken
+  // back.
+  for index in 0..@rises.size {
+    floor = max(@floors[index], coldest_sure + @unsure_rise(index))
+    @rises[index] = max(@rises[index], max(coldest, min(before[index], floor)))
   }
 
   @assume_warm_start(device, part, rise, before)
