@@ -1,11 +1,5 @@
 # Notes
 
-## Open questions
-- **May a later burst be granted while a part is too hot now?** We say yes. A burst is judged from its own start onward, for all time, since it can't change what comes before. So a device that's over its limit is refused now, but can book a time when it will have cooled.
-- **Does "slow" mean that a reading arrives late?** We take it to mean that readings are rare. A reading counts as taken at the time of the latest power report.
-- **What if a correction makes a granted burst unsafe?** The grant stays, since only its owner may finish or cancel it. The package says that a part will overheat, and grants nothing that would come before that.
-- **Should a grant's id be tied to its tracker?** It isn't, so one motor's id cancels another motor's grant with the same number, and no call fails. Telling trackers apart would take a name from the caller or a source of random numbers.
-
 ## What must always hold
 1. A burst is granted only if the model keeps every part within its limit from then on, counting the bursts already granted, and the heat that spreads after they end.
 2. Asking for a longer duration never yields more power.
@@ -21,7 +15,7 @@
 
 ## Other rules
 - `max_cooling_improvement` is 1.1 by default, and is a finite number of at least 1. If `max_cooling_factor` is tighter, that holds instead. Readings still correct the temperatures when the rate is at its ceiling.
-- A cold reading counts before the cooling rate has ever been learned, unless it's colder than the surroundings by enough to be wild. Until a warm part has been read, the rate is only the data sheet's, so the first reading may take it to its ceiling.
+- A cold first reading counts, unless it's wild. Until a warm part has been read, the cooling rate is only the data sheet's, so with the default doubts that takes a reading that's colder than the surroundings.
 - If no part was given a start temperature, the heat that the first reading finds is taken to have come from steady running, as far as it can have been there since the start. So each part nearer the power is as much hotter as steady running would make it, less what has spread since.
   - Heat *can have been there* if it would remain of a start at which the part that was read was no hotter than its limit, or than the reading. The cooling rate takes its share of the blame as for any hot reading.
   - The first reading is the first that counts, of any part. This adds nothing to the parts beyond it, or if it's colder than the model.
@@ -33,6 +27,10 @@
 - The cooling rate is learned only from heat that the reported power, or a fall in the ambient temperature, accounts for. So a device that starts warm and just cools down teaches nothing. Nor does one whose last part is within three times `Doubts.model` of its surroundings.
 - A reading raises the cooling rate only as far as its part is colder than the reported power alone would make it. So taking back a hot glitch, a warm guess or unreported heat never passes for better cooling, and much better cooling takes a few readings to learn.
 - With no readings, the cooling rate stays as it was learned, but the model's confidence in it fades over about 50 of the device's longest time constants. That lets later readings move it further, but doesn't change which are wild.
+- A reading counts as taken at the time of the latest power report.
+- A burst is judged from its own start onward, for all time. So a device that's over its limit is refused now, but can book a time when it will have cooled.
+- A grant that a correction makes unsafe stays on record. The package says that a part will overheat, and grants nothing that would come before that.
+- A grant's id isn't tied to its tracker. One motor's id cancels another motor's grant with the same number, and no call fails.
 - A grant holds back only the part of its time that's still ahead. Once that has passed, it stays on record but counts for nothing, since its heat is in the power reports.
 - A burst may be finished at any time from its start up to the latest power report. It may be canceled at any time.
 - A burst of 0 W is judged like any other, so it's refused if a part would be too hot anyway.
