@@ -1,10 +1,10 @@
 # Notes
 
 ## What must always hold
-1. A burst is granted only if the model keeps every part within its limit from then on, counting the bursts already granted, and the heat that spreads after they end.
-2. Asking for a longer duration never yields more power.
-3. Each grant stays on record until it's finished or canceled, and that happens exactly once.
-4. What I'm offered is granted if I ask for it, and I'm not offered noticeably less, or later, than would fit.
+1. A burst or a series is granted only if the model keeps every part within its limit from then on, through every repeat, counting all other grants, and the heat that spreads after they end. No later grant takes that away, and a grant alone never causes a warning.
+2. Asking for a longer duration, or for more repeats, never yields more power.
+3. Each grant stays on record until it's finished or canceled, and that happens exactly once. A series is one grant.
+4. What I'm offered is granted if I ask for it, and I'm not offered noticeably less, or later, than would fit. The exception is a series' rest, where a longer one can be worse.
 5. A call that's refused changes nothing.
 6. A hot reading is never ignored, and one wild cold reading can't talk the model out of what it's sure of. It changes no temperature, cooling rate or answer, however long ago the last reading was.
    - The model is *sure of* the cooling rate as closely as readings have ever pinned it down, and that no cooling takes a part below both the surroundings and the other parts. It isn't sure of heat that rests only on the guess at the start, on one surprisingly hot reading or on a first reading that's put down to steady running, until a part that can judge it is read or the heat has had time to fade.
@@ -12,6 +12,7 @@
 7. Impossible readings, however many, change no temperature, cooling rate or answer. A wild reading is *impossible* if it's also more than three standard deviations colder than the surroundings and than every part, counted in the same way. It's always set aside, and neither backs up nor cancels another.
 8. A reading that's reported as set aside has changed no temperature, cooling rate or answer.
 9. Whatever the sensors say, the cooling rate is never above the described one times `Doubts.max_cooling_improvement`.
+10. A series counts just as its steps would if each were a single burst, except where series with different periods run at the same time. There the package may refuse more, offer less or warn early, but never the reverse. Predicted temperatures are always exact.
 
 ## Other rules
 - `max_cooling_improvement` is 1.1 by default, and is a finite number of at least 1. If `max_cooling_factor` is tighter, that holds instead. Readings still correct the temperatures when the rate is at its ceiling.
@@ -28,11 +29,15 @@
 - A reading raises the cooling rate only as far as its part is colder than the reported power alone would make it. So taking back a hot glitch, a warm guess or unreported heat never passes for better cooling, and much better cooling takes a few readings to learn.
 - With no readings, the cooling rate stays as it was learned, but the model's confidence in it fades over about 50 of the device's longest time constants. That lets later readings move it further, but doesn't change which are wild.
 - A reading counts as taken at the time of the latest power report.
-- A burst is judged from its own start onward, for all time. So a device that's over its limit is refused now, but can book a time when it will have cooled.
+- A burst or a series is judged from its own start onward, for all time. So a device that's over its limit is refused now, but can book a time when it will have cooled.
 - A grant that a correction makes unsafe stays on record. The package says that a part will overheat, and grants nothing that would come before that.
 - A grant's id isn't tied to its tracker. One motor's id cancels another motor's grant with the same number, and no call fails.
 - A grant holds back only the part of its time that's still ahead. Once that has passed, it stays on record but counts for nothing, since its heat is in the power reports.
-- A burst may be finished at any time from its start up to the latest power report. It may be canceled at any time.
+- A burst or a series may be finished at any time from its start up to the latest power report. It may be canceled at any time.
+- A series is too long for the clock if its repeats would reach `forever`. It's then judged as endless, but its count reads back as it was asked for.
+- For mixed periods, a series *runs* from its start to the end of its last step, so its last rest holds nothing back.
+- A rest is offered only if the second repeat would start within the clock's 18,000 years.
+- No factor is offered that would take a step over 10¹² W.
 - A burst of 0 W is judged like any other, so it's refused if a part would be too hot anyway.
 - If the idle power alone would overheat a part in the long run, every burst is refused.
 - A reading never leaves a part colder than all of these: the surroundings, the reading, and the coldest part before it. Nor does it cool a part to more than three sensor errors under what that part has read since the clock last moved.
