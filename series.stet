@@ -1,0 +1,56 @@
+// A duty cycle that repeats, as the user describes it.
+
+import ./problem { Problem, check_duration, check_power, check_time, forever }
+
+// As a count of repeats, it means that the series goes on until it's finished or canceled.
+pub const endless: Int = Int.max_value()
+
+pub data Step { watts: F64, duration: Duration }
+
+// The steps run back to back, and then comes the rest. Their power is on top of the device's idle
+// power and any other grants.
+pub data Series { steps: List<Step>, rest: Duration, repeats: Int, start: Duration }
+
+internal fn Series.check(self, now: Duration) {
+  for step in @steps {
+    check_power(step.watts)
+    check_duration(step.duration)
+  }
+
+  if not @steps.any(step => step.watts > 0.0) { fail Problem.out_of_range("series' power") }
+  if @rest < 0s { fail Problem.out_of_range("rest") }
+  if @repeats < 1 { fail Problem.out_of_range("count of repeats") }
+  check_time(@start, now)
+}
+
+// The time from the start of one repeat to the start of the next.
+pub fn Series.period(self) -> Duration {
+  var period = @rest
+  for step in @steps { period += step.duration }
+  period
+}
+
+// The same series, with every step's power multiplied by a factor.
+pub fn Series.scaled(self, factor: F64) -> Series {
+  Series { ..self, steps: @steps.map(step => Step { ..step, watts: step.watts * factor }) }
+}
+
+// The time that all of the repeats take, with their rests.
+internal fn Series.duration(self) -> Duration {
+  duration = @period() * @repeats
+  if @start + duration == forever { forever } else { duration }
+}
+
+// When the last repeat's last step ends.
+internal fn Series.end(self) -> Duration {
+  if @duration() == forever { forever } else { @start + @duration() - @rest }
+}
+
+internal fn Series.peak_watts(self) -> F64 {
+  var peak = 0.0
+  for step in @steps {
+    if step.watts > peak { peak = step.watts }
+  }
+
+  peak
+}
