@@ -20,6 +20,29 @@ pub fn Curve.at(self, time: Duration) -> F64 {
   math.sum_of(@terms, term => term.at(time.float_seconds()))
 }
 
+// The part of the curve between two times.
+pub fn Curve.between(self, from: Duration, to: Duration) -> Curve {
+  terms = @terms.map(term => Term { ..term, start: term.at(from.float_seconds()) })
+  Curve { terms, length: to - from }
+}
+
+// The sum of two curves of the same chain, for as long as they both last.
+pub fn Curve.plus(self, other: Curve) -> Curve {
+  terms = List.filled_by(@terms.size, k => Term {
+    rate: @terms[k].rate,
+    start: @terms[k].start + other.terms[k].start,
+    settled: @terms[k].settled + other.terms[k].settled,
+  })
+
+  Curve { terms, length: min(@length, other.length) }
+}
+
+// A value that the curve can't exceed, since each term only moves one way. It's far quicker to find
+// than the peak.
+pub fn Curve.bound(self) -> F64 {
+  math.sum_of(@terms, term => max(term.start, term.at(@length.float_seconds())))
+}
+
 pub fn Curve.peak_time(self) -> Duration {
   @landmarks().max_by(time => @at(time)) else panic("a curve's ends are landmarks")
 }
@@ -53,7 +76,7 @@ const settling_time_constants = 100.0
 
 // The curve's ends, and the microseconds on each side of its turns, in order. It only rises or only
 // falls from each of these to the next.
-fn Curve.landmarks(self) -> List<Duration> {
+pub fn Curve.landmarks(self) -> List<Duration> {
   slope = @terms.filter(term => term.settled != term.start).map(term => {
     size = (term.settled - term.start) * term.rate
     Decay { rate: term.rate, sign: size.sign(), log_size: size.abs().ln() }
