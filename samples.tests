@@ -1,7 +1,8 @@
 // Devices and helpers that several test files use.
 
 import random
-import ./burst { Answer, Device, Doubts, GrantId, Part }
+import ./burst { Answer, Burst, Device, Doubts, GrantId, Part }
+import ./series { Series, Step, endless }
 
 // A single store, whose answers can be worked out by hand. Its time constant is 100 s, and it can
 // give off 40 W for ever.
@@ -45,4 +46,38 @@ pub fn random_chain(edit rng: random.Rng, size: Size) -> Device {
 pub fn granted(answer: Answer) -> GrantId {
   :granted(id) = answer else panic("the burst was refused")
   id
+}
+
+// One step of 20 s and a rest of 100 s, from time 0.
+pub fn job(watts: F64, repeats: Int = endless) -> Series {
+  Series { steps: [Step { watts, duration: 20s }], rest: 100s, repeats, start: 0s }
+}
+
+// Up to twelve repeats of up to three steps. Some steps are 0 W, and some rests are 0 s.
+pub fn random_series(edit rng: random.Rng, period: Duration, most_watts: F64) -> Series {
+  var steps = List<Step>(), rest = period
+  for _ in 0..rng.between(1, 3) {
+    duration = if rng.chance(0.1) { rest } else { rest * rng.between(1, 50) / 100 }
+    watts = if rng.chance(0.2) { 0.0 } else { most_watts * rng.float() }
+    if duration > 0s { steps.push(Step { watts, duration }) }
+    rest -= duration
+  }
+
+  if steps.all(step => step.watts == 0.0) { steps[0].watts = most_watts }
+  Series { steps, rest, repeats: rng.between(1, 12), start: period * rng.below(500) / 100 }
+}
+
+// Each step of each repeat.
+pub fn bursts_of(series: Series) -> List<Burst> {
+  var bursts = List<Burst>(), start = series.start
+  for _ in 0..series.repeats {
+    for step in series.steps {
+      bursts.push(Burst { watts: step.watts, start, duration: step.duration })
+      start += step.duration
+    }
+
+    start += series.rest
+  }
+
+  bursts
 }
