@@ -3,6 +3,7 @@
 import ./curve { first_passing }
 import ./forecast { Breach, Forecast, grant_margin }
 import ./ledger { Burst }
+import ./load { Load }
 import ./problem { forever, last_time, max_watts }
 
 // An offer leaves more room than a grant needs, so that rounding can't get it refused.
@@ -140,9 +141,9 @@ fn can_offer(forecast: Forecast, burst: Burst) -> Bool {
 
 // The first breach from a time onward that keeps a burst from being offered.
 fn offer_breach(forecast: Forecast, burst: Burst, from: Duration, margin: F64) -> Breach? {
-  breach = try forecast.first_breach(burst, from, margin)
+  breach = try forecast.first_breach(Load { burst }, from, margin)
   if not has_faded(forecast, burst, breach.safe_until) { return breach }
-  forecast.first_breach(burst, breach.safe_until, faded_margin)
+  forecast.first_breach(Load { burst }, breach.safe_until, faded_margin)
 }
 
 fn has_faded(forecast: Forecast, burst: Burst, time: Duration) -> Bool {

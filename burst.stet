@@ -14,6 +14,7 @@ import ./device
 import ./estimate { Estimate }
 import ./forecast { Forecast }
 import ./ledger { Ledger }
+import ./load { Load }
 import ./problem { check_duration, check_power, check_sensor_error, check_temperature, check_time }
 import ./screen
 
@@ -195,12 +196,13 @@ pub fn Tracker.request(edit self, watts: F64, duration: Duration, start: Duratio
   claim fails
     == not (0.0 <= watts <= 1e12 and duration > 0s and (old self).is_valid_time(asked.start))
   claim if succeeds {
-    (result is :granted(_)) == ((old self).forecast().overheated_part(asked) is none)
+    (result is :granted(_))
+      == ((old self).forecast().overheated_part(Load { burst: asked }) is none)
   }
 
   // No moment from the burst's start onward, and no part, is left out of that check.
   claim if succeeds and result is :granted(_) {
-    (old self).forecast().stays_under_limits(asked, asked.start, 1e-6)
+    (old self).forecast().stays_under_limits(Load { burst: asked }, asked.start, 1e-6)
   }
 
   claim if succeeds and result is :granted(id) {
@@ -215,7 +217,7 @@ pub fn Tracker.request(edit self, watts: F64, duration: Duration, start: Duratio
   burst = Burst { watts, duration, start: start else @now }
   @check_burst(burst)
   future = @forecast()
-  part = future.overheated_part(burst) else return :granted(@ledger.open(burst))
+  part = future.overheated_part(Load { burst }) else return :granted(@ledger.open(burst))
   :refused(Refusal {
     part: @device.parts[part].name,
     fits_at: allowance.earliest_start(future, burst),

@@ -1,4 +1,7 @@
-// The model's future, if the device gives off its idle power and the granted bursts.
+// The model's future, if the device gives off its idle power and what's been granted.
+//
+// The idle power and the single bursts make stretches of constant power. The model is linear, so
+// the series' heat is worked out apart, in a timetable, and added to each stretch.
 
 part walk
 
@@ -6,8 +9,12 @@ import ./chain { Chain }
 import ./curve { Curve }
 import ./device { Device }
 import ./ledger { Burst }
+import ./load { Load }
 import ./power { Power, exact, is_rounded }
 import ./problem { forever }
+import ./series { Series }
+import ./timetable { Timetable }
+import ./wave { Wave }
 
 // A burst is granted if every part stays this many degrees under its limit, which is far more than
 // the rounding of a forecast.
@@ -16,7 +23,12 @@ pub const grant_margin = 1e-6
 // A stretch of time with constant power, and the modes' levels at its start.
 data Stretch { start: Duration, end: Duration, watts: F64, levels: List<F64> }
 
-pub type Forecast { chain: Chain, pub readonly allowed_rises: List<F64>, stretches: List<Stretch> }
+pub type Forecast {
+  pub readonly chain: Chain,
+  pub readonly allowed_rises: List<F64>,
+  stretches: List<Stretch>,
+  timetable: Timetable,
+}
   // The stretches run from now to forever, with no gaps.
   claim not @stretches.is_empty() and leads_to(@stretches, forever)
 
@@ -29,17 +41,20 @@ pub fn Forecast.new(
   rises: [F64],
   now: Duration,
   bursts: [Burst],
+  take series: List<Series> = [],
 ) -> Forecast {
   proved require now < forever, bursts.all(burst => burst.is_valid())
 
   claim result.counts(device.idle_watts, bursts, now)
+  claim result.counts_series(series)
   claim result.has_limits_of(device)
 
+  timetable = Timetable(chain, series, now)
   var power = Power()
   power.add(device.idle_watts)
 
   var stretches = List<Stretch>(), start = now, levels = chain.levels_of(rises)
-  changes = power_changes(bursts, now)
+  changes = power_changes(bursts, timetable.edges(), now)
   for at, (time, change) in changes {
     invariant now <= start and changes[..at].all(((done, _)) => done <= start)
     invariant power.total() == exact(device.idle_watts) + net_change(changes[..at])
@@ -66,11 +81,12 @@ pub fn Forecast.new(
   }
 
   allowed_rises = device.parts.map(part => part.limit - device.ambient)
-  Forecast { chain, allowed_rises, stretches }
+  Forecast { chain, allowed_rises, stretches, timetable }
 }
 
-// The steps up and down in power, in order. The last is at forever.
-fn power_changes(bursts: [Burst], now: Duration) -> List<(Duration, F64)> {
+// The steps up and down in power, in order. The last is at forever. There's a step of 0 W at each
+// of the cuts, so that no stretch runs past one.
+fn power_changes(bursts: [Burst], cuts: [Duration], now: Duration) -> List<(Duration, F64)> {
   proved require bursts.all(burst => burst.is_valid())
 
   claim result.sorted((a, b) => a.0 < b.0) and result.any(((time, _)) => time == forever)
@@ -79,6 +95,7 @@ fn power_changes(bursts: [Burst], now: Duration) -> List<(Duration, F64)> {
   }
 
   var changes: List<(Duration, F64)> = [(forever, 0.0)]
+  changes.extend(cuts.map(cut => (cut, 0.0)))
   for at, burst in bursts {
     invariant changes.size > 0 and changes[0].0 == forever
 
@@ -111,7 +128,8 @@ fn Forecast.levels_at(self, time: Duration) -> List<F64> {
 }
 
 pub fn Forecast.rise_at(self, part: Size, time: Duration) -> F64 {
-  @chain.rise_of(@levels_at(time), part)
+  rise = @chain.rise_of(@levels_at(time), part)
+  if @timetable.is_empty() { rise } else { rise + @timetable.wave(part, time).at(time) }
 }
 
 // What one more burst would add to the levels by some time.
@@ -195,67 +213,117 @@ fn Forecast.curve(self, stretch: Stretch, part: Size) -> Curve {
   @chain.curve(stretch.levels, stretch.watts, stretch.end - stretch.start, part)
 }
 
-// Looks from a time onward for a part that one more burst would leave less than `margin` under its
-// limit. It returns the worst in the first stretch that has any.
-pub fn Forecast.first_breach(self, burst: Burst, from: Duration, margin: F64) -> Breach? {
-  claim if result is none { @stays_under_limits(burst, from, margin) }
-
-  @search(burst, from, (stretch, end_levels) => @worst_breach(stretch, end_levels, margin))
+// Without a series, the plain curves are all there is to judge, which is several times as quick.
+pub fn Forecast.has_series(self, load: Load) -> Bool {
+  not @timetable.is_empty() or load.timetable is not none
 }
 
-fn Forecast.worst_breach(self, stretch: Stretch, end_levels: [F64], margin: F64) -> Breach? {
+// A part's rise over a stretch, with the series that are on record.
+fn Forecast.wave(self, stretch: Stretch, part: Size) -> Wave {
+  wave = Wave { start: stretch.start, drift: @curve(stretch, part) }
+  if @timetable.is_empty() { wave } else { wave.plus(@timetable.wave(part, stretch.start)) }
+}
+
+// The rise that one more load is judged by. It's exact, unless periods are mixed.
+fn Forecast.judged_wave(self, load: Load, stretch: Stretch, part: Size) -> Wave {
+  var wave = @wave(stretch, part)
+  if load.timetable is some(extra) { wave = wave.plus(extra.wave(part, stretch.start)) }
+  wave.following(@timetable.followed_period(stretch.start, load.timetable))
+}
+
+// Looks from a time onward for a part that one more load would leave less than `margin` under its
+// limit. It returns the worst in the first stretch that has any.
+pub fn Forecast.first_breach(self, load: Load, from: Duration, margin: F64) -> Breach? {
+  claim if result is none { @stays_under_limits(load, from, margin) }
+
+  @search(
+    load.burst,
+    from,
+    (stretch, end_levels) => @worst_breach(load, stretch, end_levels, margin),
+  )
+}
+
+fn Forecast.worst_breach(
+  self,
+  load: Load,
+  stretch: Stretch,
+  end_levels: [F64],
+  margin: F64,
+) -> Breach? {
   claim if result is none {
-    every part in 0..@allowed_rises.size { @is_under_limit(stretch, end_levels, part, margin) }
+    every part in 0..@allowed_rises.size {
+      @is_under_limit(load, stretch, end_levels, part, margin)
+    }
   }
 
   var breach: Breach? = none, worst = -margin
   for part, allowed in @allowed_rises {
     invariant if breach is none {
       identical(worst, -margin)
-        and every done in 0..part { @is_under_limit(stretch, end_levels, done, margin) }
+        and every done in 0..part { @is_under_limit(load, stretch, end_levels, done, margin) }
     }
 
-    if @chain.rise_bound(stretch.levels, end_levels, part) - allowed <= worst { continue }
-    (peak_time, peak) = @peak(stretch, part)
+    (time, peak) = if @has_series(load) {
+      @judged_wave(load, stretch, part).peak_over(allowed + worst) else continue
+    } else {
+      if @chain.rise_bound(stretch.levels, end_levels, part) - allowed <= worst { continue }
+      @peak(stretch, part)
+    }
+
     excess = peak - allowed
     if excess <= worst { continue }
     worst = excess
-    breach = Breach { part, time: stretch.start + peak_time, safe_until: stretch.start }
+    breach = Breach { part, time, safe_until: stretch.start }
   }
 
   breach
 }
 
-// How far into a stretch a part is at its hottest, and its rise then.
+// When a part is at its hottest in a stretch, and its rise then, if there are no series.
 fn Forecast.peak(self, stretch: Stretch, part: Size) -> (Duration, F64) {
   curve = @curve(stretch, part)
   time = curve.peak_time()
-  (time, curve.at(time))
+  (stretch.start + time, curve.at(time))
 }
 
-// The part that rules out one more burst, if any does.
-pub fn Forecast.overheated_part(self, burst: Burst) -> Size? {
-  (try @first_breach(burst, burst.start, grant_margin)).part
+// The part that rules out one more load, if any does.
+pub fn Forecast.overheated_part(self, load: Load) -> Size? {
+  (try @first_breach(load, load.burst.start, grant_margin)).part
 }
 
-// The part that's first to go over its limit with no more bursts, and when.
+// The part that's first to go over its limit with no more load, and when.
 pub fn Forecast.first_overheat(self) -> (Size, Duration)? {
   now = @stretches[0].start
-  breach = try @first_breach(no_burst(now), now, 0.0)
+  breach = try @first_breach(Load { burst: no_burst(now) }, now, 0.0)
   @search(no_burst(now), breach.safe_until, (stretch, _) => {
     var crossings = List<(Size, Duration)>()
-    for part, allowed in @allowed_rises {
-      if @curve(stretch, part).first_time(rise => rise > allowed) is some(time) {
-        crossings.push((part, stretch.start + time))
-      }
+    for part in 0..@allowed_rises.size {
+      if @first_time_over_limit(stretch, part) is some(time) { crossings.push((part, time)) }
     }
 
     try crossings.min_by(((_, time)) => time)
   })
 }
 
+// Following any one of several periods errs on the hot side, so this goes by whichever errs least.
+// Then there's no false alarm when a series comes off the record and changes which is followed.
+fn Forecast.first_time_over_limit(self, stretch: Stretch, part: Size) -> Duration? {
+  allowed = @allowed_rises[part]
+  wave = @wave(stretch, part)
+  if wave.ripples.is_empty() {
+    return stretch.start + try wave.drift.first_time(rise => rise > allowed)
+  }
+
+  var latest = stretch.start
+  for period in wave.periods() {
+    latest = max(latest, try wave.following(period).first_time_over(allowed))
+  }
+
+  latest
+}
+
 // The first time from `from` onward at which a part's rise is at most `target`, with no more
-// bursts.
+// bursts, if there are no series.
 pub fn Forecast.first_time_under(self, part: Size, target: F64, from: Duration) -> Duration? {
   @search(no_burst(from), from, (stretch, _) => {
     stretch.start + try @curve(stretch, part).first_time(rise => rise <= target)
@@ -274,6 +342,10 @@ pub spec fn Forecast.counts(self, idle_watts: F64, bursts: [Burst], now: Duratio
   @stretches.size > 0
     and @stretches[0].start == now
     and @stretches.all(stretch => stretch.counts(idle_watts, bursts))
+}
+
+pub spec fn Forecast.counts_series(self, series: [Series]) -> Bool {
+  identical(@timetable.series, series)
 }
 
 spec fn Stretch.counts(self, idle_watts: F64, bursts: [Burst]) -> Bool {

@@ -1,12 +1,19 @@
-import ./samples { block, motor }
+import random
+import ./samples { block, bursts_of, job, motor, random_series }
 
-fn forecast_of(device: Device, bursts: [Burst], now: Duration = 0s) -> Forecast {
+fn forecast_of(
+  device: Device,
+  bursts: [Burst],
+  now: Duration = 0s,
+  series: [Series] = [],
+) -> Forecast {
   Forecast(
     device,
     device.chain(device.described_cooling_rate()),
     device.parts.map(_ => 0.0),
     now,
     bursts,
+    series,
   )
 }
 
@@ -36,9 +43,11 @@ test "a breach by heat that soaks through after the burst is found" {
   device.parts[2].limit = 28.0
   forecast = forecast_of(device, [])
   burst = Burst { watts: 1000.0, start: 0s, duration: 3s }
-  breach = forecast.first_breach(burst, 0s, grant_margin) else panic("the housing gets too hot")
+  breach =
+    forecast.first_breach(Load { burst }, 0s, grant_margin) else panic("the housing gets too hot")
   expect breach.part == 2 and breach.safe_until == 3s and 1m < breach.time < 3m
-  expect forecast.first_breach(Burst { ..burst, watts: 500.0 }, 0s, grant_margin) is none
+  expect forecast.first_breach(Load { burst: Burst { ..burst, watts: 500.0 } }, 0s, grant_margin)
+    is none
 }
 
 test "the first overheat is where the limit is crossed" {
@@ -53,4 +62,33 @@ test "of two parts that overheat, the first is named, and not the worst" {
   device.parts[1].limit = 25.1
   forecast = forecast_of(device, [Burst { watts: 1000.0, start: 0s, duration: 20s }])
   expect forecast.first_overheat() is some((1, time)) and time < 1s
+}
+
+test "series with one period are judged as their steps would be" (seed: u64) {
+  var rng = random.new(seed)
+  period = rng.between(1, 200) * 1s
+  series = List.filled_by(3, _ => random_series(edit rng, period, most_watts: 200.0))
+  burst = Burst { watts: 100.0, start: period * rng.below(10), duration: 10s }
+  whole = forecast_of(motor(), [burst], series: series)
+  apart = forecast_of(motor(), series.flat_map(each => bursts_of(each)) + [burst])
+  expect whole.first_overheat() == apart.first_overheat()
+  expect whole.rise_at(1, period * 7).is_near(apart.rise_at(1, period * 7), 1e-9)
+}
+
+test "a series is tried just as it's judged once it's on record" {
+  (first, second) =
+    (job(150.0), Series { ..job(150.0), start: each(0s, 60s), rest: each(100s, 99s) })
+  before = forecast_of(motor(), [], series: [first])
+  after = forecast_of(motor(), [], series: [first, second])
+  fits = second.start == 60s and second.rest == 100s
+  expect (before.overheated_part(Load.of_series(before.chain, second)) is none) == fits
+  expect (after.first_overheat() is none) == fits
+}
+
+test "series that take turns are followed, whatever else runs with them" {
+  turns: List<Series> = [job(150.0), Series { ..job(150.0), start: 60s }]
+  other = Series { ..job(1.0), rest: each(1s, 1h) }
+  series = if each(true, false) { turns + [other] } else { [other] + turns }
+  forecast = forecast_of(motor(), [], series: series[..2])
+  expect forecast.overheated_part(Load.of_series(forecast.chain, series[2])) is none
 }

@@ -12,13 +12,28 @@ import ./wave { Wave }
 data Era { start: Duration, waves: List<Wave> }
 
 // It has no eras if none of its series has any time ahead.
-pub type Timetable { pub readonly series: List<Series>, eras: List<Era> }
+pub type Timetable {
+  pub readonly series: List<Series>,  // in the order in which they were granted
+  eras: List<Era>,
+  periods: Set<Duration>,
+  joiners: List<Joiner>,
+}
+
+// A series that has the same period as an earlier one, so that it may be taking turns with it.
+data Joiner { start: Duration, period: Duration }
 
 pub fn Timetable.new(chain: Chain, take series: List<Series>, now: Duration) -> Timetable {
   claim identical(result.series, series)
 
+  var periods = Set<Duration>(), joiners = List<Joiner>()
+  for each in series {
+    period = each.period()
+    if periods.has(period) { joiners.push(Joiner { start: each.start, period }) }
+    periods.add(period)
+  }
+
   eras = eras_of(chain, series.filter(each => each.end() > now), now)
-  Timetable { series, eras }
+  Timetable { series, eras, periods, joiners }
 }
 
 pub fn Timetable.is_empty(self) -> Bool { @eras.is_empty() }
@@ -28,6 +43,28 @@ pub fn Timetable.edges(self) -> List<Duration> { @eras.map(era => era.start) }
 
 // The wave that's in force from a time onward.
 pub fn Timetable.wave(self, part: Size, time: Duration) -> read Wave { @era_at(time).waves[part] }
+
+// Of the periods that are running at a time, the one that's judged exactly. Series that may be
+// taking turns come first, and then the longest period, whose ripple tends to be the largest.
+//
+// `extra` is one more series, which has started by then. The choice is the same once that's on
+// record, so a grant is later judged just as its request was. And since it's the newest, more of
+// its repeats can't take the choice from one set of turns to another, which could lower a wave.
+pub fn Timetable.followed_period(self, time: Duration, extra: Timetable?) -> Duration? {
+  var running = @periods_at(time)
+  if extra is some(added) {
+    running += added.periods_at(time)
+    period = added.series[0].period()
+    if @periods.has(period) and running.has(period) { return period }
+  }
+
+  newest = @joiners.last_where(joiner => joiner.start <= time and running.has(joiner.period))
+  newest?.period else running.max()
+}
+
+fn Timetable.periods_at(self, time: Duration) -> List<Duration> {
+  if @is_empty() { [] } else { @wave(0, time).periods() }
+}
 
 fn Timetable.era_at(self, time: Duration) -> read Era {
   @eras[@eras.partition_point(era => era.start <= time) - 1]

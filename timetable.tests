@@ -24,7 +24,7 @@ test "series with the same period share a ripple" {
   series = [job(10.0), Series { ..job(10.0), start: 60s }, Series { ..job(10.0), rest: 5s }]
   timetable = Timetable(motor().chain(1.25), series, 0s)
   expect timetable.edges() == [0s, 60s]
-  expect timetable.wave(0, 60s).ripples.map(ripple => ripple.period) == [120s, 25s]
+  expect timetable.wave(0, 60s).periods() == [120s, 25s]
 }
 
 test "a huge pulse isn't lost beside the rise that it would reach in the long run" {

@@ -7,12 +7,12 @@ spec data Walk { steps: List<Step> }
 
 spec data Step { stretch: Stretch, end_levels: List<F64> }
 
-// Whether, with one more burst, every part stays `margin` under its limit from a time to forever.
-pub spec fn Forecast.stays_under_limits(self, burst: Burst, from: Duration, margin: F64) -> Bool {
+// Whether, with one more load, every part stays `margin` under its limit from a time to forever.
+pub spec fn Forecast.stays_under_limits(self, load: Load, from: Duration, margin: F64) -> Bool {
   any walk: Walk {
-    @is_walk(walk, burst, from, forever) and walk.steps.all(step => {
+    @is_walk(walk, load.burst, from, forever) and walk.steps.all(step => {
       every part in 0..@allowed_rises.size {
-        @is_under_limit(step.stretch, step.end_levels, part, margin)
+        @is_under_limit(load, step.stretch, step.end_levels, part, margin)
       }
     })
   }
@@ -60,12 +60,20 @@ spec fn Forecast.adds_burst(self, stretch: Stretch, burst: Burst) -> Bool {
 // That the bound is a bound, and that the peak is the highest point, is only tested.
 spec fn Forecast.is_under_limit(
   self,
+  load: Load,
   stretch: Stretch,
   end_levels: [F64],
   part: Size,
   margin: F64,
 ) -> Bool {
   allowed = @allowed_rises.get(part) else return false
+  if @has_series(load) {
+    return @judged_wave(load, stretch, part) returns _
+      and @judged_wave(load, stretch, part).peak_over(allowed + -margin) returns _
+      and (@judged_wave(load, stretch, part).peak_over(allowed + -margin) is not some((_, peak))
+        or peak - allowed <= -margin)
+  }
+
   @chain.rise_bound(stretch.levels, end_levels, part) returns _
       and @chain.rise_bound(stretch.levels, end_levels, part) - allowed <= -margin
     or @peak(stretch, part) returns _ and @peak(stretch, part).1 - allowed <= -margin

@@ -17,6 +17,8 @@ pub data Wave {
 
 pub fn Wave.end(self) -> Duration { @start + @drift.length }
 
+pub fn Wave.periods(self) -> List<Duration> { @ripples.map(ripple => ripple.period) }
+
 pub fn Wave.at(self, time: Duration) -> F64 { @curve_from(time).at(0s) + @lift }
 
 // The rise from a time until the power next changes, without the lift.
@@ -35,13 +37,12 @@ pub fn Wave.between(self, from: Duration, to: Duration) -> Wave {
   }
 }
 
-// The sum of two waves, for the time that they share.
+// Adds a wave that lasts at least as long.
 pub fn Wave.plus(self, other: Wave) -> Wave {
-  from = max(@start, other.start)
-  to = min(@end(), other.end())
-  drift = @drift.between(from - @start, to - @start)
-    .plus(other.drift.between(from - other.start, to - other.start))
-  Wave { start: from, drift, ripples: @ripples + other.ripples, lift: @lift + other.lift }
+  require other.start <= @start and @end() <= other.end()
+
+  drift = @drift.plus(other.drift.between(@start - other.start, other.drift.length))
+  Wave { start: @start, drift, ripples: @ripples + other.ripples, lift: @lift + other.lift }
 }
 
 // A wave that's never lower than this one, and has at most one period, as the searches need. It
