@@ -1,10 +1,10 @@
 // Searches a forecast for the most that could be granted.
 
 import ./curve { first_passing }
-import ./forecast { Breach, Forecast, grant_margin }
+import ./forecast { Breach, Forecast, Sides, grant_margin }
 import ./ledger { Burst }
-import ./load { Load }
-import ./problem { forever, last_time, max_watts }
+import ./load { Load, Shape }
+import ./problem { forever, last_time }
 
 // An offer leaves more room than a grant needs, so that rounding can't get it refused.
 const offer_margin = 2.0 * grant_margin
@@ -20,29 +20,32 @@ const faded_margin = 1.25 * grant_margin
 // Each step of a search aims for this much more than its margin, so that it always makes headway.
 const headway = 0.25 * grant_margin
 
-// The highest power that fits for a duration, or 0 if there's no room.
+// The highest power, or factor on a series' powers, that fits for a duration. It's 0 if there's no
+// room.
 //
 // The true answer never grows with the duration, but where it's flat, solve_power's last digits
 // could. So we reach every duration by the same bisection, and keep each answer on the way between
 // those that were found for a longer duration and a shorter one. That's safe, because a power that
 // fits for longer also fits here, and so does one that's lower than what was solved for.
-pub fn highest_power(forecast: Forecast, start: Duration, duration: Duration) -> F64 {
+pub fn highest_power(forecast: Forecast, shape: Shape, duration: Duration) -> F64 {
   require duration > 0s
 
-  claim 0.0 <= result <= max_watts
+  claim 0.0 <= result
+  claim if shape is :burst(_) { result <= 1e12 }
 
-  descend(forecast, start, duration, widest_bracket(forecast, start))
+  descend(forecast, shape, duration, widest_bracket(forecast, shape))
 }
 
 // Two durations, and the answers for them.
 data Bracket { shorter: Duration, most: F64, longer: Duration, least: F64 }
 
-fn widest_bracket(forecast: Forecast, start: Duration) -> Bracket {
-  least = within(solve_power(forecast, start, forever, max_watts), 0.0, max_watts)
-  Bracket { shorter: 0s, most: max_watts, longer: forever, least }
+fn widest_bracket(forecast: Forecast, shape: Shape) -> Bracket {
+  most = within(shape.highest_scale(forecast.chain), 0.0, F64.max_value())
+  least = within(solve_power(forecast, shape, forever, most), 0.0, most)
+  Bracket { shorter: 0s, most, longer: forever, least }
 }
 
-fn descend(forecast: Forecast, start: Duration, duration: Duration, bracket: Bracket) -> F64 {
+fn descend(forecast: Forecast, shape: Shape, duration: Duration, bracket: Bracket) -> F64 {
   require 0s <= bracket.shorter < duration <= bracket.longer, bracket.least <= bracket.most
   decreases (bracket.longer - bracket.shorter).micros()
 
@@ -50,11 +53,11 @@ fn descend(forecast: Forecast, start: Duration, duration: Duration, bracket: Bra
 
   if duration == bracket.longer { return bracket.least }
   middle = bracket.shorter + (bracket.longer - bracket.shorter) / 2
-  watts = within(solve_power(forecast, start, middle, bracket.most), bracket.least, bracket.most)
+  watts = within(solve_power(forecast, shape, middle, bracket.most), bracket.least, bracket.most)
   if duration <= middle {
-    descend(forecast, start, duration, Bracket { ..bracket, longer: middle, least: watts })
+    descend(forecast, shape, duration, Bracket { ..bracket, longer: middle, least: watts })
   } else {
-    descend(forecast, start, duration, Bracket { ..bracket, shorter: middle, most: watts })
+    descend(forecast, shape, duration, Bracket { ..bracket, shorter: middle, most: watts })
   }
 }
 
@@ -65,20 +68,32 @@ fn within(watts: F64, least: F64, most: F64) -> F64 {
 
 // Starts at `most` watts, and at each breach lowers the power to what would just avoid it. That's
 // Newton's method on the peak temperature, so it takes few steps.
-fn solve_power(forecast: Forecast, start: Duration, duration: Duration, most: F64) -> F64 {
-  var watts = most, from = start
+fn solve_power(forecast: Forecast, shape: Shape, duration: Duration, most: F64) -> F64 {
+  var scale = most, from: Duration? = none
   loop {
-    burst = Burst { watts, start, duration }
-    breach = offer_breach(forecast, burst, from, offer_margin) else return watts
-
-    // This aims lower than first_fit does, so that it can find a start for the same burst again.
-    room = room_at(forecast, breach, offer_margin + headway)
-    if room <= 0.0 { return 0.0 }
-    lower =
-      room / forecast.rise_added(Burst { watts: 1.0, start, duration }, breach.part, breach.time)
-    if not 0.0 <= lower < watts { panic("rounding is smaller than the margins") }
-    watts = lower
+    load = shape.load(forecast.chain, scale, duration)
+    breach =
+      offer_breach(forecast, load, from else load.burst.start, offer_margin) else return scale
+    lower = scale_to_avoid(forecast, load, scale, breach) else return 0.0
+    if not 0.0 <= lower < scale { panic("rounding is smaller than the margins") }
+    scale = lower
     from = breach.safe_until
+  }
+}
+
+// It's none if there's no room at all. It aims lower than the search for a start does, so that one
+// can be found for the same load again.
+fn scale_to_avoid(forecast: Forecast, load: Load, scale: F64, breach: Breach) -> F64? {
+  if forecast.has_series(load) {
+    Sides { planned, added } = forecast.sides(load, breach)
+    room =
+      forecast.allowed_rises[breach.part] - offer_margin - 2.0 * headway - planned.at(breach.time)
+    if room <= 0.0 { return none }
+    scale * (room / added.at(breach.time))
+  } else {
+    room = room_at(forecast, breach, offer_margin + headway)
+    if room <= 0.0 { return none }
+    room / forecast.rise_added(Burst { ..load.burst, watts: 1.0 }, breach.part, breach.time)
   }
 }
 
@@ -90,11 +105,15 @@ fn room_at(forecast: Forecast, breach: Breach, margin: F64) -> F64 {
     - forecast.rise_at(breach.part, breach.time)
 }
 
-// The longest duration for which a power fits, which may be 0s or forever.
-pub fn longest_duration(forecast: Forecast, start: Duration, watts: F64) -> Duration {
-  if can_offer(forecast, Burst { watts, start, duration: forever }) { return forever }
-  first_passing(0s, forever, duration => not can_offer(forecast, Burst { watts, start, duration }))
-    - 1us
+// The longest duration for which a power or a factor fits, which may be 0s or forever. For a
+// series, it's a whole number of periods.
+pub fn longest_duration(forecast: Forecast, shape: Shape, scale: F64) -> Duration {
+  if can_offer(forecast, shape.load(forecast.chain, scale, forever)) { return forever }
+  first_passing(
+    0s,
+    forever,
+    duration => not can_offer(forecast, shape.load(forecast.chain, scale, duration)),
+  ) - 1us
 }
 
 // The earliest start, from the burst's own onward, at which it fits.
@@ -109,7 +128,7 @@ pub fn earliest_start(forecast: Forecast, burst: Burst) -> Duration? {
 fn first_fit(forecast: Forecast, asked: Burst, margin: F64) -> Duration? {
   var burst = asked
   while burst.start <= last_time {
-    breach = offer_breach(forecast, burst, burst.start, margin) else return burst.start
+    breach = offer_breach(forecast, Load { burst }, burst.start, margin) else return burst.start
     cool_enough = try start_when_cooler(forecast, burst, breach, margin)
     burst.start = max(cool_enough, start_clear_of(forecast, burst, breach, margin))
   }
@@ -135,67 +154,59 @@ fn start_clear_of(forecast: Forecast, burst: Burst, breach: Breach, margin: F64)
   })
 }
 
-fn can_offer(forecast: Forecast, burst: Burst) -> Bool {
-  offer_breach(forecast, burst, burst.start, offer_margin) is none
+fn can_offer(forecast: Forecast, load: Load) -> Bool {
+  offer_breach(forecast, load, load.burst.start, offer_margin) is none
 }
 
-// The first breach from a time onward that keeps a burst from being offered.
-fn offer_breach(forecast: Forecast, burst: Burst, from: Duration, margin: F64) -> Breach? {
-  breach = try forecast.first_breach(Load { burst }, from, margin)
-  if not has_faded(forecast, burst, breach.safe_until) { return breach }
-  forecast.first_breach(Load { burst }, breach.safe_until, faded_margin)
-}
-
-fn has_faded(forecast: Forecast, burst: Burst, time: Duration) -> Bool {
-  for part in 0..forecast.allowed_rises.size {
-    if forecast.rise_added(burst, part, time) >= faded_rise { return false }
-  }
-
-  time >= burst.end()
+// The first breach from a time onward that keeps a load from being offered.
+fn offer_breach(forecast: Forecast, load: Load, from: Duration, margin: F64) -> Breach? {
+  breach = try forecast.first_breach(load, from, margin)
+  if not forecast.has_faded(load, breach.safe_until, faded_rise) { return breach }
+  forecast.first_breach(load, breach.safe_until, faded_margin)
 }
 
 pub proof fn longer_is_never_higher(
   forecast: Forecast,
-  start: Duration,
+  shape: Shape,
   short: Duration,
   long: Duration,
 ) {
   require 0s < short <= long
-  require highest_power(forecast, start, short) returns _,
-    highest_power(forecast, start, long) returns _
+  require highest_power(forecast, shape, short) returns _,
+    highest_power(forecast, shape, long) returns _
 
-  claim highest_power(forecast, start, long) <= highest_power(forecast, start, short)
+  claim highest_power(forecast, shape, long) <= highest_power(forecast, shape, short)
 
-  descents_are_ordered(forecast, start, short, long, widest_bracket(forecast, start))
+  descents_are_ordered(forecast, shape, short, long, widest_bracket(forecast, shape))
 }
 
 // Two durations take the same path until some middle parts them, and then its answer is between
 // theirs.
 proof fn descents_are_ordered(
   forecast: Forecast,
-  start: Duration,
+  shape: Shape,
   short: Duration,
   long: Duration,
   bracket: Bracket,
 ) {
   require 0s <= bracket.shorter < short <= long <= bracket.longer, bracket.least <= bracket.most
-  require descend(forecast, start, short, bracket) returns _,
-    descend(forecast, start, long, bracket) returns _
+  require descend(forecast, shape, short, bracket) returns _,
+    descend(forecast, shape, long, bracket) returns _
   decreases (bracket.longer - bracket.shorter).micros()
 
-  claim descend(forecast, start, long, bracket) <= descend(forecast, start, short, bracket)
+  claim descend(forecast, shape, long, bracket) <= descend(forecast, shape, short, bracket)
 
   if long != bracket.longer {
     middle = bracket.shorter + (bracket.longer - bracket.shorter) / 2
-    watts = within(solve_power(forecast, start, middle, bracket.most), bracket.least, bracket.most)
+    watts = within(solve_power(forecast, shape, middle, bracket.most), bracket.least, bracket.most)
     if long <= middle {
-      descents_are_ordered(forecast, start, short, long, Bracket {
+      descents_are_ordered(forecast, shape, short, long, Bracket {
         ..bracket,
         longer: middle,
         least: watts,
       })
     } else if short > middle {
-      descents_are_ordered(forecast, start, short, long, Bracket {
+      descents_are_ordered(forecast, shape, short, long, Bracket {
         ..bracket,
         shorter: middle,
         most: watts,

@@ -14,21 +14,27 @@ import ./device
 import ./estimate { Estimate }
 import ./forecast { Forecast }
 import ./ledger { Ledger }
-import ./load { Load }
+import ./load { Load, repeats_in }
 import ./problem { check_duration, check_power, check_sensor_error, check_temperature, check_time }
 import ./screen
+import ./series as cycles
 
 pub type Part = device.Part
 pub type Device = device.Device
 pub type Doubts = device.Doubts
 pub type Problem = problem.Problem
 pub type Burst = ledger.Burst
+pub type Step = cycles.Step
+pub type Series = cycles.Series
 pub type Grant = ledger.Grant
 pub type GrantId = ledger.GrantId
 pub type Verdict = screen.Verdict
 
 // As a burst's duration, it means that the burst goes on until it's finished or canceled.
 pub const forever: Duration = problem.forever
+
+// As a series' count, it means that the series repeats until it's finished or canceled.
+pub const endless: Int = cycles.endless
 
 pub type Answer = granted(GrantId) | refused(Refusal)
 
@@ -161,7 +167,7 @@ pub fn Tracker.highest_power(self, duration: Duration, start: Duration? = none) 
     fails Problem {
   check_duration(duration)
   check_time(start else @now, @now)
-  allowance.highest_power(@forecast(), start else @now, duration)
+  allowance.highest_power(@forecast(), :burst(start else @now), duration)
 }
 
 // The longest duration for which `request` would grant a power, starting now or at `start`. It's 0s
@@ -170,7 +176,7 @@ pub fn Tracker.longest_duration(self, watts: F64, start: Duration? = none) -> Du
     fails Problem {
   check_power(watts)
   check_time(start else @now, @now)
-  allowance.longest_duration(@forecast(), start else @now, watts)
+  allowance.longest_duration(@forecast(), :burst(start else @now), watts)
 }
 
 // The earliest start, from now or from `from`, at which `request` would grant a burst. It's none if
@@ -185,6 +191,29 @@ pub fn Tracker.earliest_start(
   burst = Burst { watts, duration, start: from else @now }
   @check_burst(burst)
   allowance.earliest_start(@forecast(), burst)
+}
+
+// The highest factor by which all of a series' powers could be multiplied for `request_series` to
+// grant it, starting now or at `start`. It's 0 if there's no room.
+pub fn Tracker.highest_factor(
+  self,
+  steps: [Step],
+  rest: Duration,
+  repeats: Int,
+  start: Duration? = none,
+) -> F64 fails Problem {
+  series = Series { steps, rest, repeats, start: start else @now }
+  series.check(@now)
+  allowance.highest_power(@forecast(), :series(series), series.period() * repeats)
+}
+
+// The most repeats that `request_series` would grant, starting now or at `start`. It's 0 if there's
+// no room, and `endless` if the device can keep it up.
+pub fn Tracker.most_repeats(self, steps: [Step], rest: Duration, start: Duration? = none) -> Int
+    fails Problem {
+  series = Series { steps, rest, repeats: endless, start: start else @now }
+  series.check(@now)
+  repeats_in(allowance.longest_duration(@forecast(), :series(series), 1.0), series.period())
 }
 
 // Asks to give off `watts` on top of the idle power and any other bursts, starting now or at

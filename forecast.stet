@@ -231,6 +231,49 @@ fn Forecast.judged_wave(self, load: Load, stretch: Stretch, part: Size) -> Wave 
   wave.following(@timetable.followed_period(stretch.start, load.timetable))
 }
 
+// The two sides of the rise that a breach was judged by. Each lasts for as long as its own power
+// keeps to one pattern.
+pub data Sides { planned: Wave, added: Wave }
+
+pub fn Forecast.sides(self, load: Load, breach: Breach) -> Sides {
+  time = breach.safe_until
+  period = @timetable.followed_period(time, load.timetable)
+  Sides {
+    planned: @wave(@stretches[@stretch_index(time)], breach.part).following(period),
+    added: @wave_added(load, breach.part, time).following(period),
+  }
+}
+
+// What one more load adds to a part's rise, while it runs or after it has ended.
+fn Forecast.wave_added(self, load: Load, part: Size, time: Duration) -> Wave {
+  if load.timetable is some(extra) { return extra.wave(part, time) }
+  burst = load.burst
+  (start, end, watts) = if time < burst.end() {
+    (burst.start, burst.end(), burst.watts)
+  } else {
+    (burst.end(), forever, 0.0)
+  }
+
+  stretch = Stretch { start, end, watts, levels: @levels_added(burst, start) }
+  Wave { start, drift: @curve(stretch, part) }
+}
+
+// Whether a load has ended by some time, and adds less than `rise` to every part then.
+pub fn Forecast.has_faded(self, load: Load, time: Duration, rise: F64) -> Bool {
+  if time < load.burst.end() { return false }
+  for part in 0..@allowed_rises.size {
+    added = if load.timetable is some(extra) {
+      extra.wave(part, time).at(time)
+    } else {
+      @rise_added(load.burst, part, time)
+    }
+
+    if added >= rise { return false }
+  }
+
+  true
+}
+
 // Looks from a time onward for a part that one more load would leave less than `margin` under its
 // limit. It returns the worst in the first stretch that has any.
 pub fn Forecast.first_breach(self, load: Load, from: Duration, margin: F64) -> Breach? {

@@ -15,7 +15,7 @@ pub proof fn longer_never_yields_more(
 
   claim tracker.highest_power(long, start) <= tracker.highest_power(short, start)
 
-  allowance.longer_is_never_higher(tracker.forecast(), start else tracker.now, short, long)
+  allowance.longer_is_never_higher(tracker.forecast(), :burst(start else tracker.now), short, long)
 }
 
 // Every call that can change a tracker.

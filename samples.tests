@@ -1,8 +1,7 @@
 // Devices and helpers that several test files use.
 
 import random
-import ./burst { Answer, Burst, Device, Doubts, GrantId, Part }
-import ./series { Series, Step, endless }
+import ./burst { Answer, Burst, Device, Doubts, GrantId, Part, Series, Step, endless }
 
 // A single store, whose answers can be worked out by hand. Its time constant is 100 s, and it can
 // give off 40 W for ever.
