@@ -5,6 +5,7 @@ import ./forecast { Breach, Forecast, Sides, grant_margin }
 import ./ledger { Burst }
 import ./load { Load, Shape }
 import ./problem { forever, last_time }
+import ./series { Series }
 
 // An offer leaves more room than a grant needs, so that rounding can't get it refused.
 const offer_margin = 2.0 * grant_margin
@@ -114,6 +115,29 @@ pub fn longest_duration(forecast: Forecast, shape: Shape, scale: F64) -> Duratio
     forever,
     duration => not can_offer(forecast, shape.load(forecast.chain, scale, duration)),
   ) - 1us
+}
+
+// The shortest rest with which a series fits, whatever rest it has now.
+//
+// A longer rest can be worse, as when it runs into another grant, so this works up from 0s by
+// doubling, and only bisects the last gap. It also tries each rest that would match the period of
+// a series on record, since the two may take turns with just that one.
+pub fn shortest_rest(forecast: Forecast, series: Series) -> Duration? {
+  busy = Series { ..series, rest: 0s }.period()
+
+  // Any longer, and the second repeat would fit only by never coming.
+  longest = max(last_time - series.start - busy, 0s)
+  doubling = List.filled_by(60, power => min((1 << power) * 1us, longest))
+  matching = forecast.periods().map(period => period - busy).filter(rest => 0s <= rest <= longest)
+  rests = (doubling + matching + [0s]).sorted()
+
+  index = try rests.find_where(rest => fits_with_rest(forecast, series, rest))
+  if index == 0 { return 0s }
+  first_passing(rests[index - 1], rests[index], rest => fits_with_rest(forecast, series, rest))
+}
+
+fn fits_with_rest(forecast: Forecast, series: Series, rest: Duration) -> Bool {
+  can_offer(forecast, Load.of_series(forecast.chain, Series { ..series, rest }))
 }
 
 // The earliest start, from the burst's own onward, at which it fits.

@@ -216,6 +216,20 @@ pub fn Tracker.most_repeats(self, steps: [Step], rest: Duration, start: Duration
   repeats_in(allowance.longest_duration(@forecast(), :series(series), 1.0), series.period())
 }
 
+// The shortest rest with which `request_series` would grant a series, starting now or at `start`.
+// It's none if no rest helps. Where a longer rest can be worse, as when it runs into another grant,
+// this may miss a shorter one that fits, or the only ones that do.
+pub fn Tracker.shortest_rest(
+  self,
+  steps: [Step],
+  repeats: Int,
+  start: Duration? = none,
+) -> Duration? fails Problem {
+  series = Series { steps, rest: 0s, repeats, start: start else @now }
+  series.check(@now)
+  allowance.shortest_rest(@forecast(), series)
+}
+
 // Asks to give off `watts` on top of the idle power and any other bursts, starting now or at
 // `start`. It's granted if that keeps every part within its limit from its start onward.
 pub fn Tracker.request(edit self, watts: F64, duration: Duration, start: Duration? = none) -> Answer

@@ -213,6 +213,9 @@ fn Forecast.curve(self, stretch: Stretch, part: Size) -> Curve {
   @chain.curve(stretch.levels, stretch.watts, stretch.end - stretch.start, part)
 }
 
+// The periods of the series on record.
+pub fn Forecast.periods(self) -> List<Duration> { @timetable.periods.keys() }
+
 // Without a series, the plain curves are all there is to judge, which is several times as quick.
 pub fn Forecast.has_series(self, load: Load) -> Bool {
   not @timetable.is_empty() or load.timetable is not none

@@ -15,7 +15,7 @@ data Era { start: Duration, waves: List<Wave> }
 pub type Timetable {
   pub readonly series: List<Series>,  // in the order in which they were granted
   eras: List<Era>,
-  periods: Set<Duration>,
+  pub readonly periods: Set<Duration>,
   joiners: List<Joiner>,
 }
 

@@ -1,5 +1,5 @@
-import ../burst { Device, Step, Tracker, endless }
-import ../samples { block, job, motor }
+import ../burst { Device, Step, Tracker, endless, forever }
+import ../samples { block, granted, job, motor }
 
 const move: List<Step> = [
   Step { watts: 400.0, duration: 2s },
@@ -50,6 +50,34 @@ test "the factor never grows with the repeats, even where it's flat" {
   }
 }
 
+test "the shortest rest is longer with an idle power" {
+  (idle_watts, seconds) = each((0.0, 19.53), (10.0, 25.93))
+  expect Tracker(Device { ..motor(), idle_watts }).shortest_rest(move, endless) is some(rest)
+    and rest.float_seconds().is_near(seconds, 0.01)
+}
+
+test "a series that needs no rest is offered none" {
+  expect Tracker(motor()).shortest_rest(job(50.0).steps, endless) == 0s
+  expect Tracker(motor()).shortest_rest(move, 1) == 0s
+}
+
+test "no rest helps a step that's too much from cold" {
+  expect Tracker(motor()).shortest_rest(job(400.0).steps, each(1, 2, endless)) is none
+}
+
+test "no rest helps a step that only fits before idling has warmed the device" {
+  tracker = Tracker(Device { ..block(), idle_watts: 30.0 })
+  expect tracker.shortest_rest(job(150.0).steps, 1) == 0s
+  expect tracker.shortest_rest(job(150.0).steps, endless) is none
+}
+
+test "a rest is found that ends the series before another grant, where a longer one wouldn't" {
+  var tracker = Tracker(motor())
+  alone = tracker.shortest_rest(job(250.0).steps, 5)
+  _ = granted(tracker.request(56.0, forever, start: 10h))
+  expect alone is not none and tracker.shortest_rest(job(250.0).steps, 5) == alone
+}
+
 test "a device that's too hot is offered no series, until it has cooled" {
   var tracker = Tracker(motor())
   tracker.report_temperature("housing", 75.0)
@@ -62,5 +90,6 @@ test "a question about a series that makes no sense fails" {
   expect tracker.highest_factor(move, 1s, 0) fails :out_of_range("count of repeats")
   expect tracker.highest_factor(move, 1s, 1, start: 9s) fails :in_the_past
   expect tracker.most_repeats([], 1s) fails :out_of_range("series' power")
+  expect tracker.shortest_rest(move, -1) fails :out_of_range("count of repeats")
   expect tracker.most_repeats(move, -1s) fails :out_of_range("rest")
 }
