@@ -1,8 +1,9 @@
 // Searches a forecast for the most that could be granted.
 
+import ./comb { Comb, Combs }
 import ./curve { first_passing }
 import ./forecast { Breach, Forecast, Sides, grant_margin }
-import ./ledger { Burst }
+import ./ledger { Booking, Burst }
 import ./load { Load, Shape }
 import ./problem { forever, last_time }
 import ./series { Series }
@@ -140,11 +141,19 @@ fn fits_with_rest(forecast: Forecast, series: Series, rest: Duration) -> Bool {
   can_offer(forecast, Load.of_series(forecast.chain, Series { ..series, rest }))
 }
 
-// The earliest start, from the burst's own onward, at which it fits.
-pub fn earliest_start(forecast: Forecast, burst: Burst) -> Duration? {
+// The earliest start, from the booking's own onward, at which it fits.
+pub fn earliest_start(forecast: Forecast, booking: Booking) -> Duration? {
   // The most that a cold device is offered uses up the offer margin, and earlier heat never quite
   // fades. It would be granted again in the end, so try a thinner margin before saying never.
-  first_fit(forecast, burst, offer_margin) else first_fit(forecast, burst, thin_margin)
+  fit_within(forecast, booking, offer_margin) else fit_within(forecast, booking, thin_margin)
+}
+
+fn fit_within(forecast: Forecast, booking: Booking, margin: F64) -> Duration? {
+  if booking is :burst(burst) and not forecast.has_series(Load { burst }) {
+    first_fit(forecast, burst, margin)
+  } else {
+    first_fit_with_series(forecast, booking, margin)
+  }
 }
 
 // A burst may fit in a gap between grants and not just after it, so this can't be a bisection.
@@ -176,6 +185,43 @@ fn start_clear_of(forecast: Forecast, burst: Burst, breach: Breach, margin: F64)
   first_passing(burst.start, breach.time + 1us, start => {
     forecast.rise_added(Burst { ..burst, start }, breach.part, breach.time) <= room
   })
+}
+
+// With a series, skipping one run of starts at a time would visit every period. So each breach also
+// rules out the same run in later periods. The worst one is used, since it holds for the longest.
+fn first_fit_with_series(forecast: Forecast, booking: Booking, margin: F64) -> Duration? {
+  var ruled_out = Combs(), start = booking.start()
+  while start <= last_time {
+    load = Load.at(forecast.chain, booking, start)
+    first = offer_breach(forecast, load, start, margin) else return start
+    worst = forecast.worst_breach_from(load, first, faded_rise)
+    ruled_out.add(starts_ruled_out(forecast.sides(load, worst), start, worst, margin))
+    start = ruled_out.first_gap(start)
+  }
+
+  none
+}
+
+// As the start moves later, a breach can be followed in two ways. It can move with the load, and
+// then only the planned rise changes, going ahead. Or it can stay where it is, and then only the
+// added rise changes, going back. A move by whole periods changes only that side's drift.
+//
+// Any move is some whole periods and a part of one, and each of those may go either way. So the
+// breach remains for as long as each gives up at most half of its excess.
+fn starts_ruled_out(sides: Sides, start: Duration, breach: Breach, margin: F64) -> Comb {
+  excess = breach.excess + margin + headway
+  period = (sides.planned.periods() + sides.added.periods()).first()
+  fall = if period is none { excess } else { excess / 2.0 }
+  moving = sides.planned.hold(breach.time, :ahead, fall)
+  staying = sides.added.hold(breach.time, :back, fall)
+
+  width = max(moving.rise, staying.rise)
+  until = start + max(width, max(moving.drift, staying.drift))
+  if period is some(length) and width < length {
+    Comb { from: start, until, period: length, width }
+  } else {
+    Comb.solid(start, until)
+  }
 }
 
 fn can_offer(forecast: Forecast, load: Load) -> Bool {

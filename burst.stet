@@ -190,7 +190,7 @@ pub fn Tracker.earliest_start(
 ) -> Duration? fails Problem {
   burst = Burst { watts, duration, start: from else @now }
   @check_burst(burst)
-  allowance.earliest_start(@forecast(), burst)
+  allowance.earliest_start(@forecast(), :burst(burst))
 }
 
 // The highest factor by which all of a series' powers could be multiplied for `request_series` to
@@ -214,6 +214,20 @@ pub fn Tracker.most_repeats(self, steps: [Step], rest: Duration, start: Duration
   series = Series { steps, rest, repeats: endless, start: start else @now }
   series.check(@now)
   repeats_in(allowance.longest_duration(@forecast(), :series(series), 1.0), series.period())
+}
+
+// The earliest start, from now or from `from`, at which `request_series` would grant a series. It's
+// none if no wait would help, and it holds for as long as `earliest_start` does.
+pub fn Tracker.earliest_series_start(
+  self,
+  steps: [Step],
+  rest: Duration,
+  repeats: Int,
+  from: Duration? = none,
+) -> Duration? fails Problem {
+  series = Series { steps, rest, repeats, start: from else @now }
+  series.check(@now)
+  allowance.earliest_start(@forecast(), :series(series))
 }
 
 // The shortest rest with which `request_series` would grant a series, starting now or at `start`.
@@ -263,7 +277,7 @@ pub fn Tracker.request(edit self, watts: F64, duration: Duration, start: Duratio
   part = future.overheated_part(Load { burst }) else return :granted(@ledger.open(burst))
   :refused(Refusal {
     part: @device.parts[part].name,
-    fits_at: allowance.earliest_start(future, burst),
+    fits_at: allowance.earliest_start(future, :burst(burst)),
   })
 }
 

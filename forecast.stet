@@ -32,8 +32,9 @@ pub type Forecast {
   // The stretches run from now to forever, with no gaps.
   claim not @stretches.is_empty() and leads_to(@stretches, forever)
 
-// A part that gets too hot. It's at its worst at `time`, and all is well before `safe_until`.
-pub data Breach { part: Size, time: Duration, safe_until: Duration }
+// A part that gets too hot. It's at its worst at `time`, when it's `excess` degrees over its limit.
+// That's in the stretch that the search entered at `safe_until`.
+pub data Breach { part: Size, time: Duration, excess: F64, safe_until: Duration }
 
 pub fn Forecast.new(
   device: Device,
@@ -289,6 +290,18 @@ pub fn Forecast.first_breach(self, load: Load, from: Duration, margin: F64) -> B
   )
 }
 
+// The worst breach from a first one onward, up to where the load has faded to `faded_rise`.
+pub fn Forecast.worst_breach_from(self, load: Load, first: Breach, faded_rise: F64) -> Breach {
+  var worst = first
+  _ = @search(load.burst, first.safe_until, (stretch, end_levels) => {
+    if @has_faded(load, stretch.start, faded_rise) { return some(stretch.start) }
+    if @worst_breach(load, stretch, end_levels, -worst.excess) is some(worse) { worst = worse }
+    none
+  })
+
+  worst
+}
+
 fn Forecast.worst_breach(
   self,
   load: Load,
@@ -319,7 +332,7 @@ fn Forecast.worst_breach(
     excess = peak - allowed
     if excess <= worst { continue }
     worst = excess
-    breach = Breach { part, time, safe_until: stretch.start }
+    breach = Breach { part, time, excess, safe_until: stretch.start }
   }
 
   breach

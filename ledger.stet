@@ -1,6 +1,7 @@
 // The record of the bursts that have been granted, and not yet finished or canceled.
 
 import ./problem { Problem }
+import ./series { Series }
 
 // Extra power, on top of the device's idle power and any other bursts.
 pub data Burst { watts: F64, start: Duration, duration: Duration }
@@ -10,6 +11,16 @@ pub fn Burst.end(self) -> Duration { @start + @duration }
 pub spec fn Burst.is_valid(self) -> Bool { 0.0 <= @watts <= 1e12 and @duration > 0s }
 
 pub spec fn Burst.is_running(self, time: Duration) -> Bool { @start <= time < @start + @duration }
+
+// What a grant is for.
+pub type Booking = burst(Burst) | series(Series)
+
+pub fn Booking.start(self) -> Duration {
+  match self {
+    :burst(burst) => burst.start
+    :series(series) => series.start
+  }
+}
 
 // Names a grant. Nothing ties it to one tracker, so use it only with the one that it came from.
 pub type GrantId { pub readonly number: Int }

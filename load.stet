@@ -1,7 +1,7 @@
 // A burst or a series that's tried on top of a forecast.
 
 import ./chain { Chain }
-import ./ledger { Burst }
+import ./ledger { Booking, Burst }
 import ./problem { forever, max_temperature, max_watts }
 import ./series { Series, endless }
 import ./timetable { Timetable }
@@ -14,6 +14,14 @@ pub fn Load.of_series(chain: Chain, series: Series) -> Load {
   Load {
     burst: Burst { watts: 0.0, start: series.start, duration: series.end() - series.start },
     timetable: Timetable(chain, [series], series.start),
+  }
+}
+
+// A booking, moved to some start.
+pub fn Load.at(chain: Chain, booking: Booking, start: Duration) -> Load {
+  match booking {
+    :burst(burst) => Load { burst: Burst { ..burst, start } }
+    :series(series) => Load.of_series(chain, Series { ..series, start })
   }
 }
 

@@ -94,6 +94,60 @@ pub fn Wave.first_time_over(self, limit: F64) -> Duration? {
   )
 }
 
+pub type Direction = ahead | back
+
+// How far a wave goes on from a time without falling by more than some degrees from any point on
+// the way.
+pub data Hold {
+  rise: Duration,   // for the whole rise, up to one period
+  drift: Duration,  // for the drift alone
+}
+
+pub fn Wave.hold(self, time: Duration, direction: Direction, fall: F64) -> Hold {
+  (drift, period) = match direction {
+    :ahead => (@between(time, @end()).drift, @pieces(time, min(time + @period(), @end())))
+    :back => (@between(@start, time).drift, @pieces(max(time - @period(), @start), time).reversed())
+  }
+
+  Hold {
+    rise: hold_along(period.map(((_, curve)) => curve), direction, fall),
+    drift: hold_along([drift], direction, fall),
+  }
+}
+
+// The curves are in the order in which they're met.
+fn hold_along(curves: [Curve], direction: Direction, fall: F64) -> Duration {
+  var passed = 0s, highest = F64.min_value()
+  for curve in curves {
+    var last = -1us
+    for distance in curve.landmarks().map(time => turned(curve, direction, time)).sorted() {
+      rise = curve.at(turned(curve, direction, distance))
+      if rise < highest - fall {
+        fallen = first_passing(last, distance, each => {
+          curve.at(turned(curve, direction, each)) < highest - fall
+        })
+
+        return passed + fallen - 1us
+      }
+
+      highest = max(highest, rise)
+      last = distance
+    }
+
+    passed += curve.length
+  }
+
+  passed
+}
+
+// Turns a time in a curve into a distance from where the curve is entered, or the reverse.
+fn turned(curve: Curve, direction: Direction, time: Duration) -> Duration {
+  match direction {
+    :ahead => time
+    :back => curve.length - time
+  }
+}
+
 // At most one period, and the drift's highest value in it.
 data Window { from: Duration, to: Duration, drift_top: F64 }
 

@@ -73,3 +73,26 @@ test "following one period never lowers a wave" (seed: u64) {
     expect followed.at(wave.start + step * 1s) >= wave.at(wave.start + step * 1s) - 1e-12
   }
 }
+
+test "a wave holds up for as long as it's said to, and only stops in a fall" (seed: u64) {
+  var rng = random.new(seed)
+  wave = random_wave(edit rng, [rng.between(1, 40) * 1s])
+  time = wave.start + wave.drift.length * rng.below(101) / 100
+  (direction, sign, room) =
+    each((Direction.ahead, 1, wave.end() - time), (Direction.back, -1, time - wave.start))
+  fall = F64(0.01).pow(rng.float())
+  hold = wave.hold(time, direction, fall)
+  expect_hold(hold.rise, min(room, wave.period()), fall, step => wave.at(time + step * sign))
+  expect_hold(hold.drift, room, fall, step => wave.drift.at(time - wave.start + step * sign))
+}
+
+fn expect_hold(hold: Duration, most: Duration, fall: F64, rise_after: fn(Duration) -> F64) {
+  expect 0s <= hold <= most
+  var highest = rise_after(0s)
+  for step in 0..=200 {
+    highest = max(highest, rise_after(hold * step / 200))
+    expect rise_after(hold * step / 200) >= highest - fall - 1e-12
+  }
+
+  if hold < most { expect rise_after(hold + 1us) < rise_after(hold) }
+}

@@ -78,6 +78,28 @@ test "a rest is found that ends the series before another grant, where a longer 
   expect alone is not none and tracker.shortest_rest(job(250.0).steps, 5) == alone
 }
 
+test "a warm motor has to wait for the job" {
+  var device = motor()
+  for index, degrees in [100.0, 75.0, 65.0] { device.parts[index].start_temperature = degrees }
+  expect Tracker(device).earliest_series_start(job(200.0).steps, 100s, endless) is some(start)
+    and start.float_seconds().is_near(103.8, 0.1)
+}
+
+test "no wait helps a series that's too much from cold" {
+  tracker = Tracker(motor())
+  expect tracker.earliest_series_start(job(250.0).steps, 100s, 5, from: 7s) == 7s
+  expect tracker.earliest_series_start(job(250.0).steps, 100s, each(6, endless)) is none
+  expect tracker.earliest_series_start(pulse(600.0), 9ms, endless) is none
+}
+
+test "endless pulses wait until after a grant that's years away" {
+  var tracker = Tracker(motor())
+  later = 100_000h
+  _ = granted(tracker.request(250.0, 20s, start: later))
+  expect tracker.earliest_series_start(pulse(500.0), 9ms, endless) is some(start)
+    and later - 1h < start < later + 1h
+}
+
 test "a device that's too hot is offered no series, until it has cooled" {
   var tracker = Tracker(motor())
   tracker.report_temperature("housing", 75.0)
@@ -91,5 +113,6 @@ test "a question about a series that makes no sense fails" {
   expect tracker.highest_factor(move, 1s, 1, start: 9s) fails :in_the_past
   expect tracker.most_repeats([], 1s) fails :out_of_range("series' power")
   expect tracker.shortest_rest(move, -1) fails :out_of_range("count of repeats")
+  expect tracker.earliest_series_start(move, 1s, 1, from: 9s) fails :in_the_past
   expect tracker.most_repeats(move, -1s) fails :out_of_range("rest")
 }
