@@ -52,7 +52,9 @@ pub type Tracker { device: Device, estimate: Estimate, ledger: Ledger, pub reado
   claim @device.allows_cooling(@estimate.cooling_rate)
 
   // Nothing else adds, changes or drops a grant, even once its time has passed.
-  claim every pub method except [request, finish, cancel] { identical(@ledger, old @ledger) }
+  claim every pub method except [request, request_series, finish, cancel] {
+    identical(@ledger, old @ledger)
+  }
 
   // The parts, their limits and the doubts stay as they were described, whatever the room does.
   claim every pub method { identical(@device.parts, old @device.parts) }
@@ -147,7 +149,7 @@ pub fn Tracker.uncertainty(self, part: Str) -> F64 fails Problem {
 // The model's rate of cooling from the last part to the surroundings, in W/K.
 pub fn Tracker.cooling_rate(self) -> F64 { @estimate.cooling_rate }
 
-// A part's temperature at a later time, given the idle power and the granted bursts.
+// A part's temperature at a later time, given the idle power and the grants.
 pub fn Tracker.predict(self, part: Str, time: Duration) -> F64 fails Problem {
   index = @device.find(part)
   check_time(time, @now)
@@ -244,7 +246,7 @@ pub fn Tracker.shortest_rest(
   allowance.shortest_rest(@forecast(), series)
 }
 
-// Asks to give off `watts` on top of the idle power and any other bursts, starting now or at
+// Asks to give off `watts` on top of the idle power and any other grants, starting now or at
 // `start`. It's granted if that keeps every part within its limit from its start onward.
 pub fn Tracker.request(edit self, watts: F64, duration: Duration, start: Duration? = none) -> Answer
     fails Problem {
@@ -263,10 +265,9 @@ pub fn Tracker.request(edit self, watts: F64, duration: Duration, start: Duratio
   }
 
   claim if succeeds and result is :granted(id) {
-    not (old @ledger).has_issued(id)
+    @has_opened_only(old self, id)
       and identical(@granted_burst(id), some(asked))
-      and @ledger.differs_only_at(old @ledger, id)
-      and identical(self, Tracker { ..old self, ledger: @ledger })
+      and @granted_series(id) is none
   } else {
     identical(self, old self)
   }
@@ -274,15 +275,56 @@ pub fn Tracker.request(edit self, watts: F64, duration: Duration, start: Duratio
   burst = Burst { watts, duration, start: start else @now }
   @check_burst(burst)
   future = @forecast()
-  part = future.overheated_part(Load { burst }) else return :granted(@ledger.open(burst))
+  part = future.overheated_part(Load { burst }) else return :granted(@ledger.open(:burst(burst)))
   :refused(Refusal {
     part: @device.parts[part].name,
     fits_at: allowance.earliest_start(future, :burst(burst)),
   })
 }
 
-// Takes a burst that has run off the record. It may have ended early or late. Its heat is forgotten
-// unless it's in the power reports, so they have to have reached the time at which it `ended`.
+// Asks for steps that run back to back and are followed by a rest, repeated some number of times or
+// `endless`ly, starting now or at `start`. It's granted or refused as a whole, as a burst is.
+pub fn Tracker.request_series(
+  edit self,
+  steps: [Step],
+  rest: Duration,
+  repeats: Int,
+  start: Duration? = none,
+) -> Answer fails Problem {
+  spec asked = Series { steps, rest, repeats, start: start else old @now }
+
+  claim fails == not (asked.makes_sense() and (old self).is_valid_time(asked.start))
+  claim if succeeds {
+    (result is :granted(_))
+      == ((old self).forecast().overheated_part((old self).load_of(asked)) is none)
+  }
+
+  // No moment from the series' start onward, and no part, is left out of that check.
+  claim if succeeds and result is :granted(_) {
+    (old self).forecast().stays_under_limits((old self).load_of(asked), asked.start, 1e-6)
+  }
+
+  claim if succeeds and result is :granted(id) {
+    @has_opened_only(old self, id) and identical(@granted_series(id), some(asked))
+  } else {
+    identical(self, old self)
+  }
+
+  series = Series { steps, rest, repeats, start: start else @now }
+  series.check(@now)
+  future = @forecast()
+  part =
+    future.overheated_part(@load_of(series)) else return :granted(@ledger.open(:series(series)))
+
+  :refused(Refusal {
+    part: @device.parts[part].name,
+    fits_at: allowance.earliest_start(future, :series(series)),
+  })
+}
+
+// Takes a burst or a series that has run off the record. It may have ended early or late. Its heat
+// is forgotten unless it's in the power reports, so they have to have reached the time at which it
+// `ended`.
 pub fn Tracker.finish(edit self, id: GrantId, ended: Duration) fails Problem {
   claim succeeds
     == ((old self).granted_burst(id) is some(burst) and burst.start <= ended <= old @now)
@@ -294,7 +336,7 @@ pub fn Tracker.finish(edit self, id: GrantId, ended: Duration) fails Problem {
   @ledger.close(id)
 }
 
-// Takes a burst off the record, and frees whatever it hasn't used by now.
+// Takes a burst or a series off the record, and frees whatever it hasn't used by now.
 pub fn Tracker.cancel(edit self, id: GrantId) fails Problem {
   claim succeeds == ((old self).granted_burst(id) is not none)
   claim if succeeds { @has_closed_only(old self, id) } else { identical(self, old self) }
@@ -302,14 +344,24 @@ pub fn Tracker.cancel(edit self, id: GrantId) fails Problem {
   @ledger.close(id)
 }
 
-// The burst that was granted, or none once it has been finished or canceled.
-pub fn Tracker.granted_burst(self, id: GrantId) -> Burst? { @ledger.get(id) }
+// The burst that was granted, or none once it has been finished or canceled. For a series, it's an
+// outline, which starts when the series does, lasts through its last rest and has its highest
+// power.
+pub fn Tracker.granted_burst(self, id: GrantId) -> Burst? { (try @ledger.get(id)).outline() }
 
-// The grants on record, in the order in which they were made.
+// The series that was granted. It's none for a single burst, and once it's finished or canceled.
+pub fn Tracker.granted_series(self, id: GrantId) -> Series? { (try @ledger.get(id)).as_series() }
+
+// The grants on record, in the order in which they were made. Each has its `granted_burst`.
 pub fn Tracker.grants(self) -> List<Grant> {
-  claim @ledger.is_listed_by(result)
+  claim result.all(grant => identical(@granted_burst(grant.id), some(grant.burst)))
+  claim every id: GrantId {
+    @ledger.get(id) is none or result.any(grant => grant.id == id)
+  }
 
-  @ledger.grants()
+  claim every i in 1..result.size { result[i - 1].id.number < result[i].id.number }
+
+  @ledger.entries().map(entry => Grant { id: entry.id, burst: entry.booking.outline() })
 }
 
 fn Tracker.check_burst(self, burst: Burst) {
@@ -318,16 +370,32 @@ fn Tracker.check_burst(self, burst: Burst) {
   check_time(burst.start, @now)
 }
 
+fn Tracker.load_of(self, series: Series) -> Load { Load.of_series(@estimate.chain, series) }
+
 fn Tracker.forecast(self) -> Forecast {
-  // At every moment, it counts the idle power and each grant on record that's running then.
-  claim result.counts(@device.idle_watts, @grants().map(grant => grant.burst), @now)
+  // At every moment, it counts the idle power and each burst on record that's running then.
+  claim result.counts(
+    @device.idle_watts,
+    @ledger.entries().filter_map(entry => entry.booking.as_burst()),
+    @now,
+  )
+  claim result.counts_series(@ledger.entries().filter_map(entry => entry.booking.as_series()))
   claim result.has_limits_of(@device)
 
-  Forecast(@device, @estimate.chain, @estimate.rises, @now, @grants().map(grant => grant.burst))
+  entries = @ledger.entries()
+  bursts = entries.filter_map(entry => entry.booking.as_burst())
+  series = entries.filter_map(entry => entry.booking.as_series())
+  Forecast(@device, @estimate.chain, @estimate.rises, @now, bursts, series)
 }
 
 spec fn Tracker.is_valid_time(self, time: Duration) -> Bool {
   time >= @now and 0s <= time <= forever / 2
+}
+
+spec fn Tracker.has_opened_only(self, before: Tracker, id: GrantId) -> Bool {
+  not before.ledger.has_issued(id)
+    and @ledger.differs_only_at(before.ledger, id)
+    and identical(self, Tracker { ..before, ledger: @ledger })
 }
 
 spec fn Tracker.has_closed_only(self, before: Tracker, id: GrantId) -> Bool {

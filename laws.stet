@@ -25,6 +25,7 @@ type Call =
   | set_ambient(F64)
   | set_idle_power(F64)
   | request(Burst)
+  | request_series(Series)
   | finish(GrantId, Duration)
   | cancel(GrantId)
 
@@ -37,6 +38,9 @@ fn make_call(edit tracker: Tracker, call: Call) -> GrantId? {
       :set_ambient(degrees) => tracker.set_ambient(degrees)
       :set_idle_power(watts) => tracker.set_idle_power(watts)
       :request(burst) => _ = tracker.request(burst.watts, burst.duration, burst.start)
+      :request_series(series) => {
+        _ = tracker.request_series(series.steps, series.rest, series.repeats, series.start)
+      }
       :finish(id, ended) => {
         tracker.finish(id, ended)
         return id
@@ -52,17 +56,17 @@ fn make_call(edit tracker: Tracker, call: Call) -> GrantId? {
 }
 
 // Whatever calls are made, a grant is either still on record as it was granted, or it's gone and
-// exactly one of them finished or canceled it.
+// exactly one of them finished or canceled it. The ledger's entry is all that `granted_burst` and
+// `granted_series` read.
 fn count_closings(edit tracker: Tracker, id: GrantId, calls: [Call]) -> Int {
-  require tracker.granted_burst(id) is not none
+  require tracker.ledger.get(id) is not none
 
-  claim result == 0 and identical(tracker.granted_burst(id), (old tracker).granted_burst(id))
-    or result == 1 and tracker.granted_burst(id) is none
+  claim result == 0 and identical(tracker.ledger.get(id), (old tracker).ledger.get(id))
+    or result == 1 and tracker.ledger.get(id) is none
 
   var closings = 0
   for call in calls {
-    invariant closings == 0
-        and identical(tracker.granted_burst(id), (old tracker).granted_burst(id))
+    invariant closings == 0 and identical(tracker.ledger.get(id), (old tracker).ledger.get(id))
       or closings == 1 and tracker.ledger.has_closed(id)
 
     if make_call(edit tracker, call) == id { closings += 1 }

@@ -1,4 +1,4 @@
-// The record of the bursts that have been granted, and not yet finished or canceled.
+// The record of the bursts and series that have been granted, and not yet finished or canceled.
 
 import ./problem { Problem }
 import ./series { Series }
@@ -22,44 +22,69 @@ pub fn Booking.start(self) -> Duration {
   }
 }
 
+// A series' outline starts when it does, lasts through its last rest, and has its highest power.
+pub fn Booking.outline(self) -> Burst {
+  match self {
+    :burst(burst) => burst
+    :series(series) => Burst {
+      watts: series.peak_watts(),
+      start: series.start,
+      duration: series.duration(),
+    }
+  }
+}
+
+pub fn Booking.as_burst(self) -> Burst? {
+  if self is :burst(burst) { burst } else { none }
+}
+
+pub fn Booking.as_series(self) -> Series? {
+  if self is :series(series) { series } else { none }
+}
+
+pub spec fn Booking.is_valid(self) -> Bool { self is not :burst(burst) or burst.is_valid() }
+
 // Names a grant. Nothing ties it to one tracker, so use it only with the one that it came from.
 pub type GrantId { pub readonly number: Int }
 
 GrantId is Equal
 
+// For a series, `burst` is only its outline.
 pub data Grant { id: GrantId, burst: Burst }
 
-pub type Ledger { bursts: Map<Int, Burst>, issued: Int }
-  claim every number, _ in @bursts { number <= @issued }
-  claim every _, burst in @bursts { burst.is_valid() }
+pub data Entry { id: GrantId, booking: Booking }
+
+pub type Ledger { bookings: Map<Int, Booking>, issued: Int }
+  claim every number, _ in @bookings { number <= @issued }
+  claim every _, booking in @bookings { booking.is_valid() }
 
 pub fn Ledger.new() -> Ledger {
   claim every id: GrantId { result.get(id) is none }
 
-  Ledger { bursts: Map(), issued: 0 }
+  Ledger { bookings: Map(), issued: 0 }
 }
 
-pub fn Ledger.get(self, id: GrantId) -> Burst? { try @bursts.get(id.number) }
+pub fn Ledger.get(self, id: GrantId) -> Booking? { try @bookings.get(id.number) }
 
 // In the order in which they were granted.
-pub fn Ledger.grants(self) -> List<Grant> {
+pub fn Ledger.entries(self) -> List<Entry> {
   claim @is_listed_by(result)
-  claim result.all(grant => grant.burst.is_valid())
+  claim result.all(entry => entry.booking.is_valid())
 
-  var grants = @bursts.map((number, burst) => Grant { id: GrantId { number }, burst })
-  grants.sort_by_int(grant => grant.id.number)
-  grants
+  var entries = @bookings.map((number, booking) => Entry { id: GrantId { number }, booking })
+  entries.sort_by_int(entry => entry.id.number)
+  entries
 }
 
-pub fn Ledger.open(edit self, burst: Burst) -> GrantId {
-  proved require burst.is_valid()
+pub fn Ledger.open(edit self, take booking: Booking) -> GrantId {
+  proved require booking.is_valid()
 
   claim not (old self).has_issued(result) and (old self).get(result) is none
-  claim identical(@get(result), some(burst))
+  claim identical(@get(result), some(booking))
   claim @differs_only_at(old self, result)
 
   @issued += 1
-  @bursts[@issued] = burst
+  @bookings[@issued] = booking
   GrantId { number: @issued }
 }
 
@@ -68,8 +93,8 @@ pub fn Ledger.close(edit self, id: GrantId) {
   claim if succeeds { @has_closed(id) } else { identical(self, old self) }
   claim @differs_only_at(old self, id)
 
-  if not @bursts.has(id.number) { fail Problem.not_on_record }
-  @bursts.swap_remove(id.number)
+  if not @bookings.has(id.number) { fail Problem.not_on_record }
+  @bookings.swap_remove(id.number)
 }
 
 pub spec fn Ledger.has_issued(self, id: GrantId) -> Bool { id.number <= @issued }
@@ -83,8 +108,8 @@ pub spec fn Ledger.differs_only_at(self, before: Ledger, id: GrantId) -> Bool {
 }
 
 // Whether a list has every grant on record once, in order, and nothing else.
-pub spec fn Ledger.is_listed_by(self, grants: [Grant]) -> Bool {
-  grants.all(grant => identical(@get(grant.id), some(grant.burst)))
-    and (every id: GrantId { @get(id) is none or grants.any(grant => grant.id == id) })
-    and every i in 1..grants.size { grants[i - 1].id.number < grants[i].id.number }
+pub spec fn Ledger.is_listed_by(self, entries: [Entry]) -> Bool {
+  entries.all(entry => identical(@get(entry.id), some(entry.booking)))
+    and (every id: GrantId { @get(id) is none or entries.any(entry => entry.id == id) })
+    and every i in 1..entries.size { entries[i - 1].id.number < entries[i].id.number }
 }

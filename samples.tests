@@ -1,7 +1,7 @@
 // Devices and helpers that several test files use.
 
 import random
-import ./burst { Answer, Burst, Device, Doubts, GrantId, Part, Series, Step, endless }
+import ./burst { Answer, Burst, Device, Doubts, GrantId, Part, Series, Step, Tracker, endless }
 
 // A single store, whose answers can be worked out by hand. Its time constant is 100 s, and it can
 // give off 40 W for ever.
@@ -79,4 +79,8 @@ pub fn bursts_of(series: Series) -> List<Burst> {
   }
 
   bursts
+}
+
+pub fn request(edit tracker: Tracker, series: Series) -> Answer {
+  tracker.request_series(series.steps, series.rest, series.repeats, series.start)
 }

@@ -12,6 +12,8 @@ pub data Step { watts: F64, duration: Duration }
 pub data Series { steps: List<Step>, rest: Duration, repeats: Int, start: Duration }
 
 internal fn Series.check(self, now: Duration) {
+  claim succeeds == (@makes_sense() and @start >= now and 0s <= @start <= forever / 2)
+
   for step in @steps {
     check_power(step.watts)
     check_duration(step.duration)
@@ -21,6 +23,13 @@ internal fn Series.check(self, now: Duration) {
   if @rest < 0s { fail Problem.out_of_range("rest") }
   if @repeats < 1 { fail Problem.out_of_range("count of repeats") }
   check_time(@start, now)
+}
+
+internal spec fn Series.makes_sense(self) -> Bool {
+  @steps.all(step => 0.0 <= step.watts <= 1e12 and step.duration > 0s)
+    and @steps.any(step => step.watts > 0.0)
+    and @rest >= 0s
+    and @repeats >= 1
 }
 
 // The time from the start of one repeat to the start of the next.
