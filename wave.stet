@@ -38,7 +38,7 @@ pub fn Wave.between(self, from: Duration, to: Duration) -> Wave {
 }
 
 // Adds a wave that lasts at least as long.
-pub fn Wave.plus(self, other: Wave) -> Wave {
+pub fn Wave.plus(take self, other: Wave) -> Wave {
   require other.start <= @start and @end() <= other.end()
 
   drift = @drift.plus(other.drift.between(@start - other.start, other.drift.length))
