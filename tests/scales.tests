@@ -2,8 +2,8 @@
 // simulation, so these tests check the answers against each other, and against the predictions.
 
 import random
-import ../burst { Device, Doubts, Part, Tracker }
-import ../samples { granted }
+import ../burst { Device, Doubts, Part, Series, Tracker, endless, forever }
+import ../samples { granted, random_series, request }
 
 fn power_of_ten(edit rng: random.Rng, low: F64, high: F64) -> F64 {
   F64(10.0).pow(low + (high - low) * rng.float())
@@ -71,6 +71,86 @@ test "at any scale, a cold device is offered all that would fit" (seed: u64) {
   expect more > 1e12 or not would_grant(tracker, more, duration, 0s)
 }
 
+fn any_series(edit rng: random.Rng, period: Duration, now: Duration) -> Series {
+  Series {
+    ..random_series(edit rng, period, most_watts: power_of_ten(edit rng, -3.0, 6.0)),
+    repeats: if rng.chance(0.3) { endless } else { Int(power_of_ten(edit rng, 0.0, 10.0)) },
+    start: now + rng.below(2) * any_duration(edit rng),
+  }
+}
+
+fn would_grant_series(tracker: Tracker, series: Series) -> Bool {
+  var trial = copy tracker
+  request(edit trial, series) is :granted(_)
+}
+
+// Asks each question about a series, and returns the start that's offered.
+fn expect_series_offers_granted(tracker: Tracker, series: Series) -> Duration? {
+  Series { steps, rest, repeats, start } = series
+  most = tracker.most_repeats(steps, rest, start)
+  expect most == 0 or would_grant_series(tracker, Series { ..series, repeats: most })
+  if tracker.shortest_rest(steps, repeats, start) is some(shortest) {
+    expect would_grant_series(tracker, Series { ..series, rest: shortest })
+  }
+
+  earliest = try tracker.earliest_series_start(steps, rest, repeats, start)
+  expect would_grant_series(tracker, Series { ..series, start: earliest })
+  earliest
+}
+
+// Looks at times all over a series and after it, and at the end of each step in some repeats.
+fn expect_series_within_limits(
+  edit rng: random.Rng,
+  tracker: Tracker,
+  device: Device,
+  series: Series,
+) {
+  for repeat in [
+    0,
+    series.repeats - 1,
+    rng.below(series.repeats),
+    rng.below(min(series.repeats, 1000)),
+  ] {
+    var time = series.start + series.period() * repeat
+    for duration in series.steps.map(step => step.duration) + [any_duration(edit rng)] {
+      time += duration
+      if time > forever / 2 { break }
+      for part in device.parts { expect tracker.predict(part.name, time) <= part.limit }
+    }
+  }
+}
+
+test "at any scale, series that are offered are granted, and stay within the limits" (seed: u64) {
+  set_time_limit(120s)
+  var rng = random.new(seed)
+  device = any_device(edit rng)
+  periods = List.filled_by(2, _ => any_duration(edit rng) + 100us)
+  var tracker = Tracker(device, now: any_duration(edit rng)), booked = List<Series>()
+  for _ in 0..3 {
+    unit = any_series(edit rng, periods[rng.below(2)], tracker.now)
+    factor = tracker.highest_factor(unit.steps, unit.rest, unit.repeats, unit.start)
+    if factor == 0.0 { continue }
+    expect would_grant_series(tracker, unit.scaled(factor))
+    expect tracker.most_repeats(unit.scaled(factor).steps, unit.rest, unit.start) >= unit.repeats
+
+    series = unit.scaled(min(factor * 1.3 * (1.0 - rng.float()), 1e6))
+    start = expect_series_offers_granted(tracker, series) else continue
+    booked.push(Series { ..series, start })
+    _ = granted(request(edit tracker, Series { ..series, start }))
+    expect tracker.next_overheat() is none
+  }
+
+  for series in booked {
+    expect_series_within_limits(edit rng, tracker, device, series)
+  }
+}
+
+fn book_any_series(edit rng: random.Rng, edit tracker: Tracker) {
+  unit = any_series(edit rng, any_duration(edit rng) + 100us, tracker.now)
+  factor = tracker.highest_factor(unit.steps, unit.rest, unit.repeats, unit.start)
+  _ = granted(request(edit tracker, unit.scaled(factor)))
+}
+
 fn expect_answers_after_any_reports(edit rng: random.Rng, device: Device, edit tracker: Tracker) {
   for _ in 0..5 {
     watts = power_of_ten(edit rng, -3.0, 12.0)
@@ -94,6 +174,8 @@ fn expect_answers_after_any_reports(edit rng: random.Rng, device: Device, edit t
   if tracker.earliest_start(watts, duration) is some(time) {
     expect would_grant(tracker, watts, duration, time)
   }
+
+  _ = expect_series_offers_granted(tracker, any_series(edit rng, duration + 100us, tracker.now))
 }
 
 test "after any reports, with any doubts, questions are answered" (seed: u64) {
@@ -108,6 +190,7 @@ test "after any reports, with any doubts, questions are answered" (seed: u64) {
   }
 
   var tracker = Tracker(device)
+  if rng.chance(0.5) { book_any_series(edit rng, edit tracker) }
   expect_answers_after_any_reports(edit rng, device, edit tracker)
 }
 
@@ -129,5 +212,6 @@ test "a device of absurd sizes is either refused or answered for" (seed: u64) {
   var tracker = Tracker(device) catch :sizes_too_far_apart { return }
   duration = any_duration(edit rng)
   expect would_grant(tracker, tracker.highest_power(duration), duration, 0s)
+  if rng.chance(0.5) { book_any_series(edit rng, edit tracker) }
   expect_answers_after_any_reports(edit rng, device, edit tracker)
 }
