@@ -209,7 +209,10 @@ fn first_fit_with_series(forecast: Forecast, booking: Booking, margin: F64) -> D
 // Any move is some whole periods and a part of one, and each of those may go either way. So the
 // breach remains for as long as each gives up at most half of its excess.
 fn starts_ruled_out(sides: Sides, start: Duration, breach: Breach, margin: F64) -> Comb {
-  excess = breach.excess + margin + headway
+  // The headway mustn't use up the room that the other grants leave, or no start would be enough.
+  room = sides.added.at(breach.time) - breach.excess - margin
+  extra = if room > 0.0 { (room / 2.0).clamp(faded_rise, headway) } else { headway }
+  excess = breach.excess + margin + extra
   period = (sides.planned.periods() + sides.added.periods()).first()
   fall = if period is none { excess } else { excess / 2.0 }
   moving = sides.planned.hold(breach.time, :ahead, fall)
@@ -231,7 +234,10 @@ fn can_offer(forecast: Forecast, load: Load) -> Bool {
 // The first breach from a time onward that keeps a load from being offered.
 fn offer_breach(forecast: Forecast, load: Load, from: Duration, margin: F64) -> Breach? {
   breach = try forecast.first_breach(load, from, margin)
-  if not forecast.has_faded(load, breach.safe_until, faded_rise) { return breach }
+
+  // One stretch can hold every repeat of a series, so there it's the breach's own time that counts.
+  time = if forecast.has_series(load) { breach.time } else { breach.safe_until }
+  if not forecast.has_faded(load, time, faded_rise) { return breach }
   forecast.first_breach(load, breach.safe_until, faded_margin)
 }
 

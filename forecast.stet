@@ -295,7 +295,11 @@ pub fn Forecast.worst_breach_from(self, load: Load, first: Breach, faded_rise: F
   var worst = first
   _ = @search(load.burst, first.safe_until, (stretch, end_levels) => {
     if @has_faded(load, stretch.start, faded_rise) { return some(stretch.start) }
-    if @worst_breach(load, stretch, end_levels, -worst.excess) is some(worse) { worst = worse }
+    if @worst_breach(load, stretch, end_levels, -worst.excess) is some(worse)
+        and not @has_faded(load, worse.time, faded_rise) {
+      worst = worse
+    }
+
     none
   })
 
