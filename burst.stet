@@ -206,7 +206,8 @@ pub fn Tracker.highest_factor(
 ) -> F64 fails Problem {
   series = Series { steps, rest, repeats, start: start else @now }
   series.check(@now)
-  allowance.highest_power(@forecast(), :series(series), series.period() * repeats)
+  open_ended = Series { ..series, repeats: endless }
+  allowance.highest_power(@forecast(), :series(open_ended), open_ended.period() * repeats)
 }
 
 // The most repeats that `request_series` would grant, starting now or at `start`. It's 0 if there's

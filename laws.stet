@@ -18,6 +18,31 @@ pub proof fn longer_never_yields_more(
   allowance.longer_is_never_higher(tracker.forecast(), :burst(start else tracker.now), short, long)
 }
 
+// Nor does asking for more repeats.
+pub proof fn more_repeats_never_yield_more(
+  tracker: Tracker,
+  steps: [Step],
+  rest: Duration,
+  few: Int,
+  many: Int,
+  start: Duration?,
+) {
+  require few <= many
+  require tracker.highest_factor(steps, rest, few, start) returns _,
+    tracker.highest_factor(steps, rest, many, start) returns _
+
+  claim tracker.highest_factor(steps, rest, many, start)
+    <= tracker.highest_factor(steps, rest, few, start)
+
+  series = Series { steps, rest, repeats: endless, start: start else tracker.now }
+  allowance.longer_is_never_higher(
+    tracker.forecast(),
+    :series(series),
+    series.period() * few,
+    series.period() * many,
+  )
+}
+
 // Every call that can change a tracker.
 type Call =
   | report_power(F64, Duration)
@@ -56,13 +81,14 @@ fn make_call(edit tracker: Tracker, call: Call) -> GrantId? {
 }
 
 // Whatever calls are made, a grant is either still on record as it was granted, or it's gone and
-// exactly one of them finished or canceled it. The ledger's entry is all that `granted_burst` and
-// `granted_series` read.
+// exactly one of them finished or canceled it.
 fn count_closings(edit tracker: Tracker, id: GrantId, calls: [Call]) -> Int {
-  require tracker.ledger.get(id) is not none
+  require tracker.granted_burst(id) is not none
 
-  claim result == 0 and identical(tracker.ledger.get(id), (old tracker).ledger.get(id))
-    or result == 1 and tracker.ledger.get(id) is none
+  claim result == 0
+      and identical(tracker.granted_burst(id), (old tracker).granted_burst(id))
+      and identical(tracker.granted_series(id), (old tracker).granted_series(id))
+    or result == 1 and tracker.granted_burst(id) is none and tracker.granted_series(id) is none
 
   var closings = 0
   for call in calls {

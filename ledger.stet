@@ -35,6 +35,9 @@ pub fn Booking.outline(self) -> Burst {
 }
 
 pub fn Booking.as_burst(self) -> Burst? {
+  // A booking that isn't counted as a series is counted as the burst that callers see.
+  claim identical(result, if @as_series() is none { some(@outline()) } else { none })
+
   if self is :burst(burst) { burst } else { none }
 }
 

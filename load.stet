@@ -11,6 +11,11 @@ import ./timetable { Timetable }
 pub data Load { burst: Burst, timetable: Timetable? = none }
 
 pub fn Load.of_series(chain: Chain, series: Series) -> Load {
+  claim result.burst.start == series.start and result.burst.watts == 0.0
+  claim result.timetable is some(timetable)
+    and timetable.series.size == 1
+    and identical(timetable.series[0], series)
+
   Load {
     burst: Burst { watts: 0.0, start: series.start, duration: series.end() - series.start },
     timetable: Timetable(chain, [series], series.start),

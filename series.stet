@@ -34,8 +34,15 @@ internal spec fn Series.makes_sense(self) -> Bool {
 
 // The time from the start of one repeat to the start of the next.
 pub fn Series.period(self) -> Duration {
+  claim if @makes_sense() { result > 0s }
+
   var period = @rest
-  for step in @steps { period += step.duration }
+  for at, step in @steps {
+    invariant if @makes_sense() { period >= 0s and (at == 0 or period > 0s) }
+
+    period += step.duration
+  }
+
   period
 }
 
