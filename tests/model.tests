@@ -1,12 +1,15 @@
 // Runs random devices through random days, and checks every answer by plain simulation.
 
 import random
-import ../burst { Burst, Device, Grant, Part, Tracker, forever }
+import ../burst { Burst, Device, Grant, Part, Series, Tracker, forever }
 import ../reference { Plant }
-import ../samples { granted }
+import ../samples { bursts_of, granted, random_series, request }
 
 // The simulation's own error, in degrees.
 const tolerance = 0.005
+
+// Every series has this period, since mixed ones aren't judged exactly.
+const period = 3s
 
 // Each part's limit is near the temperature that 10 W would hold it at, so any of them can be the
 // one that matters.
@@ -29,7 +32,13 @@ fn random_device(edit rng: random.Rng) -> Device {
 
 // All but the tracker are the test's own record of the day. The plant only copies the tracker after
 // a reading, since it has no filter of its own.
-type Day { tracker: Tracker, device: Device, plant: Plant, grants: List<Grant> }
+type Day {
+  tracker: Tracker,
+  device: Device,
+  plant: Plant,
+  grants: List<Grant>,
+  series: Map<Int, Series>,
+}
 
 fn Day.new(device: Device) -> Day {
   plant = Plant {
@@ -38,10 +47,17 @@ fn Day.new(device: Device) -> Day {
     rises: device.parts.map(_ => 0.0),
   }
 
-  Day { tracker: Tracker(device), device, plant, grants: [] }
+  Day { tracker: Tracker(device), device, plant, grants: [], series: Map() }
 }
 
-fn Day.bursts(self) -> List<Burst> { @grants.map(grant => grant.burst) }
+// A series counts just as its steps would if each were a single burst.
+fn Day.bursts(self) -> List<Burst> {
+  @grants.flat_map(grant => if @series.get(grant.id.number) is some(series) {
+    bursts_of(series)
+  } else {
+    [grant.burst]
+  })
+}
 
 fn Day.excess(self, part: Size, rise: F64) -> F64 {
   @device.ambient + rise - @device.parts[part].limit
@@ -117,6 +133,30 @@ fn Day.take_offer(edit self, burst: Burst) {
   expect @worst_excess(burst) < tolerance
   id = granted(@tracker.request(burst.watts, burst.duration, burst.start))
   @grants.push(Grant { id, burst })
+}
+
+fn Day.check_series_request(edit self, series: Series) {
+  excesses = @run(@bursts() + bursts_of(series), series.start, forever).excesses
+  match request(edit @tracker, series) {
+    :granted(id) => {
+      expect worst(excesses) < tolerance
+      watts = series.steps.map(step => step.watts).max() else panic("a series has steps")
+      @grants.push(Grant {
+        id,
+        burst: Burst { watts, start: series.start, duration: period * series.repeats },
+      })
+
+      @series[id.number] = series
+    }
+    :refused(refusal) => {
+      expect excesses[@part_named(refusal.part)] > -tolerance
+      if refusal.fits_at is some(start) {
+        count = @grants.size
+        @check_series_request(Series { ..series, start })
+        expect @grants.size == count + 1
+      }
+    }
+  }
 }
 
 // An offer of nothing, or of anything else, has to leave no room over.
@@ -207,17 +247,36 @@ fn Day.take_random_step(edit self, edit rng: random.Rng) {
   }
 }
 
+fn Day.check_state(self, edit rng: random.Rng) {
+  expect @tracker.grants() == @grants
+  for index, part in @device.parts {
+    simulated = @device.ambient + @plant.rises[index]
+    expect @tracker.temperature(part.name).is_near(simulated, tolerance)
+  }
+
+  @check_predictions(@tracker.now + rng.below(5000) * 1ms)
+}
+
 test "every answer agrees with a plain simulation" (seed: u64) {
   set_time_limit(120s)
   var rng = random.new(seed), day = Day(random_device(edit rng))
   for _ in 0..13 {
     day.take_random_step(edit rng)
-    expect day.tracker.grants() == day.grants
-    for index, part in day.device.parts {
-      simulated = day.device.ambient + day.plant.rises[index]
-      expect day.tracker.temperature(part.name).is_near(simulated, tolerance)
+    day.check_state(edit rng)
+  }
+}
+
+test "every answer agrees with a plain simulation, with series on record" (seed: u64) {
+  set_time_limit(120s)
+  var rng = random.new(seed), day = Day(random_device(edit rng))
+  for step in 0..6 {
+    if step % 3 == 0 {
+      series = random_series(edit rng, period, most_watts: 25.0)
+      day.check_series_request(Series { ..series, start: day.tracker.now + series.start })
+    } else {
+      day.take_random_step(edit rng)
     }
 
-    day.check_predictions(day.tracker.now + rng.below(5000) * 1ms)
+    day.check_state(edit rng)
   }
 }
