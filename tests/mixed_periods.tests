@@ -1,0 +1,82 @@
+// Series with different periods may be judged too hot, but that mustn't raise false alarms.
+
+import ../burst { Series, Step, Tracker, endless }
+import ../samples { granted, job, motor, request }
+
+fn take_most(edit tracker: Tracker, series: Series) -> Series {
+  most =
+    series.scaled(tracker.highest_factor(series.steps, series.rest, series.repeats, series.start))
+  _ = granted(request(edit tracker, most))
+  most
+}
+
+fn watts_at(series: Series, time: Duration) -> F64 {
+  repeat = time / series.period()
+  is_running =
+    repeat < series.repeats and time - series.period() * repeat < series.steps[0].duration
+  if is_running { series.steps[0].watts } else { 0.0 }
+}
+
+test "there's no warning while series at the limit run as planned" {
+  var tracker = Tracker(motor())
+  _ = granted(request(edit tracker, job(100.0)))
+  second =
+    take_most(edit tracker, Series { ..job(1.0, each(3, 20, endless)), rest: each(50s, 170s) })
+  while tracker.now < 1h {
+    expect tracker.next_overheat() is none
+    watts = watts_at(job(100.0), tracker.now) + watts_at(second, tracker.now)
+    tracker.report_power(watts, until: tracker.now + 10s)
+  }
+}
+
+test "fast pulses leave room for a burst in a slow series' rests" {
+  var tracker = Tracker(motor())
+  pulses = Series {
+    steps: [Step { watts: 1.0, duration: 1ms }],
+    rest: 9ms,
+    repeats: endless,
+    start: 0s,
+  }
+
+  for series in each([job(200.0), pulses], [pulses, job(200.0)]) {
+    _ = granted(request(edit tracker, series))
+  }
+
+  expect 567.0 < tracker.highest_power(5s, start: 7260s) < 569.0
+}
+
+test "taking one series off the record raises no alarm about the others" {
+  var tracker = Tracker(motor())
+  _ = granted(request(edit tracker, job(200.0)))
+  _ = granted(request(edit tracker, Series { ..job(1.0), rest: 1h }))
+  turn = granted(request(edit tracker, Series { ..job(1.0), start: 30s }))
+  _ = granted(tracker.request(500.0, 5s, start: 7260s))
+  tracker.cancel(turn)
+  expect tracker.next_overheat() is none
+}
+
+test "two sets of endless turns keep their room" {
+  var tracker = Tracker(motor())
+  for (rest, start) in [(100s, 0s), (100s, 60s), (101s, 0s), (101s, 60s)] {
+    _ = granted(request(edit tracker, Series { ..job(70.0), rest, start }))
+  }
+
+  expect tracker.next_overheat() is none
+}
+
+test "fewer repeats are granted at the power that's offered for more" {
+  var tracker = Tracker(motor())
+  _ = granted(request(edit tracker, job(150.0)))
+  _ = granted(request(edit tracker, Series { ..job(5.0), rest: each(7s, 1h) }))
+  turn = Series { ..job(1.0), start: 60s }
+  factor = tracker.highest_factor(turn.steps, turn.rest, endless, turn.start)
+  expect factor > 140.0
+  expect request(edit tracker, Series { ..turn.scaled(factor), repeats: each(1, 50, 1_000_000) })
+    is :granted(_)
+}
+
+test "a series with another period can start in the last rest of one that's done" {
+  var tracker = Tracker(motor())
+  _ = granted(request(edit tracker, Series { ..job(300.0, 1), rest: 24h }))
+  expect tracker.highest_factor(job(100.0).steps, 100s, endless, start: 8h).is_near(2.213, 0.001)
+}
