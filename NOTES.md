@@ -4,7 +4,7 @@
 1. A burst or a series is granted only if the model keeps every part within its limit from then on, through every repeat, counting all other grants, and the heat that spreads after they end. No later grant takes that away, and a grant alone never causes a warning.
 2. Asking for a longer duration, or for more repeats, never yields more power.
 3. Each grant stays on record until it's finished or canceled, and that happens exactly once. A series is one grant.
-4. What I'm offered is granted if I ask for it, and I'm not offered noticeably less, or later, than would fit. The exception is a series' rest, where a longer one can be worse.
+4. What I'm offered is granted if I ask for it, and I'm not offered noticeably less, or later, than would fit. The exceptions are a series' rest, where a longer one can be worse, and a start that has to suit two periods which take over 200,000 tries to line up.
 5. A call that's refused changes nothing.
 6. A hot reading is never ignored, and one wild cold reading can't talk the model out of what it's sure of. It changes no temperature, cooling rate or answer, however long ago the last reading was.
    - The model is *sure of* the cooling rate as closely as readings have ever pinned it down, and that no cooling takes a part below both the surroundings and the other parts. It isn't sure of heat that rests only on the guess at the start, on one surprisingly hot reading or on a first reading that's put down to steady running, until a part that can judge it is read or the heat has had time to fade.
@@ -41,7 +41,7 @@
 - A burst of 0 W is judged like any other, so it's refused if a part would be too hot anyway.
 - If the idle power alone would overheat a part in the long run, every burst is refused.
 - A reading never leaves a part colder than all of these: the surroundings, the reading, and the coldest part before it. Nor does it cool a part to more than three sensor errors under what that part has read since the clock last moved.
-- An offer leaves about two millionths of a degree under a limit, where a grant needs one, so that rounding can't get it refused. If a grant is already closer to a limit than that, a burst is offered before it only if its heat will have gone by then. Nothing is offered before one that's within 1.25 millionths, which is closer than any offer comes.
+- An offer leaves about two millionths of a degree under a limit, where a grant needs one, so that rounding can't get it refused. If a grant is already closer to a limit than that, a burst or a series is offered before it only if it will have ended and its heat gone by then. Nothing is offered before one that's within 1.25 millionths, which is closer than any offer comes.
 - A predicted start reserves nothing. It holds while the device does what's forecast and nothing more is granted.
 - Limits are checked at whole microseconds. Times run from 0 to about 18,000 years, and `forever` is twice that.
 - A capacity or a resistance is between 1e-30 and 1e30, and a sensor's error is at least 1e-9 degrees.

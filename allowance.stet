@@ -68,7 +68,7 @@ fn within(watts: F64, least: F64, most: F64) -> F64 {
   if watts > most { most } else if watts > least { watts } else { least }
 }
 
-// Starts at `most` watts, and at each breach lowers the power to what would just avoid it. That's
+// Starts at the `most` scale, and at each breach lowers it to what would just avoid that. This is
 // Newton's method on the peak temperature, so it takes few steps.
 fn solve_power(forecast: Forecast, shape: Shape, duration: Duration, most: F64) -> F64 {
   var scale = most, from: Duration? = none
