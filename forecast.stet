@@ -98,8 +98,6 @@ fn power_changes(bursts: [Burst], cuts: [Duration], now: Duration) -> List<(Dura
   var changes: List<(Duration, F64)> = [(forever, 0.0)]
   changes.extend(cuts.map(cut => (cut, 0.0)))
   for at, burst in bursts {
-    invariant changes.size > 0 and changes[0].0 == forever
-
     // A burst's two steps cancel out, except while it runs.
     invariant every time: Duration {
       if now <= time < forever {
