@@ -19,9 +19,8 @@ fn Comb.past_tooth(self, time: Duration) -> Duration {
   min(time + (@width - @phase(time)), @until) + 1us
 }
 
-// Combs of two periods can each keep covering the other's gaps for years. After this many changes
-// of period, which take about a tenth of a second, a search stops looking for a gap that they
-// share.
+// Combs of two periods can each keep covering the other's gaps for years. So that every call is
+// prompt, a search stops looking for a gap that they share after this many changes of period.
 const max_switches = 200_000
 
 pub type Combs { combs: List<Comb>, switches_left: Int }
