@@ -219,7 +219,10 @@ fn starts_ruled_out(sides: Sides, start: Duration, breach: Breach, margin: F64) 
   staying = sides.added.hold(breach.time, :back, fall)
 
   width = max(moving.rise, staying.rise)
-  until = start + max(width, max(moving.drift, staying.drift))
+
+  // A load that starts just as the stretch ends is judged by the next one, which may mix no
+  // periods.
+  until = min(start + max(width, max(moving.drift, staying.drift)), sides.planned.end() - 1us)
   if period is some(length) and width < length {
     Comb { from: start, until, period: length, width }
   } else {

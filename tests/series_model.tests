@@ -186,3 +186,7 @@ test "with mixed periods, what's granted is safe, and what's offered is granted"
   set_time_limit(120s)
   run_shift(seed, period_count: 3)
 }
+
+test "a series is offered the very microsecond at which one with another period ends" {
+  run_shift(17_179_869_184, period_count: 3)
+}
