@@ -1,9 +1,12 @@
 # Notes
 
+## Open questions
+- Should a grant be put off to a start at which it would overheat a part? The ticket on putting off doesn't say when that call is refused. Rule 1 decides it for now: the new start is judged as a request is, and a refusal leaves the grant at its old time, though its job is late.
+
 ## What must always hold
-1. A burst or a series is granted only if the model keeps every part within its limit from then on, through every repeat, counting all other grants, and the heat that spreads after they end. No later grant takes that away, and a grant alone never causes a warning.
+1. A burst or a series is granted only if the model keeps every part within its limit from then on, through every repeat, counting all other grants, and the heat that spreads after they end. No later grant takes that away, and a grant alone never causes a warning. The same goes for putting a grant off, where its own old time doesn't count against it.
 2. Asking for a longer duration, or for more repeats, never yields more power.
-3. Each grant stays on record until it's finished or canceled, and that happens exactly once. A series is one grant.
+3. Each grant stays on record until it's finished or canceled, and that happens exactly once. A series is one grant. One that's put off is still one grant, with the same id and place in the list. Only its start changes, and no other grant does.
 4. What I'm offered is granted if I ask for it, and I'm not offered noticeably less, or later, than would fit. The exceptions are a series' rest, where a longer one can be worse, and a start that has to suit two periods which take over 200,000 tries to line up.
 5. A call that's refused changes nothing.
 6. A hot reading is never ignored, and one wild cold reading can't talk the model out of what it's sure of. It changes no temperature, cooling rate or answer, however long ago the last reading was.
@@ -13,6 +16,7 @@
 8. A reading that's reported as set aside has changed no temperature, cooling rate or answer.
 9. Whatever the sensors say, the cooling rate is never above the described one times `Doubts.max_cooling_improvement`.
 10. A series counts just as its steps would if each were a single burst, except where series with different periods run at the same time. There the package may refuse more, offer less or warn early, but never the reverse. Predicted temperatures are always exact.
+11. Once a grant is put off, predicted temperatures are just as if it had been booked for its new start. Every question and warning counts it at its new time alone.
 
 ## Other rules
 - `max_cooling_improvement` is 1.1 by default, and is a finite number of at least 1. If `max_cooling_factor` is tighter, that holds instead. Readings still correct the temperatures when the rate is at its ceiling.
@@ -32,8 +36,8 @@
 - A burst or a series is judged from its own start onward, for all time. So a device that's over its limit is refused now, but can book a time when it will have cooled.
 - A grant that a correction makes unsafe stays on record. The package says that a part will overheat, and grants nothing that would come before that.
 - A grant's id isn't tied to its tracker. One motor's id cancels another motor's grant with the same number, and no call fails.
-- A grant holds back only the part of its time that's still ahead. Once that has passed, it stays on record but counts for nothing, since its heat is in the power reports.
-- A burst or a series may be finished at any time from its start up to the latest power report. It may be canceled at any time.
+- A grant holds back only the part of its time that's still ahead. Once that has passed, it stays on record but counts for nothing, since its heat is in the power reports. If it's put off, it runs whole from its new start, however much of it had passed.
+- A burst or a series may be finished at any time from its latest start up to the latest power report. It may be canceled at any time.
 - A series is too long for the clock if its repeats would reach `forever`. It's then judged as endless, but its count reads back as it was asked for.
 - For mixed periods, a series *runs* from its start to the end of its last step, so its last rest holds nothing back.
 - A rest is offered only if the second repeat would start within the clock's 18,000 years.
