@@ -52,7 +52,7 @@ pub type Tracker { device: Device, estimate: Estimate, ledger: Ledger, pub reado
   claim @device.allows_cooling(@estimate.cooling_rate)
 
   // Nothing else adds, changes or drops a grant, even once its time has passed.
-  claim every pub method except [request, request_series, finish, cancel] {
+  claim every pub method except [request, request_series, put_off, finish, cancel] {
     identical(@ledger, old @ledger)
   }
 
@@ -323,6 +323,26 @@ pub fn Tracker.request_series(
   })
 }
 
+// Moves a burst or a series to a later start, from which it runs whole, even if some of it has run
+// already. It's judged as a request would be if the grant had been canceled first, and it keeps its
+// id. If it's refused, it stays where it was.
+pub fn Tracker.put_off(edit self, id: GrantId, start: Duration) -> Answer fails Problem {
+  booking = @ledger.get(id) else fail :not_on_record
+  check_time(start, @now)
+  if start <= booking.start() { fail :out_of_range("new start") }
+
+  future = @without(id).forecast()
+  part = future.overheated_part(Load.at(future.chain, booking, start)) else {
+    @ledger.move(id, start)
+    return :granted(id)
+  }
+
+  :refused(Refusal {
+    part: @device.parts[part].name,
+    fits_at: allowance.earliest_start(future, booking.starting_at(start)),
+  })
+}
+
 // Takes a burst or a series that has run off the record. It may have ended early or late. Its heat
 // is forgotten unless it's in the power reports, so they have to have reached the time at which it
 // `ended`.
@@ -372,6 +392,12 @@ fn Tracker.check_burst(self, burst: Burst) {
 }
 
 fn Tracker.load_of(self, series: Series) -> Load { Load.of_series(@estimate.chain, series) }
+
+fn Tracker.without(self, id: GrantId) -> Tracker {
+  var others = self
+  others.cancel(id)
+  others
+}
 
 fn Tracker.forecast(self) -> Forecast {
   // At every moment, it counts the idle power and each burst on record that's running then.

@@ -22,6 +22,13 @@ pub fn Booking.start(self) -> Duration {
   }
 }
 
+pub fn Booking.starting_at(self, start: Duration) -> Booking {
+  match self {
+    :burst(burst) => :burst(Burst { ..burst, start })
+    :series(series) => :series(Series { ..series, start })
+  }
+}
+
 // A series' outline starts when it does, lasts through its last rest, and has its highest power.
 pub fn Booking.outline(self) -> Burst {
   match self {
@@ -89,6 +96,17 @@ pub fn Ledger.open(edit self, take booking: Booking) -> GrantId {
   @issued += 1
   @bookings[@issued] = booking
   GrantId { number: @issued }
+}
+
+pub fn Ledger.move(edit self, id: GrantId, start: Duration) {
+  require @get(id) is not none
+
+  claim (old self).get(id) is some(booking)
+    and identical(@get(id), some(booking.starting_at(start)))
+  claim @differs_only_at(old self, id)
+
+  booking = @get(id) else panic("the grant is on record")
+  @bookings[id.number] = booking.starting_at(start)
 }
 
 pub fn Ledger.close(edit self, id: GrantId) {

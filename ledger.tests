@@ -1,4 +1,4 @@
-type Step = open(u8) | close(u8)
+type Step = open(u8) | move(u8, u8) | close(u8)
 
 test "a ledger agrees with a plain list" (steps: List<Step>) {
   var ledger = Ledger(), model = List<Entry>(), ids = List<GrantId>()
@@ -10,6 +10,13 @@ test "a ledger agrees with a plain list" (steps: List<Step>) {
         expect not ids.has(id)
         ids.push(id)
         model.push(Entry { id, booking })
+      }
+      :move(pick, seconds) => {
+        if model.is_empty() { continue }
+        edit entry = model[Int(pick) % model.size]
+        start = Int(seconds) * 1s
+        ledger.move(entry.id, start)
+        entry.booking = :burst(Burst { ..entry.booking.outline(), start })
       }
       :close(pick) => {
         if ids.is_empty() { continue }
