@@ -13,7 +13,7 @@ import ./allowance
 import ./device
 import ./estimate { Estimate }
 import ./forecast { Forecast }
-import ./ledger { Ledger }
+import ./ledger { Ledger, series_by_rank }
 import ./load { Load, repeats_in }
 import ./problem { check_duration, check_power, check_sensor_error, check_temperature, check_time }
 import ./screen
@@ -406,13 +406,12 @@ fn Tracker.forecast(self) -> Forecast {
     @ledger.entries().filter_map(entry => entry.booking.as_burst()),
     @now,
   )
-  claim result.counts_series(@ledger.entries().filter_map(entry => entry.booking.as_series()))
+  claim result.counts_series(series_by_rank(@ledger.entries()))
   claim result.has_limits_of(@device)
 
   entries = @ledger.entries()
   bursts = entries.filter_map(entry => entry.booking.as_burst())
-  series = entries.filter_map(entry => entry.booking.as_series())
-  Forecast(@device, @estimate.chain, @estimate.rises, @now, bursts, series)
+  Forecast(@device, @estimate.chain, @estimate.rises, @now, bursts, series_by_rank(entries))
 }
 
 spec fn Tracker.is_valid_time(self, time: Duration) -> Bool {

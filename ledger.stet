@@ -62,28 +62,43 @@ GrantId is Equal
 // For a series, `burst` is only its outline.
 pub data Grant { id: GrantId, burst: Burst }
 
-pub data Entry { id: GrantId, booking: Booking }
+// A grant's `rank` is higher the more recently it was granted or put off.
+pub data Entry { id: GrantId, booking: Booking, rank: Int }
 
-pub type Ledger { bookings: Map<Int, Booking>, issued: Int }
+data Ranked { booking: Booking, rank: Int }
+
+pub type Ledger { bookings: Map<Int, Ranked>, issued: Int, top_rank: Int }
   claim every number, _ in @bookings { number <= @issued }
-  claim every _, booking in @bookings { booking.is_valid() }
+  claim every _, ranked in @bookings { ranked.booking.is_valid() }
 
 pub fn Ledger.new() -> Ledger {
   claim every id: GrantId { result.get(id) is none }
 
-  Ledger { bookings: Map(), issued: 0 }
+  Ledger { bookings: Map(), issued: 0, top_rank: 0 }
 }
 
-pub fn Ledger.get(self, id: GrantId) -> Booking? { try @bookings.get(id.number) }
+pub fn Ledger.get(self, id: GrantId) -> Booking? { (try @bookings.get(id.number)).booking }
 
 // In the order in which they were granted.
 pub fn Ledger.entries(self) -> List<Entry> {
   claim @is_listed_by(result)
   claim result.all(entry => entry.booking.is_valid())
 
-  var entries = @bookings.map((number, booking) => Entry { id: GrantId { number }, booking })
+  var entries = @bookings.map((number, ranked) => Entry {
+    id: GrantId { number },
+    booking: ranked.booking,
+    rank: ranked.rank,
+  })
+
   entries.sort_by_int(entry => entry.id.number)
   entries
+}
+
+// The series among some entries, with the one that was granted or put off most recently last.
+pub fn series_by_rank(entries: [Entry]) -> List<Series> {
+  var ranked = entries.filter(entry => entry.booking is :series(_))
+  ranked.sort_by_int(entry => entry.rank)
+  ranked.filter_map(entry => entry.booking.as_series())
 }
 
 pub fn Ledger.open(edit self, take booking: Booking) -> GrantId {
@@ -94,7 +109,8 @@ pub fn Ledger.open(edit self, take booking: Booking) -> GrantId {
   claim @differs_only_at(old self, result)
 
   @issued += 1
-  @bookings[@issued] = booking
+  @top_rank += 1
+  @bookings[@issued] = Ranked { booking, rank: @top_rank }
   GrantId { number: @issued }
 }
 
@@ -106,7 +122,8 @@ pub fn Ledger.move(edit self, id: GrantId, start: Duration) {
   claim @differs_only_at(old self, id)
 
   booking = @get(id) else panic("the grant is on record")
-  @bookings[id.number] = booking.starting_at(start)
+  @top_rank += 1
+  @bookings[id.number] = Ranked { booking: booking.starting_at(start), rank: @top_rank }
 }
 
 pub fn Ledger.close(edit self, id: GrantId) {

@@ -13,7 +13,7 @@ data Era { start: Duration, waves: List<Wave> }
 
 // It has no eras if none of its series has any time ahead.
 pub type Timetable {
-  pub readonly series: List<Series>,  // in the order in which they were granted
+  pub readonly series: List<Series>,  // in the order in which they were last granted or put off
   eras: List<Era>,
   pub readonly periods: Set<Duration>,
   joiners: List<Joiner>,

@@ -80,3 +80,21 @@ test "a series with another period can start in the last rest of one that's done
   _ = granted(request(edit tracker, Series { ..job(300.0, 1), rest: 24h }))
   expect tracker.highest_factor(job(100.0).steps, 100s, endless, start: 8h).is_near(2.213, 0.001)
 }
+
+test "a series that's put off counts as the newest, so it leaves the room that it was judged to" {
+  var tracker = Tracker(motor())
+  late = granted(request(edit tracker, job(200.0, 5)))
+  for (rest, start) in [(100s, 0s), (101s, 0s), (101s, 60s)] {
+    _ = granted(request(edit tracker, Series { ..job(1.0), rest, start }))
+  }
+
+  // This will be in one of the series' rests, and only fits if that period is followed.
+  _ = granted(tracker.request(550.0, 5s, start: 7260s))
+  var rebooked = copy tracker
+  rebooked.cancel(late)
+  _ = granted(request(edit rebooked, Series { ..job(200.0, 5), start: 6960s }))
+
+  expect tracker.put_off(late, 6960s) == :granted(late)
+  expect tracker.highest_power(5s) > 900.0
+  expect tracker.highest_power(5s, start: 7380s) == rebooked.highest_power(5s, start: 7380s)
+}
