@@ -40,7 +40,7 @@
 - A burst or a series may be finished at any time from its latest start up to the latest power report. It may be canceled at any time.
 - A series is too long for the clock if its repeats would reach `forever`. It's then judged as endless, but its count reads back as it was asked for.
 - For mixed periods, a series *runs* from its start to the end of its last step, so its last rest holds nothing back.
-- For mixed periods, a series that's put off counts as the newest, as if it had been canceled and booked again. Its place in the list doesn't change.
+- For mixed periods, a series that's put off counts as the newest, as if it had been canceled and booked again. Its place in the list doesn't change. If freeing its old time would cause a false warning about the other grants, putting it off is refused, with no start offered.
 - A rest is offered only if the second repeat would start within the clock's 18,000 years.
 - No factor is offered that would take a step over 10¹² W.
 - A burst of 0 W is judged like any other, so it's refused if a part would be too hot anyway.

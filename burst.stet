@@ -325,21 +325,25 @@ pub fn Tracker.request_series(
 
 // Moves a burst or a series to a later start, from which it runs whole, even if some of it has run
 // already. It's judged as a request would be if the grant had been canceled first, and it keeps its
-// id. If it's refused, it stays where it was.
+// id. With mixed periods, it's also refused if it would cause a false warning. If it's refused, it
+// stays where it was.
 pub fn Tracker.put_off(edit self, id: GrantId, start: Duration) -> Answer fails Problem {
   booking = @ledger.get(id) else fail :not_on_record
   check_time(start, @now)
   if start <= booking.start() { fail :out_of_range("new start") }
 
   future = @without(id).forecast()
-  part = future.overheated_part(Load.at(future.chain, booking, start)) else {
+  overheated = future.overheated_part(Load.at(future.chain, booking, start))
+  part = overheated else @new_warning(id, start) else {
     @ledger.move(id, start)
     return :granted(id)
   }
 
+  // A false warning comes before the new start, so waiting longer wouldn't avoid it.
+  fit = allowance.earliest_start(future, booking.starting_at(start))
   :refused(Refusal {
     part: @device.parts[part].name,
-    fits_at: allowance.earliest_start(future, booking.starting_at(start)),
+    fits_at: if fit is some(time) and @new_warning(id, time) is none { time } else { none },
   })
 }
 
@@ -397,6 +401,17 @@ fn Tracker.without(self, id: GrantId) -> Tracker {
   var others = self
   others.cancel(id)
   others
+}
+
+// The part that there'd be a warning about if a grant were moved, unless there's one already.
+//
+// Freeing a grant's old time adds no heat. But with mixed periods it can change which is followed
+// before the new start, and then the other grants may be judged too hot.
+fn Tracker.new_warning(self, id: GrantId, start: Duration) -> Size? {
+  var moved = self
+  moved.ledger.move(id, start)
+  (part, _) = try moved.forecast().first_overheat()
+  if @forecast().first_overheat() is none { part } else { none }
 }
 
 fn Tracker.forecast(self) -> Forecast {

@@ -162,3 +162,13 @@ test "a grant with no end can be put off as far as the clock goes" {
   expect tracker.granted_burst(id)?.duration == forever
   expect predicts(tracker, 25.00, forever / 2)
 }
+
+test "a warning about one grant doesn't stop another from being put off past it" {
+  var tracker = Tracker(block())
+  id = granted(tracker.request(10.0, 10s))
+  _ = granted(tracker.request(80.0, 69s, start: 1h))
+  tracker.set_ambient(30.0)
+  expect tracker.put_off(id, 30m) is :refused(Refusal { fits_at: some(start), .. }) and start > 1h
+  expect tracker.put_off(id, 2h) == :granted(id)
+  expect tracker.next_overheat() is not none
+}
