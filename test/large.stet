@@ -1,6 +1,6 @@
 // Runs the package at sizes far past a usual device's, and prints how long each call takes.
 
-import burst { Device, Part, Series, Step, Tracker, endless }
+import burst { Device, GrantId, Part, Series, Step, Tracker, endless }
 
 fn chain_of(size: Int) -> Device {
   parts = List.filled_by(size, index => Part {
@@ -26,6 +26,13 @@ fn book(edit tracker: Tracker, watts: F64, from: Duration) -> Duration {
   start
 }
 
+// Puts a grant off to a start, or else to the one that's offered, if any is.
+fn put_off(edit tracker: Tracker, id: GrantId, start: Duration) {
+  :refused(refusal) = tracker.put_off(id, start) else return
+  offered = refusal.fits_at else return
+  :granted(_) = tracker.put_off(id, offered) else panic("an offer was refused")
+}
+
 fn run(parts: Int, reports: Int, grants: Int) {
   Console.print("{parts} parts, {grants} grants")
   var tracker = Tracker(chain_of(parts))
@@ -42,6 +49,8 @@ fn run(parts: Int, reports: Int, grants: Int) {
   timed("highest_power", 1, () => { _ = tracker.highest_power(10s) })
   timed("highest_power after every grant", 1, () => { _ = tracker.highest_power(10s, last + 1h) })
   timed("longest_duration", 1, () => { _ = tracker.longest_duration(1.0) })
+  first = tracker.grants()[0].id
+  timed("put_off past every grant", 1, () => put_off(edit tracker, first, last))
   if tracker.next_overheat() is not none { panic("the grants overheat a part") }
 }
 
@@ -129,6 +138,12 @@ fn run_series(steps: Int, period: Duration, spread: Duration) {
     }
 
     promptly("earliest_start", () => { _ = tracker.earliest_start(watts * excess, 5s, from: 2h) })
+  }
+
+  for grant in tracker.grants() {
+    var late = copy tracker
+    promptly("put_off", () => put_off(edit late, grant.id, grant.burst.start + period / 9))
+    if late.next_overheat() is not none { panic("a grant that was put off overheats a part") }
   }
 
   if tracker.next_overheat() is not none { panic("the grants overheat a part") }

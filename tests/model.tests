@@ -159,6 +159,49 @@ fn Day.check_series_request(edit self, series: Series) {
   }
 }
 
+// Only the grant's start changes, and it runs whole from there.
+fn Day.with_start(self, index: Size, start: Duration) -> Day {
+  var day = self
+  day.grants[index].burst.start = start
+  if edit day.series.get(@grants[index].id.number) is some(series) { series.start = start }
+  day
+}
+
+fn Day.excesses_from(self, from: Duration) -> List<F64> { @run(@bursts(), from, forever).excesses }
+
+// Returns whether it was granted. If not, it takes the start that's offered.
+fn Day.check_put_off(edit self, index: Size, start: Duration) -> ignorable Bool {
+  id = @grants[index].id
+  excesses = @with_start(index, start).excesses_from(start)
+  match @tracker.put_off(id, start) {
+    :granted(same) => {
+      expect same == id and worst(excesses) < tolerance
+      self = @with_start(index, start)
+      true
+    }
+    :refused(refusal) => {
+      expect excesses[@part_named(refusal.part)] > -tolerance
+      expect @tracker.grants() == @grants
+
+      searched = (refusal.fits_at else start + 1m) - start
+      for third in 1..=3 {
+        early = start + searched * third / 3
+        expect worst(@with_start(index, early).excesses_from(early)) > -tolerance
+      }
+
+      if refusal.fits_at is some(time) { expect @check_put_off(index, time) }
+      false
+    }
+  }
+}
+
+fn Day.put_off_any(edit self, edit rng: random.Rng) {
+  if @grants.is_empty() { return }
+  index = rng.below(@grants.size)
+  soonest = max(@grants[index].burst.start + 1ms, @tracker.now)
+  @check_put_off(index, soonest + rng.below(3) * rng.below(5000) * 1ms)
+}
+
 // An offer of nothing, or of anything else, has to leave no room over.
 fn Day.check_offer(edit self, burst: Burst) {
   expect @worst_excess(burst) > -tolerance
@@ -277,6 +320,17 @@ test "every answer agrees with a plain simulation, with series on record" (seed:
       day.take_random_step(edit rng)
     }
 
+    day.check_state(edit rng)
+  }
+}
+
+test "every answer agrees with a plain simulation, as grants are put off" (seed: u64) {
+  set_time_limit(120s)
+  var rng = random.new(seed), day = Day(random_device(edit rng))
+  day.check_series_request(random_series(edit rng, period, most_watts: 25.0))
+  for _ in 0..3 {
+    day.take_random_step(edit rng)
+    day.put_off_any(edit rng)
     day.check_state(edit rng)
   }
 }

@@ -2,7 +2,7 @@
 // simulation, so these tests check the answers against each other, and against the predictions.
 
 import random
-import ../burst { Device, Doubts, Part, Series, Tracker, endless, forever }
+import ../burst { Device, Doubts, Grant, Part, Series, Tracker, endless, forever }
 import ../samples { granted, random_series, request }
 
 fn power_of_ten(edit rng: random.Rng, low: F64, high: F64) -> F64 {
@@ -38,6 +38,16 @@ fn expect_samples_within_limits(tracker: Tracker, device: Device) {
   }
 }
 
+// Takes the start that's offered if it has to, and returns the one that the grant is left with.
+fn put_off_at_least(edit tracker: Tracker, grant: Grant, delay: Duration) -> Duration {
+  asked = grant.burst.start + delay
+  if asked > forever / 2 { return grant.burst.start }
+  :refused(refusal) = tracker.put_off(grant.id, asked) else return asked
+  offered = refusal.fits_at else return grant.burst.start
+  expect tracker.put_off(grant.id, offered) == :granted(grant.id)
+  offered
+}
+
 test "at any scale, offers are granted and keep the parts within their limits" (seed: u64) {
   set_time_limit(120s)
   var rng = random.new(seed)
@@ -58,6 +68,12 @@ test "at any scale, offers are granted and keep the parts within their limits" (
     // With no idle power, whatever fitted once fits again.
     expect tracker.earliest_start(watts, duration) is some(again)
       and would_grant(tracker, watts, duration, again)
+  }
+
+  expect_samples_within_limits(tracker, device)
+  for grant in tracker.grants() {
+    _ = put_off_at_least(edit tracker, grant, any_duration(edit rng))
+    expect tracker.next_overheat() is none
   }
 
   expect_samples_within_limits(tracker, device)
@@ -143,6 +159,12 @@ test "at any scale, series that are offered are granted, and stay within the lim
   for series in booked {
     expect_series_within_limits(edit rng, tracker, device, series)
   }
+
+  if booked.is_empty() { return }
+  index = rng.below(booked.size)
+  start = put_off_at_least(edit tracker, tracker.grants()[index], any_duration(edit rng))
+  expect tracker.next_overheat() is none
+  expect_series_within_limits(edit rng, tracker, device, Series { ..booked[index], start })
 }
 
 fn book_any_series(edit rng: random.Rng, edit tracker: Tracker) {

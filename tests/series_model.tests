@@ -3,7 +3,7 @@
 
 import random
 import ../allowance
-import ../burst { Burst, Device, Series, Tracker, forever }
+import ../burst { Answer, Burst, Device, Grant, Series, Tracker, forever }
 import ../forecast { Forecast }
 import ../load { Load }
 import ../samples { bursts_of, granted, random_chain, random_series, request }
@@ -145,6 +145,43 @@ fn Shift.book_burst(edit self, edit rng: random.Rng) {
   @bursts.push(burst)
 }
 
+// Puts off a grant, and compares that with canceling it and booking it again.
+fn Shift.put_off_any(edit self, edit rng: random.Rng) {
+  Grant { id, burst } = rng.choice(@tracker.grants()) else return
+  series = @tracker.granted_series(id)
+  var start = max(burst.start + 1us, @tracker.now) + @periods[0] * rng.below(500) / 100
+  var rebooked = copy @tracker
+  rebooked.cancel(id)
+  was_safe = @tracker.next_overheat() is none
+
+  if @tracker.put_off(id, start) is :refused(refusal) {
+    if @is_exact() {
+      expect book(edit rebooked, burst, series, start) == :refused(refusal)
+    }
+
+    start = refusal.fits_at else return
+    expect @tracker.put_off(id, start) is :granted(_)
+  }
+
+  _ = granted(book(edit rebooked, burst, series, start))
+  expect @tracker.highest_power(@periods[0]).is_near(rebooked.highest_power(@periods[0]), 1e-6)
+  expect @tracker.next_overheat() is none or not was_safe
+
+  old_steps = if series is some(whole) { bursts_of(whole) } else { [burst] }
+  for step in old_steps {
+    @bursts.remove(@bursts.find(step) else panic("it was booked"))
+  }
+
+  new_steps = old_steps.map(step => Burst { ..step, start: step.start + (start - burst.start) })
+  expect @fits(new_steps, 0.9e-6)
+  @bursts += new_steps
+}
+
+fn book(edit tracker: Tracker, burst: Burst, series: Series?, start: Duration) -> Answer {
+  if series is some(whole) { return request(edit tracker, Series { ..whole, start }) }
+  tracker.request(burst.watts, burst.duration, start)
+}
+
 fn Shift.check_forecast(self, edit rng: random.Rng) {
   forecast = @forecast([])
   (part, time) = (rng.below(@device.parts.size), @tracker.now + @periods[0] * rng.below(4000) / 100)
@@ -173,6 +210,11 @@ fn run_shift(seed: u64, period_count: Int) {
       else => shift.book_series(edit rng)
     }
 
+    shift.check_forecast(edit rng)
+  }
+
+  for _ in 0..2 {
+    shift.put_off_any(edit rng)
     shift.check_forecast(edit rng)
   }
 }
