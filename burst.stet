@@ -328,12 +328,40 @@ pub fn Tracker.request_series(
 // id. With mixed periods, it's also refused if it would cause a false warning. If it's refused, it
 // stays where it was.
 pub fn Tracker.put_off(edit self, id: GrantId, start: Duration) -> Answer fails Problem {
+  claim succeeds
+    == ((old self).granted_burst(id) is some(burst)
+      and start > burst.start
+      and (old self).is_valid_time(start))
+  claim if succeeds {
+    (old self).moved_load(id, start) is some(load)
+      and (result is :granted(_))
+        == ((old self).without(id).forecast().overheated_part(load) is none
+          and (old self).new_warning(id, start) is none)
+  }
+
+  // No moment from the new start onward, and no part, is left out of that check.
+  claim if succeeds and result is :granted(_) {
+    (old self).moved_load(id, start) is some(load)
+      and (old self).without(id).forecast().stays_under_limits(load, start, 1e-6)
+  }
+
+  claim if succeeds and result is :granted(same) {
+    same == id and @has_moved_only(old self, id, start)
+  } else {
+    identical(self, old self)
+  }
+
+  // It never causes a warning.
+  claim if succeeds and (old self).forecast().first_overheat() is none {
+    @forecast().first_overheat() is none
+  }
+
   booking = @ledger.get(id) else fail :not_on_record
   check_time(start, @now)
   if start <= booking.start() { fail :out_of_range("new start") }
 
   future = @without(id).forecast()
-  overheated = future.overheated_part(Load.at(future.chain, booking, start))
+  overheated = future.overheated_part(Load.at(@estimate.chain, booking, start))
   part = overheated else @new_warning(id, start) else {
     @ledger.move(id, start)
     return :granted(id)
@@ -398,6 +426,9 @@ fn Tracker.check_burst(self, burst: Burst) {
 fn Tracker.load_of(self, series: Series) -> Load { Load.of_series(@estimate.chain, series) }
 
 fn Tracker.without(self, id: GrantId) -> Tracker {
+  claim succeeds == (@granted_burst(id) is not none)
+  claim if succeeds { result.has_closed_only(self, id) }
+
   var others = self
   others.cancel(id)
   others
@@ -437,6 +468,28 @@ spec fn Tracker.has_opened_only(self, before: Tracker, id: GrantId) -> Bool {
   not before.ledger.has_issued(id)
     and @ledger.differs_only_at(before.ledger, id)
     and identical(self, Tracker { ..before, ledger: @ledger })
+}
+
+// What a request for the same burst or series at another start would be judged by.
+spec fn Tracker.moved_load(self, id: GrantId, start: Duration) -> Load? {
+  if @granted_series(id) is some(series) { return @load_of(Series { ..series, start }) }
+  Load { burst: Burst { ..try @granted_burst(id), start } }
+}
+
+spec fn Tracker.has_moved_only(self, before: Tracker, id: GrantId, start: Duration) -> Bool {
+  @has_same_but_start(before, id, start)
+    and @ledger.differs_only_at(before.ledger, id)
+    and identical(self, Tracker { ..before, ledger: @ledger })
+}
+
+spec fn Tracker.has_same_but_start(self, before: Tracker, id: GrantId, start: Duration) -> Bool {
+  if before.granted_series(id) is some(series) {
+    identical(@granted_series(id), some(Series { ..series, start }))
+  } else {
+    before.granted_burst(id) is some(burst)
+      and identical(@granted_burst(id), some(Burst { ..burst, start }))
+      and @granted_series(id) is none
+  }
 }
 
 spec fn Tracker.has_closed_only(self, before: Tracker, id: GrantId) -> Bool {

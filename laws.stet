@@ -51,6 +51,7 @@ type Call =
   | set_idle_power(F64)
   | request(Burst)
   | request_series(Series)
+  | put_off(GrantId, Duration)
   | finish(GrantId, Duration)
   | cancel(GrantId)
 
@@ -66,6 +67,7 @@ fn make_call(edit tracker: Tracker, call: Call) -> GrantId? {
       :request_series(series) => {
         _ = tracker.request_series(series.steps, series.rest, series.repeats, series.start)
       }
+      :put_off(id, start) => _ = tracker.put_off(id, start)
       :finish(id, ended) => {
         tracker.finish(id, ended)
         return id
@@ -80,23 +82,37 @@ fn make_call(edit tracker: Tracker, call: Call) -> GrantId? {
   none
 }
 
-// Whatever calls are made, a grant is either still on record as it was granted, or it's gone and
-// exactly one of them finished or canceled it.
+spec fn Call.puts_off(self, id: GrantId) -> Bool { self is :put_off(moved, _) and moved == id }
+
+// Whatever calls are made, a grant is either still on record, or it's gone and exactly one of them
+// finished or canceled it. On record, it's as it was granted, unless it was put off to a later
+// start.
 fn count_closings(edit tracker: Tracker, id: GrantId, calls: [Call]) -> Int {
   require tracker.granted_burst(id) is not none
 
   claim result == 0
       and identical(tracker.granted_burst(id), (old tracker).granted_burst(id))
       and identical(tracker.granted_series(id), (old tracker).granted_series(id))
+    or result == 0 and tracker.has_later(old tracker, id) and calls.any(call => call.puts_off(id))
     or result == 1 and tracker.granted_burst(id) is none and tracker.granted_series(id) is none
 
   var closings = 0
-  for call in calls {
+  for at, call in calls {
     invariant closings == 0 and identical(tracker.ledger.get(id), (old tracker).ledger.get(id))
+      or closings == 0
+        and tracker.has_later(old tracker, id)
+        and calls[..at].any(done => done.puts_off(id))
       or closings == 1 and tracker.ledger.has_closed(id)
 
     if make_call(edit tracker, call) == id { closings += 1 }
   }
 
   closings
+}
+
+spec fn Tracker.has_later(self, before: Tracker, id: GrantId) -> Bool {
+  before.granted_burst(id) is some(first)
+    and @granted_burst(id) is some(latest)
+    and latest.start > first.start
+    and @has_same_but_start(before, id, latest.start)
 }

@@ -96,6 +96,11 @@ pub fn Ledger.entries(self) -> List<Entry> {
 
 // The series among some entries, with the one that was granted or put off most recently last.
 pub fn series_by_rank(entries: [Entry]) -> List<Series> {
+  claim result.size == entries.count(entry => entry.booking is :series(_))
+  claim every entry in entries {
+    if entry.booking is :series(series) { result.any(each => identical(each, series)) }
+  }
+
   var ranked = entries.filter(entry => entry.booking is :series(_))
   ranked.sort_by_int(entry => entry.rank)
   ranked.filter_map(entry => entry.booking.as_series())
