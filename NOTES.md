@@ -1,10 +1,7 @@
 # Notes
 
-## Open questions
-- Should a grant be put off to a start at which it would overheat a part? The ticket on putting off doesn't say when that call is refused. Rule 1 decides it for now: the new start is judged as a request is, and a refusal leaves the grant at its old time, though its job is late.
-
 ## What must always hold
-1. A burst or a series is granted only if the model keeps every part within its limit from then on, through every repeat, counting all other grants, and the heat that spreads after they end. No later grant takes that away, and a grant alone never causes a warning. The same goes for putting a grant off, where its own old time doesn't count against it.
+1. A burst or a series is granted only if the model keeps every part within its limit from then on, through every repeat, counting all other grants, and the heat that spreads after they end. No later grant takes that away, and a grant alone never causes a warning. The same goes for putting a grant off, where its own old time doesn't count against it, and a refusal leaves it at its old time.
 2. Asking for a longer duration, or for more repeats, never yields more power.
 3. Each grant stays on record until it's finished or canceled, and that happens exactly once. A series is one grant. One that's put off is still one grant, with the same id and place in the list. Only its start changes, and no other grant does.
 4. What I'm offered is granted if I ask for it, and I'm not offered noticeably less, or later, than would fit. The exceptions are a series' rest, where a longer one can be worse, and a start that has to suit two periods which take over 200,000 tries to line up.
