@@ -1,7 +1,8 @@
 // Start temperatures that were guessed high, and that readings then bring down.
 
+import random
 import ../burst { Tracker }
-import ../samples { motor }
+import ../samples { motor, random_chain }
 
 // The winding, the stator and the housing, which are at 100, 75 and 65 when steady at 50 W.
 fn guessed(guesses: [F64]) -> Tracker {
@@ -41,4 +42,39 @@ test "guesses that are right stay as they are" {
   var tracker = guessed([100.0, 75.0, 65.0])
   tracker.report_temperature("housing", 65.0)
   expect tracker.highest_power(10s).is_near(201.0, 0.5)
+}
+
+fn any_time(edit rng: random.Rng) -> Duration { Int(F64(2000.0).pow(rng.float())) * 1s }
+
+// This looks at the harm, and knows nothing of how far a guess may come down. `real` stands in for
+// the hardware. It's never corrected, so it only follows the physics.
+test "after steady running, high guesses and true readings offer no more than fits" (seed: u64) {
+  var rng = random.new(seed), device = random_chain(edit rng, rng.between(2, 5))
+  for index in 0..device.parts.size {
+    to_ambient = device.parts[index..].sum(part => part.resistance)
+    device.parts[index].limit = 25.0 + to_ambient * (60.0 + 30.0 * rng.float())
+  }
+
+  var real = Tracker(device)
+  real.report_power(55.0 * rng.float(), until: 100h)
+  for edit part in device.parts {
+    excess = if rng.chance(0.2) { 0.0 } else { F64(150.0).pow(rng.float()) }
+    part.start_temperature = real.temperature(part.name) + excess
+  }
+
+  var tracker = Tracker(device, now: real.now)
+  sensors = List.filled_by(rng.between(1, 3), _ => device.parts[rng.below(device.parts.size)].name)
+  for _ in 0..20 {
+    (watts, until) = (55.0 * rng.float(), real.now + rng.below(2) * any_time(edit rng))
+    real.report_power(watts, until)
+    tracker.report_power(watts, until)
+    sensor = sensors[rng.below(sensors.size)]
+    tracker.report_temperature(sensor, real.temperature(sensor))
+    for part in device.parts {
+      expect tracker.temperature(part.name) > real.temperature(part.name) - 0.05
+    }
+
+    duration = any_time(edit rng)
+    expect tracker.highest_power(duration) <= 1.01 * real.highest_power(duration)
+  }
 }
