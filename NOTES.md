@@ -14,6 +14,7 @@
 9. Whatever the sensors say, the cooling rate is never above the described one times `Doubts.max_cooling_improvement`.
 10. A series counts just as its steps would if each were a single burst, except where series with different periods run at the same time. There the package may refuse more, offer less or warn early, but never the reverse. Predicted temperatures are always exact.
 11. Once a grant is put off, predicted temperatures are just as if it had been booked for its new start. Every question and warning counts it at its new time alone.
+12. After steady running, high guesses and true readings never get me offered noticeably more than fits.
 
 ## Other rules
 - `max_cooling_improvement` is 1.1 by default, and is a finite number of at least 1. If `max_cooling_factor` is tighter, that holds instead. Readings still correct the temperatures when the rate is at its ceiling.
@@ -22,6 +23,8 @@
   - Heat *can have been there* if it would remain of a start at which the part that was read was no hotter than its limit, or than the reading. The cooling rate takes its share of the blame as for any hot reading.
   - The first reading is the first that counts, of any part. This adds nothing to the parts beyond it, or if it's colder than the model.
   - The next reading of the same part can take all of that heat back. A hidden part's reading can take back what was assumed, until that part or one nearer the power has been read. Neither takes back more than it finds missing.
+- When a reading brings guessed start temperatures down, each other part stays at least as hot as steady running before the start would have left it, or as its own guess would if that's lower. That running is at the power that explains the reading, with the described cooling.
+  - This never warms a part. A part's own sensor can take back what was kept of its guess, and the rule ends once less than 0.01 degrees is left of every guess.
 - A reading that's hotter than the model never lowers a part's temperature or raises the cooling rate.
 - A reading that's more than three standard deviations too hot is taken to hold for the hidden parts too, and reopens the question of the cooling rate. One that's as much too cold, if it counts at all, counts for less the further off it is. So worse cooling is learned sooner than better cooling.
 - Only a part's own sensor can take back what it read. A usual reading of another part takes that heat back from its own part and those beyond it, and in proportion from those in between.

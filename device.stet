@@ -88,6 +88,11 @@ internal fn Device.resistance_between(self, one: Size, other: Size) -> F64 {
   @parts[min(one, other)..max(one, other)].sum(part => part.resistance)
 }
 
+// Each part's rise under a steady watt, with the described cooling.
+internal fn Device.steady_rises(self) -> List<F64> {
+  List.filled_by(@parts.size, part => @resistance_between(part, @parts.size))
+}
+
 internal fn Device.chain(self, cooling_rate: F64) -> Chain {
   var resistances = @parts.map(part => part.resistance)
   resistances[@parts.size - 1] = 1.0 / cooling_rate

@@ -6,6 +6,7 @@ import math
 import ./baseline { Baseline, nudge }
 import ./chain { Chain }
 import ./device { Device }
+import ./guess { Guess }
 import ./jump { Jumps }
 import ./screen { Screen, Verdict, is_impossible, usual_deviations }
 import ./spread { Spread }
@@ -25,6 +26,7 @@ pub type Estimate {
   floors: List<F64>,  // the least rise that each part's sensor allows, if it was read just now
   jumps: Jumps,
   warm_start: WarmStart,
+  guess: Guess,
   screen: Screen,
   pub readonly chain: Chain,  // with the estimated cooling
   nudged_chain: Chain,
@@ -43,6 +45,7 @@ pub fn Estimate.new(device: Device) -> Estimate {
     floors: rises.map(_ => no_floor),
     jumps: Jumps(),
     warm_start: WarmStart(device),
+    guess: Guess(device, rises),
     screen: Screen(device),
     chain: device.chain(cooling_rate),
     nudged_chain: device.chain(cooling_rate * nudge.exp()),
@@ -59,9 +62,9 @@ pub fn Estimate.uncertainty(self, part: Size) -> F64 {
   @spread.variance(part).sqrt().hypot(@unsure_rise(part) / usual_deviations)
 }
 
-// How much of a part's rise rests on a single reading, and may be taken back.
+// How much of a part's rise rests on a guess or a single reading, and may be taken back.
 fn Estimate.unsure_rise(self, part: Size) -> F64 {
-  @jumps.rise_of(part) + @warm_start.rise_of(part)
+  @jumps.rise_of(part) + @warm_start.rise_of(part) + @guess.rise_of(part)
 }
 
 pub fn Estimate.advance(edit self, device: Device, watts: F64, elapsed: Duration) {
@@ -73,6 +76,7 @@ pub fn Estimate.advance(edit self, device: Device, watts: F64, elapsed: Duration
   @screen.fade(seconds * @chain.modes[0].rate)
   @jumps.fade(@chain, seconds)
   @warm_start.fade(@chain, seconds)
+  @guess.advance(watts, seconds)
   for edit floor in @floors { floor = no_floor }
 
   @rises = @chain.rises_after(@rises, watts, seconds)
@@ -157,6 +161,7 @@ fn Estimate.weigh_reading(edit self, device: Device, part: Size, rise: F64, erro
   coldest_sure = min(sure_rises.min() else rise, coldest)
   @settle_warm_start(part, rise, error)
   @settle_jumps(device, part, rise, error)
+  @settle_guess(part, rise, error)
   surprise = rise - @rises[part]
   unexplained = @unexplained_variance(part, surprise, error)
   if surprise > 0.0 and unexplained > 0.0 {
@@ -174,6 +179,7 @@ fn Estimate.weigh_reading(edit self, device: Device, part: Size, rise: F64, erro
     @rises[index] = max(@rises[index], max(coldest, min(before[index], floor)))
   }
 
+  @guess.hold_up(edit @rises, before, part, rise)
   @assume_warm_start(device, part, rise, before)
 }
 
@@ -192,6 +198,12 @@ fn Estimate.settle_warm_start(edit self, part: Size, rise: F64, error: F64) {
   at_stake = @warm_start.at_stake(part, @jumps.rise_of(part)) else return
   missing = (-@share_shown(at_stake, part, rise, error)).clamp(0.0, 1.0)
   for index, taken in @warm_start.take_back(part, missing) { @rises[index] -= taken }
+}
+
+// Weighs a reading against what was kept of its part's guess, which it can take back.
+fn Estimate.settle_guess(edit self, part: Size, rise: F64, error: F64) {
+  kept = @guess.rise_of(part)
+  @rises[part] += kept * @share_shown(kept, part, rise, error).clamp(-1.0, 0.0)
 }
 
 // Weighs a reading against the heat that earlier hot ones added. It may double that heat or take it
@@ -262,6 +274,7 @@ pub fn Estimate.shift_ambient(edit self, degrees: F64) {
   for edit rise in @rises { rise -= degrees }
   for edit floor in @floors { floor -= degrees }
   @baseline.shift_ambient(degrees)
+  @guess.shift_ambient(degrees)
 }
 
 // Allows that all of the parts may be off by the same amount.

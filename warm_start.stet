@@ -47,7 +47,7 @@ pub fn WarmStart.assume(edit self, device: Device, part: Size, rise: F64, added:
 
   // What one watt of steady running left in each part at the start, and what remains of that. Until
   // this reading, the cooling was as described.
-  steady = List.filled_by(added.size, each => device.resistance_between(each, added.size))
+  steady = device.steady_rises()
   remains = device.chain(device.described_cooling_rate()).rises_after(steady, 0.0, seconds)
   if remains[part] <= 0.0 { return none }
 

@@ -44,11 +44,26 @@ test "guesses that are right stay as they are" {
   expect tracker.highest_power(10s).is_near(201.0, 0.5)
 }
 
+test "a part is kept no hotter than its own guess" {
+  var tracker = guessed([80.0, 80.0, 80.0])
+  tracker.report_temperature("housing", 65.0)
+  expect tracker.temperature("winding") == 80.0
+    and tracker.temperature("stator").is_near(75.0, 1e-9)
+}
+
+test "a part's own sensor takes back what was kept of its guess" {
+  var tracker = guessed([110.0, 110.0, 110.0])
+  for _ in 0..5 { tracker.report_temperature("housing", 65.0) }
+  expect tracker.uncertainty("winding") > 10.0
+  expect tracker.report_temperature("winding", 65.0) == :counted
+  expect tracker.temperature("winding").is_near(65.0, 0.5) and tracker.uncertainty("winding") < 0.5
+}
+
 fn any_time(edit rng: random.Rng) -> Duration { Int(F64(2000.0).pow(rng.float())) * 1s }
 
 // This looks at the harm, and knows nothing of how far a guess may come down. `real` stands in for
 // the hardware. It's never corrected, so it only follows the physics.
-test "after steady running, high guesses and true readings offer no more than fits" (seed: u64) {
+fn expect_no_more_than_fits(seed: u64) {
   var rng = random.new(seed), device = random_chain(edit rng, rng.between(2, 5))
   for index in 0..device.parts.size {
     to_ambient = device.parts[index..].sum(part => part.resistance)
@@ -77,4 +92,12 @@ test "after steady running, high guesses and true readings offer no more than fi
     duration = any_time(edit rng)
     expect tracker.highest_power(duration) <= 1.01 * real.highest_power(duration)
   }
+}
+
+test "after steady running, high guesses and true readings offer no more than fits" (seed: u64) {
+  expect_no_more_than_fits(seed)
+}
+
+test "that holds when a high guess is partly blamed on the cooling" {
+  expect_no_more_than_fits(each(27_396, 1_245_184))
 }
