@@ -99,3 +99,34 @@ test "the parts that a hot reading only implies are as uncertain as a third of t
   tracker.report_temperature("housing", 95.0)
   expect tracker.uncertainty("winding").is_near(10.0, 0.1)
 }
+
+// The winding has been read truly each minute, and is at 100 degrees.
+fn watched_motor() -> Tracker {
+  var real = Tracker(motor()), tracker = Tracker(motor())
+  for minute in 1..=120 {
+    real.report_power(50.0, until: minute * 1m)
+    tracker.report_power(50.0, until: real.now)
+    tracker.report_temperature("winding", real.temperature("winding"))
+  }
+
+  tracker
+}
+
+test "of two sensors on one part, the hotter wins, in either order" {
+  var tracker = watched_motor()
+  phases = each([140.0, 100.0], [100.0, 140.0])
+  for _ in 0..60 {
+    tracker.report_power(50.0, until: tracker.now + 1s)
+    for degrees in phases { tracker.report_temperature("winding", degrees) }
+    expect tracker.temperature("winding") >= 138.5
+    expect tracker.next_overheat() is not none and tracker.highest_power(10s) == 0.0
+  }
+}
+
+test "a hot reading can be taken back once the clock has moved" {
+  var tracker = watched_motor()
+  tracker.report_temperature("winding", 140.0)
+  tracker.report_power(50.0, until: tracker.now + each(1us, 1s))
+  tracker.report_temperature("winding", 100.0)
+  expect tracker.temperature("winding").is_near(100.0, 1.0) and tracker.next_overheat() is none
+}
