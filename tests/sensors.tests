@@ -130,3 +130,28 @@ test "a hot reading can be taken back once the clock has moved" {
   tracker.report_temperature("winding", 100.0)
   expect tracker.temperature("winding").is_near(100.0, 1.0) and tracker.next_overheat() is none
 }
+
+// This looks at the harm, and knows nothing of which readings count.
+test "no reading wipes out a hotter one from the same instant" (seed: u64) {
+  var rng = random.new(seed), device = random_chain(edit rng, rng.between(1, 4))
+  if rng.chance(0.3) {
+    for edit part in device.parts { part.start_temperature = 25.0 + 100.0 * rng.float() }
+  }
+
+  var tracker = Tracker(device)
+  for _ in 0..6 {
+    var least = device.parts.map(_ => -1000.0)
+    for _ in 0..rng.between(1, 8) {
+      (sensor, error) = (rng.below(device.parts.size), 0.1 + 2.0 * rng.float())
+      degrees = 150.0 * rng.float()
+      tracker.report_temperature(device.parts[sensor].name, degrees, error)
+      least[sensor] = max(least[sensor], degrees - 3.0 * error)
+      for index, part in device.parts {
+        expect tracker.temperature(part.name) > least[index] - 1e-9
+      }
+    }
+
+    elapsed = Int(F64(3000.0).pow(rng.float())) * 1s
+    tracker.report_power(60.0 * rng.float(), until: tracker.now + elapsed)
+  }
+}
