@@ -15,6 +15,7 @@
 10. A series counts just as its steps would if each were a single burst, except where series with different periods run at the same time. There the package may refuse more, offer less or warn early, but never the reverse. Predicted temperatures are always exact.
 11. Once a grant is put off, predicted temperatures are just as if it had been booked for its new start. Every question and warning counts it at its new time alone.
 12. After steady running, high guesses and true readings never get me offered noticeably more than fits.
+13. A hot reading is never wiped out by another at the same instant. No reading cools a part to more than three sensor errors under what that part has read since the clock last moved.
 
 ## Other rules
 - `max_cooling_improvement` is 1.1 by default, and is a finite number of at least 1. If `max_cooling_factor` is tighter, that holds instead. Readings still correct the temperatures when the rate is at its ceiling.
@@ -22,12 +23,12 @@
 - If no part was given a start temperature, the heat that the first reading finds is taken to have come from steady running, as far as it can have been there since the start. So each part nearer the power is as much hotter as steady running would make it, less what has spread since.
   - Heat *can have been there* if it would remain of a start at which the part that was read was no hotter than its limit, or than the reading. The cooling rate takes its share of the blame as for any hot reading.
   - The first reading is the first that counts, of any part. This adds nothing to the parts beyond it, or if it's colder than the model.
-  - The next reading of the same part can take all of that heat back. A hidden part's reading can take back what was assumed, until that part or one nearer the power has been read. Neither takes back more than it finds missing.
+  - The next reading of the same part can take all of that heat back, once the clock has moved. A hidden part's reading can take back what was assumed, until that part or one nearer the power has been read. Neither takes back more than it finds missing.
 - When a reading brings guessed start temperatures down, each other part stays at least as hot as steady running before the start would have left it, or as its own guess would if that's lower. That running is at the power that explains the reading, with the described cooling.
   - This never warms a part. A part's own sensor can take back what was kept of its guess, and the rule ends once less than 0.01 degrees is left of every guess.
 - A reading that's hotter than the model never lowers a part's temperature or raises the cooling rate.
 - A reading that's more than three standard deviations too hot is taken to hold for the hidden parts too, and reopens the question of the cooling rate. One that's as much too cold, if it counts at all, counts for less the further off it is. So worse cooling is learned sooner than better cooling.
-- Only a part's own sensor can take back what it read. A usual reading of another part takes that heat back from its own part and those beyond it, and in proportion from those in between.
+- Only a part's own sensor can take back what it read, and only once the clock has moved. Until then, the hidden heat that it implies stands too. A usual reading of another part takes that heat back from its own part and those beyond it, and in proportion from those in between.
 - Unless one is impossible, a second wild cold reading of the same part backs up the first, and then the milder of the two counts. A usual reading of that part in between cancels the first, unless the part has cooled down to its surroundings and reads no further above them than the first did.
 - The cooling rate is learned only from heat that the reported power, or a fall in the ambient temperature, accounts for. So a device that starts warm and just cools down teaches nothing. Nor does one whose last part is within three times `Doubts.model` of its surroundings.
 - A reading raises the cooling rate only as far as its part is colder than the reported power alone would make it. So taking back a hot glitch, a warm guess or unreported heat never passes for better cooling, and much better cooling takes a few readings to learn.
@@ -45,7 +46,7 @@
 - No factor is offered that would take a step over 10¹² W.
 - A burst of 0 W is judged like any other, so it's refused if a part would be too hot anyway.
 - If the idle power alone would overheat a part in the long run, every burst is refused.
-- A reading never leaves a part colder than all of these: the surroundings, the reading, and the coldest part before it. Nor does it cool a part to more than three sensor errors under what that part has read since the clock last moved.
+- A reading never leaves a part colder than all of these: the surroundings, the reading, and the coldest part before it.
 - An offer leaves about two millionths of a degree under a limit, where a grant needs one, so that rounding can't get it refused. If a grant is already closer to a limit than that, a burst or a series is offered before it only if it will have ended and its heat gone by then. Nothing is offered before one that's within 1.25 millionths, which is closer than any offer comes.
 - A predicted start reserves nothing. It holds while the device does what's forecast and nothing more is granted.
 - Limits are checked at whole microseconds. Times run from 0 to about 18,000 years, and `forever` is twice that.

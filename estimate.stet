@@ -23,7 +23,7 @@ pub type Estimate {
   log_cooling: F64,
   spread: Spread,
   baseline: Baseline,
-  floors: List<F64>,  // the least rise that each part's sensor allows, if it was read just now
+  floors: List<F64>,  // the least rise that each part's sensors allow, if it was read just now
   jumps: Jumps,
   warm_start: WarmStart,
   guess: Guess,
@@ -123,24 +123,21 @@ pub fn Estimate.correct(edit self, device: Device, part: Size, rise: F64, error:
 
   tolerance = @tolerance(device, part, error)
   shortfall = @rises[part] - rise
-  floor = rise - usual_deviations * error
-  if shortfall > tolerance {
-    if is_impossible(device, @rises, rise, error) { return :set_aside }
+  if shortfall > tolerance and is_impossible(device, @rises, rise, error) { return :set_aside }
 
+  // Even a reading that's too cold to believe says that its part is no colder.
+  @floors[part] = max(@floors[part], rise - usual_deviations * error)
+  if shortfall > tolerance {
     backed = @screen.backed_shortfall(part, shortfall, tolerance) else {
-      // Even a reading that's too cold to believe says that its part is no colder.
-      @floors[part] = max(@floors[part], floor)
       @screen.note_wild_reading(part, rise, shortfall)
       return :set_aside
     }
 
-    @floors[part] = floor
     @weigh_reading(device, part, @rises[part] - backed, error)
     @screen.note_wild_reading(part, rise, @rises[part] - rise)
     return :backed_up
   }
 
-  @floors[part] = floor
   @weigh_reading(device, part, rise, error)
   @screen.note_usual_reading(part, rise, tolerance)
   :counted
@@ -159,9 +156,14 @@ fn Estimate.weigh_reading(edit self, device: Device, part: Size, rise: F64, erro
   coldest = min(@rises.min() else rise, min(rise, 0.0))
   sure_rises = List.filled_by(before.size, each => before[each] - @unsure_rise(each))
   coldest_sure = min(sure_rises.min() else rise, coldest)
-  @settle_warm_start(part, rise, error)
-  @settle_jumps(device, part, rise, error)
-  @settle_guess(part, rise, error)
+
+  // A reading that a hotter one contradicts at the same instant takes nothing back, from any part.
+  if rise >= @floors[part] {
+    @settle_warm_start(part, rise, error)
+    @settle_jumps(device, part, rise, error)
+    @settle_guess(part, rise, error)
+  }
+
   surprise = rise - @rises[part]
   unexplained = @unexplained_variance(part, surprise, error)
   if surprise > 0.0 and unexplained > 0.0 {
@@ -172,14 +174,14 @@ fn Estimate.weigh_reading(edit self, device: Device, part: Size, rise: F64, erro
 
   // The filter extrapolates in a straight line, so a large correction can overshoot. Nothing
   // suggests that a part is colder than the surroundings, the reading and every part before it,
-  // or colder than its own sensor just read. Nor may it end up so once its unsure heat is taken
+  // or colder than its own sensors just read. Nor may it end up so once its unsure heat is taken
   // back.
   for index in 0..@rises.size {
     floor = max(@floors[index], coldest_sure + @unsure_rise(index))
     @rises[index] = max(@rises[index], max(coldest, min(before[index], floor)))
   }
 
-  @guess.hold_up(edit @rises, before, part, rise)
+  @guess.hold_up(edit @rises, before, part, max(rise, @floors[part]))
   @assume_warm_start(device, part, rise, before)
 }
 

@@ -200,7 +200,7 @@ test "one true reading takes back a hot glitch, but the chance to do so passes" 
   var rig = settled_rig()
   rig.tracker.report_temperature("housing", 200.0)
   if each(true, false) {
-    rig.run(50.0, each(0s, 1m))
+    rig.run(50.0, each(1us, 1m))
     rig.tracker.report_temperature("housing", each(64.0, 65.0, 66.0))
     expect rig.winding_error().abs() < 3.0
   } else {
@@ -214,6 +214,7 @@ test "a hot glitch opens no door for a cold one" {
   var rig = settled_rig()
   (hot, cold) = each((70.0, 55.0), (200.0, 25.0))
   rig.tracker.report_temperature("housing", hot)
+  rig.run(50.0, each(0s, 1us))
   rig.expect_set_aside("housing", cold)
 }
 

@@ -119,6 +119,7 @@ test "the winding's sensor can still take it back after the other parts are read
 test "the housing's next reading takes back as much as it finds missing" {
   first = each(35.0, 50.0, 85.0)
   var tracker = restarted(first)
+  tracker.report_power(0.0, until: 1us)
   second = each(25.0, 30.0, first)
   expect tracker.report_temperature("housing", second) == :counted
   expect_near(tracker, temperatures(restarted(second)), 1.0)
@@ -128,6 +129,7 @@ test "heat that a part's own sensor has confirmed is no longer in doubt" {
   var tracker = restarted(65.0)
   expect tracker.uncertainty("winding").is_near(25.0, 0.1)
   tracker.report_temperature("winding", 100.0)
+  tracker.report_power(50.0, until: each(0s, 1us))
   expect tracker.report_temperature("winding", 25.0) == :set_aside
   tracker.report_temperature("housing", 25.0)
   expect tracker.temperature("winding").is_near(100.0, 0.5)

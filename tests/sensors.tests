@@ -88,6 +88,7 @@ test "a hot glitch is taken back by its own sensor, even after another has been 
   before = copy tracker
   tracker.report_temperature(glitched, 200.0)
   tracker.report_temperature(other, before.temperature(other))
+  tracker.report_power(50.0, until: tracker.now + 1us)
   tracker.report_temperature(glitched, before.temperature(glitched))
   for part in motor().parts {
     expect tracker.temperature(part.name).is_near(before.temperature(part.name), 0.5)
@@ -129,6 +130,15 @@ test "a hot reading can be taken back once the clock has moved" {
   tracker.report_power(50.0, until: tracker.now + each(1us, 1s))
   tracker.report_temperature("winding", 100.0)
   expect tracker.temperature("winding").is_near(100.0, 1.0) and tracker.next_overheat() is none
+}
+
+test "the hidden heat that a hot reading implies stands too" {
+  var tracker = if each(true, false) { watched_motor() } else { Tracker(motor()) }
+  usual = tracker.temperature("housing")
+  tracker.report_temperature("housing", 85.0)
+  implied = tracker.temperature("winding")
+  for _ in 0..3 { tracker.report_temperature("housing", usual) }
+  expect tracker.temperature("winding").is_near(implied, 1.5)
 }
 
 // This looks at the harm, and knows nothing of which readings count.
