@@ -349,3 +349,26 @@ test "readings that are colder than anything around leave no trace" (seed: u64) 
 test "that holds after another sensor has cooled a part that read hot" {
   expect_impossible_readings_to_leave_no_trace(9_744_750_708_552_192_107)
 }
+
+// Reads a motor at rest each second for ten minutes, and returns the last second with a warning.
+fn last_warning_after_glitch(sensors: [Text], glitch_seconds: [Int]) -> Int {
+  var tracker = Tracker(motor()), last = 0
+  for second in 1..=600 {
+    tracker.report_power(0.0, until: second * 1s)
+    degrees = if glitch_seconds.has(second) { 150.0 } else { 25.0 }
+    for part in sensors {
+      verdict = tracker.report_temperature(part, degrees)
+      expect verdict != :counted or tracker.temperature(part) <= degrees + 10.0
+    }
+
+    if tracker.next_overheat() is not none { last = second }
+  }
+
+  last
+}
+
+test "after a short glitch, true readings that are ignored aren't reported as counted" {
+  expect last_warning_after_glitch(["housing"], [11]) == 11
+  expect last_warning_after_glitch(["housing"], [11, 12]) < 600
+  expect last_warning_after_glitch(["winding", "housing"], [10]) < 600
+}
