@@ -3,7 +3,7 @@
 import random
 import ../burst { Device, Doubts, Tracker, Verdict, forever }
 import ../reference { Plant }
-import ../samples { block, motor, uncapped }
+import ../samples { block, motor, random_chain, uncapped }
 
 // A real motor, and a tracker that's told its power.
 type Rig { plant: Plant, tracker: Tracker }
@@ -371,4 +371,25 @@ test "after a short glitch, true readings that are ignored aren't reported as co
   expect last_warning_after_glitch(["housing"], [11]) == 11
   expect last_warning_after_glitch(["housing"], [11, 12]) < 600
   expect last_warning_after_glitch(["winding", "housing"], [10]) < 600
+}
+
+// This looks at the harm, and knows nothing of how a reading is judged or weighed.
+test "a reading that's reported as counted leaves its part at most 10 degrees above it" (
+  seed: u64,
+) {
+  var rng = random.new(seed), device = random_chain(edit rng, rng.between(1, 4))
+  if rng.chance(0.3) {
+    for edit part in device.parts { part.start_temperature = 25.0 + 100.0 * rng.float() }
+  }
+
+  var tracker = Tracker(device)
+  for _ in 0..40 {
+    elapsed = rng.below(2) * Int(F64(3000.0).pow(rng.float())) * 1s
+    tracker.report_power(F64(rng.below(2)) * 60.0 * rng.float(), until: tracker.now + elapsed)
+    name = device.parts[rng.below(device.parts.size)].name
+    degrees = 20.0 + F64(150.0).pow(rng.float())
+    if tracker.report_temperature(name, degrees) == :counted {
+      expect tracker.temperature(name) <= degrees + 10.0
+    }
+  }
 }
