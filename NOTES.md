@@ -9,6 +9,7 @@
 6. A hot reading is never ignored, and one wild cold reading can't talk the model out of what it's sure of. It changes no temperature, cooling rate or answer, however long ago the last reading was.
    - The model is *sure of* the cooling rate as closely as readings have ever pinned it down, and that no cooling takes a part below both the surroundings and the other parts. It isn't sure of heat that rests only on the guess at the start, on one surprisingly hot reading or on a first reading that's put down to steady running, until a part that can judge it is read or the heat has had time to fade.
    - A reading is *wild* if it's more than three standard deviations colder than that allows, counting the sensor's error and `Doubts.model`. For the tests' motor, settled at 50 W, that's about 4 degrees.
+   - A reading is also wild if counting it would leave its part more than eight of those deviations above it. So with the default doubts and sensor error, one that's reported as counted leaves its part under 9 degrees above it.
 7. Impossible readings, however many, change no temperature, cooling rate or answer. A wild reading is *impossible* if it's also more than three standard deviations colder than the surroundings and than every part, counted in the same way. It's always set aside, and neither backs up nor cancels another.
 8. A reading that's reported as set aside has changed no temperature, cooling rate or answer.
 9. Whatever the sensors say, the cooling rate is never above the described one times `Doubts.max_cooling_improvement`.
@@ -19,7 +20,7 @@
 
 ## Other rules
 - `max_cooling_improvement` is 1.1 by default, and is a finite number of at least 1. If `max_cooling_factor` is tighter, that holds instead. Readings still correct the temperatures when the rate is at its ceiling.
-- A cold first reading counts, unless it's wild. Until a warm part has been read, the cooling rate is only the data sheet's, so with the default doubts that takes a reading that's colder than the surroundings.
+- A cold first reading counts, unless it's wild. Until a warm part has been read, the cooling rate is only the data sheet's, so with the default doubts that takes a reading that's colder than the surroundings, or about 35 degrees under a guessed start temperature.
 - If no part was given a start temperature, the heat that the first reading finds is taken to have come from steady running, as far as it can have been there since the start. So each part nearer the power is as much hotter as steady running would make it, less what has spread since.
   - Heat *can have been there* if it would remain of a start at which the part that was read was no hotter than its limit, or than the reading. The cooling rate takes its share of the blame as for any hot reading.
   - The first reading is the first that counts, of any part. This adds nothing to the parts beyond it, or if it's colder than the model.

@@ -8,7 +8,7 @@ import ./chain { Chain }
 import ./device { Device }
 import ./guess { Guess }
 import ./jump { Jumps }
-import ./screen { Screen, Verdict, is_impossible, usual_deviations }
+import ./screen { Screen, Verdict, is_impossible, most_left_above, usual_deviations }
 import ./spread { Spread }
 import ./warm_start { WarmStart }
 
@@ -105,7 +105,7 @@ fn Estimate.shows_cooling(self, device: Device) -> Bool {
 
 // Takes in a reading of one part's rise, from a sensor whose standard deviation is `error`.
 pub fn Estimate.correct(edit self, device: Device, part: Size, rise: F64, error: F64) -> Verdict {
-  spec is_wild = old @rises[part] - rise > (old self).tolerance(device, part, error)
+  spec is_wild = old @rises[part] - rise > (old self).tolerance(device, part, rise, error)
 
   claim (result is :counted) == not is_wild
   claim if device.allows_cooling(old @cooling_rate) { device.allows_cooling(@cooling_rate) }
@@ -121,12 +121,12 @@ pub fn Estimate.correct(edit self, device: Device, part: Size, rise: F64, error:
     result is :set_aside and identical(self, old self)
   }
 
-  tolerance = @tolerance(device, part, error)
+  tolerance = @tolerance(device, part, rise, error)
   shortfall = @rises[part] - rise
   if shortfall > tolerance and is_impossible(device, @rises, rise, error) { return :set_aside }
 
   // Even a reading that's too cold to believe says that its part is no colder.
-  @floors[part] = max(@floors[part], rise - usual_deviations * error)
+  @raise_floor(part, rise, error)
   if shortfall > tolerance {
     backed = @screen.backed_shortfall(part, shortfall, tolerance) else {
       @screen.note_wild_reading(part, rise, shortfall)
@@ -143,9 +143,23 @@ pub fn Estimate.correct(edit self, device: Device, part: Size, rise: F64, error:
   :counted
 }
 
+fn Estimate.raise_floor(edit self, part: Size, rise: F64, error: F64) {
+  @floors[part] = max(@floors[part], rise - usual_deviations * error)
+}
+
 // How far under the model a reading may be without being wild.
-fn Estimate.tolerance(self, device: Device, part: Size, error: F64) -> F64 {
-  @screen.tolerance(device, @rises, part, @unsure_rise(part), error)
+//
+// The screen can pass a reading that the filter would all but ignore, as after a glitch that a
+// second reading confirmed. That one is wild too, so that the caller hears of it.
+fn Estimate.tolerance(self, device: Device, part: Size, rise: F64, error: F64) -> F64 {
+  screened = @screen.tolerance(device, @rises, part, @unsure_rise(part), error)
+  most_left = most_left_above(device, error)
+  if not most_left < @rises[part] - rise <= screened { return screened }
+
+  var trial = copy self
+  trial.raise_floor(part, rise, error)
+  trial.weigh_reading(device, part, rise, error)
+  if trial.rises[part] - rise > most_left { most_left } else { screened }
 }
 
 // A reading that's too far off to be noise means that either the model or the sensor is wrong. We

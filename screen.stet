@@ -10,6 +10,10 @@ import ./device { Device }
 // A reading that's more standard deviations than this from the model isn't put down to noise.
 pub const usual_deviations = 3.0
 
+// One that leaves its part more than this many above it has been ignored. By default, that's just
+// under 9 degrees.
+const ignored_deviations = 8.0
+
 // What became of a reading.
 pub type Verdict =
   | counted
@@ -58,6 +62,11 @@ pub fn is_impossible(device: Device, rises: [F64], rise: F64, error: F64) -> Boo
 fn coldest(rises: [F64]) -> F64 { min(rises.min() else 0.0, 0.0) }
 
 fn noise(device: Device, error: F64) -> F64 { usual_deviations * error.hypot(device.doubts.model) }
+
+// The furthest above a reading that its part may be left, if it's to be reported as counted.
+pub fn most_left_above(device: Device, error: F64) -> F64 {
+  ignored_deviations * error.hypot(device.doubts.model)
+}
 
 // How much of a wild reading's shortfall an earlier one backs up, if one does.
 pub fn Screen.backed_shortfall(self, part: Size, shortfall: F64, tolerance: F64) -> F64? {

@@ -369,8 +369,8 @@ fn last_warning_after_glitch(sensors: [Text], glitch_seconds: [Int]) -> Int {
 
 test "after a short glitch, true readings that are ignored aren't reported as counted" {
   expect last_warning_after_glitch(["housing"], [11]) == 11
-  expect last_warning_after_glitch(["housing"], [11, 12]) < 600
-  expect last_warning_after_glitch(["winding", "housing"], [10]) < 600
+  expect last_warning_after_glitch(["housing"], [11, 12]) < 420
+  expect last_warning_after_glitch(["winding", "housing"], [10]) < 300
 }
 
 // This looks at the harm, and knows nothing of how a reading is judged or weighed.

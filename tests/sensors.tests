@@ -124,6 +124,12 @@ test "of two sensors on one part, the hotter wins, in either order" {
   }
 }
 
+test "a reading that a hotter one overrules isn't reported as counted" {
+  var tracker = watched_motor()
+  expect tracker.report_temperature("winding", 140.0) == :counted
+  expect tracker.report_temperature("winding", 100.0) == :set_aside
+}
+
 test "a hot reading can be taken back once the clock has moved" {
   var tracker = watched_motor()
   tracker.report_temperature("winding", 140.0)
