@@ -52,6 +52,12 @@ pub fn job(watts: F64, repeats: Int = endless) -> Series {
   Series { steps: [Step { watts, duration: 20s }], rest: 100s, repeats, start: 0s }
 }
 
+// Each pulse warms the block by 30 of the 80 degrees that it has room for.
+pub fn block_pulses(delay: Duration, period: Duration, start: Duration) -> Series {
+  steps = [Step { watts: 0.0, duration: delay }, Step { watts: 158.0, duration: 10s }]
+  Series { steps, rest: period - delay - 10s, repeats: endless, start }
+}
+
 // Up to twelve repeats of up to three steps. Some steps are 0 W, and some rests are 0 s.
 pub fn random_series(edit rng: random.Rng, period: Duration, most_watts: F64) -> Series {
   var steps = List<Step>(), rest = period

@@ -1,7 +1,7 @@
 // Series with different periods may be judged too hot, but that mustn't raise false alarms.
 
 import ../burst { Refusal, Series, Step, Tracker, endless }
-import ../samples { block, granted, job, motor, request }
+import ../samples { block, block_pulses, granted, job, motor, request }
 
 fn take_most(edit tracker: Tracker, series: Series) -> Series {
   most =
@@ -99,19 +99,13 @@ test "a series that's put off counts as the newest, so it leaves the room that i
   expect tracker.highest_power(5s, start: 7380s) == rebooked.highest_power(5s, start: 7380s)
 }
 
-// Each pulse warms the block by 30 of the 80 degrees that it has room for.
-fn pulses(delay: Duration, period: Duration, start: Duration) -> Series {
-  steps = [Step { watts: 0.0, duration: delay }, Step { watts: 158.0, duration: 10s }]
-  Series { steps, rest: period - delay - 10s, repeats: endless, start }
-}
-
 // The burst needs the longer period to be followed, and the pulse a minute later needs the shorter.
 // The last series starts between the two, and that's what changes which is followed.
 test "a series isn't put off if that would raise a false alarm about the others" {
   var tracker = Tracker(block())
-  _ = granted(request(edit tracker, pulses(10s, period: 1000s, start: 990s)))
-  _ = granted(request(edit tracker, pulses(10s, period: 1500s, start: 1050s)))
-  late = granted(request(edit tracker, pulses(400s, period: 1000s, start: 4055s)))
+  _ = granted(request(edit tracker, block_pulses(10s, period: 1000s, start: 990s)))
+  _ = granted(request(edit tracker, block_pulses(10s, period: 1500s, start: 1050s)))
+  late = granted(request(edit tracker, block_pulses(400s, period: 1000s, start: 4055s)))
   _ = granted(tracker.request(236.0, 10s, start: 4000s))
   expect tracker.next_overheat() is none
 
