@@ -4,7 +4,7 @@
 1. A burst or a series is granted only if the model keeps every part within its limit from then on, through every repeat, counting all other grants, and the heat that spreads after they end. No later grant takes that away, and a grant alone never causes a warning. The same goes for putting a grant off, where its own old time doesn't count against it, and a refusal leaves it at its old time.
 2. Asking for a longer duration, or for more repeats, never yields more power.
 3. Each grant stays on record until it's finished or canceled, and that happens exactly once. A series is one grant. One that's put off is still one grant, with the same id and place in the list. Only its start changes, and no other grant does.
-4. What I'm offered is granted if I ask for it, and I'm not offered noticeably less, or later, than would fit. The exceptions are a series' rest, where a longer one can be worse, and a start that has to suit two periods which take over 200,000 tries to line up.
+4. What I'm offered is granted if I ask for it, and I'm not offered noticeably less, or later, than would fit. The exceptions are a series' rest, where a longer one can be worse, and a start that has to suit two periods which take too many tries to line up (README.md says how many).
 5. A call that's refused changes nothing.
 6. A hot reading is never ignored, and one wild cold reading can't talk the model out of what it's sure of. It changes no temperature, cooling rate or answer, however long ago the last reading was.
    - The model is *sure of* the cooling rate as closely as readings have ever pinned it down, and that no cooling takes a part below both the surroundings and the other parts. It isn't sure of heat that rests only on the guess at the start, on one surprisingly hot reading or on a first reading that's put down to steady running, until a part that can judge it is read or the heat has had time to fade.
@@ -17,6 +17,7 @@
 11. Once a grant is put off, predicted temperatures are just as if it had been booked for its new start. Every question and warning counts it at its new time alone.
 12. After steady running, high guesses and true readings never get me offered noticeably more than fits.
 13. A hot reading is never wiped out by another at the same instant. No reading cools a part to more than three sensor errors under what that part has read since the clock last moved.
+14. Finishing or canceling a grant never takes room away or causes a warning. Whatever would have been granted still is.
 
 ## Other rules
 - `max_cooling_improvement` is 1.1 by default, and is a finite number of at least 1. If `max_cooling_factor` is tighter, that holds instead. Readings still correct the temperatures when the rate is at its ceiling.
@@ -42,7 +43,7 @@
 - A burst or a series may be finished at any time from its latest start up to the latest power report. It may be canceled at any time.
 - A series is too long for the clock if its repeats would reach `forever`. It's then judged as endless, but its count reads back as it was asked for.
 - For mixed periods, a series *runs* from its start to the end of its last step, so its last rest holds nothing back.
-- For mixed periods, a series that's put off counts as the newest, as if it had been canceled and booked again. Its place in the list doesn't change. If freeing its old time would cause a false warning about the other grants, putting it off is refused, with no start offered.
+- For mixed periods, the times at which a grant would have started and ended still end a span once it's given back or put off. So more may be granted afterward than if it had never been booked.
 - A rest is offered only if the second repeat would start within the clock's 18,000 years.
 - No factor is offered that would take a step over 10¹² W.
 - A burst of 0 W is judged like any other, so it's refused if a part would be too hot anyway.

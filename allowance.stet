@@ -1,11 +1,12 @@
 // Searches a forecast for the most that could be granted.
 
-import ./comb { Comb, Combs }
+import ./comb { Comb }
 import ./curve { first_passing }
-import ./forecast { Breach, Forecast, Sides, grant_margin }
+import ./forecast { Breach, Forecast, Sides, grant_margin, safe_until }
 import ./ledger { Booking, Burst }
 import ./load { Load, Shape }
 import ./problem { forever, last_time }
+import ./ruled_out { RuledOut }
 import ./series { Series }
 
 // An offer leaves more room than a grant needs, so that rounding can't get it refused.
@@ -74,12 +75,13 @@ fn solve_power(forecast: Forecast, shape: Shape, duration: Duration, most: F64) 
   var scale = most, from: Duration? = none
   loop {
     load = shape.load(forecast.chain, scale, duration)
-    breach =
-      offer_breach(forecast, load, from else load.burst.start, offer_margin) else return scale
-    lower = scale_to_avoid(forecast, load, scale, breach) else return 0.0
+    breaches = offer_breaches(forecast, load, from else load.burst.start, offer_margin)
+    if breaches.is_empty() { return scale }
+    lower = breaches.filter_map(breach => scale_to_avoid(forecast, load, scale, breach)).max()
+      else return 0.0
     if not 0.0 <= lower < scale { panic("rounding is smaller than the margins") }
     scale = lower
-    from = breach.safe_until
+    from = safe_until(breaches)
   }
 }
 
@@ -161,7 +163,8 @@ fn fit_within(forecast: Forecast, booking: Booking, margin: F64) -> Duration? {
 fn first_fit(forecast: Forecast, asked: Burst, margin: F64) -> Duration? {
   var burst = asked
   while burst.start <= last_time {
-    breach = offer_breach(forecast, Load { burst }, burst.start, margin) else return burst.start
+    breach =
+      offer_breaches(forecast, Load { burst }, burst.start, margin).first() else return burst.start
     cool_enough = try start_when_cooler(forecast, burst, breach, margin)
     burst.start = max(cool_enough, start_clear_of(forecast, burst, breach, margin))
   }
@@ -190,12 +193,15 @@ fn start_clear_of(forecast: Forecast, burst: Burst, breach: Breach, margin: F64)
 // With a series, skipping one run of starts at a time would visit every period. So each breach also
 // rules out the same run in later periods. The worst one is used, since it holds for the longest.
 fn first_fit_with_series(forecast: Forecast, booking: Booking, margin: F64) -> Duration? {
-  var ruled_out = Combs(), start = booking.start()
+  var ruled_out = RuledOut(), start = booking.start()
   while start <= last_time {
     load = Load.at(forecast.chain, booking, start)
-    first = offer_breach(forecast, load, start, margin) else return start
-    worst = forecast.worst_breach_from(load, first, faded_rise)
-    ruled_out.add(starts_ruled_out(forecast.sides(load, worst), start, worst, margin))
+    first = offer_breaches(forecast, load, start, margin)
+    if first.is_empty() { return start }
+    ruled_out.add(forecast.worst_breaches_from(load, first, faded_rise).map(worst => {
+      (worst.view, starts_ruled_out(forecast.sides(load, worst), start, worst, margin))
+    }))
+
     start = ruled_out.first_gap(start)
   }
 
@@ -231,17 +237,18 @@ fn starts_ruled_out(sides: Sides, start: Duration, breach: Breach, margin: F64) 
 }
 
 fn can_offer(forecast: Forecast, load: Load) -> Bool {
-  offer_breach(forecast, load, load.burst.start, offer_margin) is none
+  offer_breaches(forecast, load, load.burst.start, offer_margin).is_empty()
 }
 
-// The first breach from a time onward that keeps a load from being offered.
-fn offer_breach(forecast: Forecast, load: Load, from: Duration, margin: F64) -> Breach? {
-  breach = try forecast.first_breach(load, from, margin)
+// The first breaches from a time onward that keep a load from being offered.
+fn offer_breaches(forecast: Forecast, load: Load, from: Duration, margin: F64) -> List<Breach> {
+  breaches = forecast.first_breaches(load, from, margin)
 
   // One stretch can hold every repeat of a series, so there it's the breach's own time that counts.
-  time = if forecast.has_series(load) { breach.time } else { breach.safe_until }
-  if not forecast.has_faded(load, time, faded_rise) { return breach }
-  forecast.first_breach(load, breach.safe_until, faded_margin)
+  times =
+    breaches.map(breach => if forecast.has_series(load) { breach.time } else { breach.safe_until })
+  if not times.any(time => forecast.has_faded(load, time, faded_rise)) { return breaches }
+  forecast.first_breaches(load, safe_until(breaches), faded_margin)
 }
 
 pub proof fn longer_is_never_higher(

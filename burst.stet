@@ -13,7 +13,7 @@ import ./allowance
 import ./device
 import ./estimate { Estimate }
 import ./forecast { Forecast }
-import ./ledger { Ledger, series_by_rank }
+import ./ledger { Ledger }
 import ./load { Load, repeats_in }
 import ./problem { check_duration, check_power, check_sensor_error, check_temperature, check_time }
 import ./screen
@@ -325,8 +325,7 @@ pub fn Tracker.request_series(
 
 // Moves a burst or a series to a later start, from which it runs whole, even if some of it has run
 // already. It's judged as a request would be if the grant had been canceled first, and it keeps its
-// id. With mixed periods, it's also refused if it would cause a false warning. If it's refused, it
-// stays where it was.
+// id. If it's refused, it stays where it was.
 pub fn Tracker.put_off(edit self, id: GrantId, start: Duration) -> Answer fails Problem {
   claim succeeds
     == ((old self).granted_burst(id) is some(burst)
@@ -363,7 +362,7 @@ pub fn Tracker.put_off(edit self, id: GrantId, start: Duration) -> Answer fails 
   future = @without(id).forecast()
   overheated = future.overheated_part(Load.at(@estimate.chain, booking, start))
   part = overheated else @new_warning(id, start) else {
-    @ledger.move(id, start)
+    @move(id, start)
     return :granted(id)
   }
 
@@ -386,7 +385,7 @@ pub fn Tracker.finish(edit self, id: GrantId, ended: Duration) fails Problem {
   burst = @granted_burst(id) else fail :not_on_record
   if ended < burst.start { fail :not_started }
   if ended > @now { fail :power_not_reported }
-  @ledger.close(id)
+  @cancel(id)
 }
 
 // Takes a burst or a series off the record, and frees whatever it hasn't used by now.
@@ -394,6 +393,7 @@ pub fn Tracker.cancel(edit self, id: GrantId) fails Problem {
   claim succeeds == ((old self).granted_burst(id) is not none)
   claim if succeeds { @has_closed_only(old self, id) } else { identical(self, old self) }
 
+  @ledger.keep_cuts_of(id, @now, @device.parts.size)
   @ledger.close(id)
 }
 
@@ -434,13 +434,17 @@ fn Tracker.without(self, id: GrantId) -> Tracker {
   others
 }
 
+fn Tracker.move(edit self, id: GrantId, start: Duration) {
+  @ledger.keep_cuts_of(id, @now, @device.parts.size)
+  @ledger.move(id, start)
+}
+
 // The part that there'd be a warning about if a grant were moved, unless there's one already.
 //
-// Freeing a grant's old time adds no heat. But with mixed periods it can change which is followed
-// before the new start, and then the other grants may be judged too hot.
+// That freeing a grant's old time causes no warning is only tested, so `put_off` checks it.
 fn Tracker.new_warning(self, id: GrantId, start: Duration) -> Size? {
   var moved = self
-  moved.ledger.move(id, start)
+  moved.move(id, start)
   (part, _) = try moved.forecast().first_overheat()
   if @forecast().first_overheat() is none { part } else { none }
 }
@@ -452,12 +456,13 @@ fn Tracker.forecast(self) -> Forecast {
     @ledger.entries().filter_map(entry => entry.booking.as_burst()),
     @now,
   )
-  claim result.counts_series(series_by_rank(@ledger.entries()))
+  claim result.counts_series(@ledger.entries().filter_map(entry => entry.booking.as_series()))
   claim result.has_limits_of(@device)
 
   entries = @ledger.entries()
   bursts = entries.filter_map(entry => entry.booking.as_burst())
-  Forecast(@device, @estimate.chain, @estimate.rises, @now, bursts, series_by_rank(entries))
+  series = entries.filter_map(entry => entry.booking.as_series())
+  Forecast(@device, @estimate.chain, @estimate.rises, @now, bursts, series, @ledger.cuts)
 }
 
 spec fn Tracker.is_valid_time(self, time: Duration) -> Bool {

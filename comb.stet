@@ -31,6 +31,8 @@ pub fn Combs.new(switches: Int = max_switches) -> Combs {
 
 pub fn Combs.add(edit self, comb: Comb) { @combs.push(comb) }
 
+pub fn Combs.covers(self, time: Duration) -> Bool { @combs.any(comb => comb.covers(time)) }
+
 // The first time from `from` onward that no comb covers, or forever. The combs that have ended by
 // then are dropped, so `from` mustn't go back from one call to the next.
 //

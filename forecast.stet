@@ -13,6 +13,7 @@ import ./load { Load }
 import ./power { Power, exact, is_rounded }
 import ./problem { forever }
 import ./series { Series }
+import ./span { Span, View }
 import ./timetable { Timetable }
 import ./wave { Wave }
 
@@ -28,13 +29,14 @@ pub type Forecast {
   pub readonly allowed_rises: List<F64>,
   stretches: List<Stretch>,
   timetable: Timetable,
+  cuts: List<Duration>,  // in order, where a span ends though its stretch may not
 }
   // The stretches run from now to forever, with no gaps.
   claim not @stretches.is_empty() and leads_to(@stretches, forever)
 
 // A part that gets too hot. It's at its worst at `time`, when it's `excess` degrees over its limit.
 // That's in the stretch that the search entered at `safe_until`.
-pub data Breach { part: Size, time: Duration, excess: F64, safe_until: Duration }
+pub data Breach { part: Size, time: Duration, excess: F64, safe_until: Duration, view: View }
 
 pub fn Forecast.new(
   device: Device,
@@ -43,6 +45,7 @@ pub fn Forecast.new(
   now: Duration,
   bursts: [Burst],
   take series: List<Series> = [],
+  cuts: [Duration] = [],
 ) -> Forecast {
   proved require now < forever, bursts.all(burst => burst.is_valid())
 
@@ -82,12 +85,12 @@ pub fn Forecast.new(
   }
 
   allowed_rises = device.parts.map(part => part.limit - device.ambient)
-  Forecast { chain, allowed_rises, stretches, timetable }
+  Forecast { chain, allowed_rises, stretches, timetable, cuts }
 }
 
 // The steps up and down in power, in order. The last is at forever. There's a step of 0 W at each
-// of the cuts, so that no stretch runs past one.
-fn power_changes(bursts: [Burst], cuts: [Duration], now: Duration) -> List<(Duration, F64)> {
+// of the edges, so that no stretch runs past one.
+fn power_changes(bursts: [Burst], edges: [Duration], now: Duration) -> List<(Duration, F64)> {
   proved require bursts.all(burst => burst.is_valid())
 
   claim result.sorted((a, b) => a.0 < b.0) and result.any(((time, _)) => time == forever)
@@ -96,7 +99,7 @@ fn power_changes(bursts: [Burst], cuts: [Duration], now: Duration) -> List<(Dura
   }
 
   var changes: List<(Duration, F64)> = [(forever, 0.0)]
-  changes.extend(cuts.map(cut => (cut, 0.0)))
+  changes.extend(edges.map(edge => (edge, 0.0)))
   for at, burst in bursts {
     // A burst's two steps cancel out, except while it runs.
     invariant every time: Duration {
@@ -154,27 +157,28 @@ fn Forecast.end_levels(self, stretch: Stretch) -> List<F64> {
   @chain.levels_after(stretch.levels, stretch.watts, (stretch.end - stretch.start).float_seconds())
 }
 
-// Shows `look` each stretch from a time onward, with the levels at its end, until it returns an
-// answer. The stretches include one more burst, which has started by that time.
+// Shows `look` each stretch between two times, with the levels at its end, until it returns an
+// answer. The stretches include one more burst, which has started by the first time.
 fn Forecast.search<R: Owned>(
   self,
   burst: Burst,
   from: Duration,
+  until: Duration,
   look: fn(Stretch, [F64]) -> R?,
 ) -> R? {
-  require burst.start <= from
+  require burst.start <= from <= until
 
   claim if result is none {
     any walk: Walk {
-      @is_walk(walk, burst, from, forever) and walk.finds_nothing(look)
+      @is_walk(walk, burst, from, until) and walk.finds_nothing(look)
     }
   }
 
   var levels = @levels_with(burst, from), index = @stretch_index(from), start = from
   spec var walk = Walk { steps: [] }
-  while start < forever {
-    invariant burst.start <= start
-    invariant start == forever
+  while start < until {
+    invariant burst.start <= start <= until
+    invariant start == until
       or index < @stretches.size and @stretches[index].start <= start < @stretches[index].end
     invariant @is_walk(walk, burst, from, start)
     invariant if walk.steps.last() is some(last) {
@@ -186,15 +190,11 @@ fn Forecast.search<R: Owned>(
     invariant walk.finds_nothing(look)
 
     planned = @stretches[index]
+    end = min(planned.end, until)
     stretch = if start < burst.end() {
-      Stretch {
-        start,
-        end: min(planned.end, burst.end()),
-        watts: planned.watts + burst.watts,
-        levels,
-      }
+      Stretch { start, end: min(end, burst.end()), watts: planned.watts + burst.watts, levels }
     } else {
-      Stretch { start, end: planned.end, watts: planned.watts, levels }
+      Stretch { start, end, watts: planned.watts, levels }
     }
 
     levels = @end_levels(stretch)
@@ -220,17 +220,39 @@ pub fn Forecast.has_series(self, load: Load) -> Bool {
   not @timetable.is_empty() or load.timetable is not none
 }
 
+// The span that a load is judged in at some time.
+//
+// Where periods are mixed, that runs from one cut, or start or end of a grant, to the next. The
+// load's own end isn't one of those, or a longer load could fit where a shorter one doesn't.
+fn Forecast.span_at(self, load: Load, time: Duration) -> Span {
+  stretch = @stretches[@stretch_index(time)]
+  passed = @cuts.partition_point(cut => cut <= time)
+  start = max(stretch.start, @cuts[..passed].last() else 0s)
+  var periods = @timetable.periods_at(time).map(period => some(period))
+  added = load.period_after(start)
+  if added is not none or periods.is_empty() { periods.push_unique(added) }
+  if periods.size == 1 {
+    return Span { start, end: @timetable.edge_after(time), periods }
+  }
+
+  Span { start, end: min(stretch.end, @cuts.get(passed) else forever), periods }
+}
+
 // A part's rise over a stretch, with the series that are on record.
-fn Forecast.wave(self, stretch: Stretch, part: Size) -> Wave {
+fn Forecast.wave(self, view: View, stretch: Stretch, part: Size) -> Wave {
   wave = Wave { start: stretch.start, drift: @curve(stretch, part) }
-  if @timetable.is_empty() { wave } else { wave.plus(@timetable.wave(part, stretch.start)) }
+  if @timetable.is_empty() {
+    wave
+  } else {
+    wave.plus(view.of(@timetable.wave(part, stretch.start)))
+  }
 }
 
 // The rise that one more load is judged by. It's exact, unless periods are mixed.
-fn Forecast.judged_wave(self, load: Load, stretch: Stretch, part: Size) -> Wave {
-  var wave = @wave(stretch, part)
-  if load.timetable is some(extra) { wave = wave.plus(extra.wave(part, stretch.start)) }
-  wave.following(@timetable.followed_period(stretch.start, load.timetable))
+fn Forecast.judged_wave(self, load: Load, view: View, stretch: Stretch, part: Size) -> Wave {
+  wave = @wave(view, stretch, part)
+  extra = load.timetable else return wave
+  wave.plus(extra.wave(part, stretch.start).following(view.period))
 }
 
 // The two sides of the rise that a breach was judged by. Each lasts for as long as its own power
@@ -238,11 +260,13 @@ fn Forecast.judged_wave(self, load: Load, stretch: Stretch, part: Size) -> Wave 
 pub data Sides { planned: Wave, added: Wave }
 
 pub fn Forecast.sides(self, load: Load, breach: Breach) -> Sides {
-  time = breach.safe_until
-  period = @timetable.followed_period(time, load.timetable)
+  Breach { part, safe_until: start, view, .. } = breach
+  whole = @stretches[@stretch_index(start)]
+  end = min(whole.end, view.end)
+  stretch = Stretch { start, end, watts: whole.watts, levels: @levels_at(start) }
   Sides {
-    planned: @wave(@stretches[@stretch_index(time)], breach.part).following(period),
-    added: @wave_added(load, breach.part, time).following(period),
+    planned: @wave(view, stretch, part),
+    added: @wave_added(load, part, start).following(view.period),
   }
 }
 
@@ -276,24 +300,82 @@ pub fn Forecast.has_faded(self, load: Load, time: Duration, rise: F64) -> Bool {
   true
 }
 
-// Looks from a time onward for a part that one more load would leave less than `margin` under its
-// limit. It returns the worst in the first stretch that has any.
+// Looks from a time onward for a span in which one more load would leave a part less than `margin`
+// under its limit, in every view. For each view, it returns the worst breach in the first stretch
+// that has any. So the load has to avoid one of them, and there are none if it fits.
+pub fn Forecast.first_breaches(self, load: Load, from: Duration, margin: F64) -> List<Breach> {
+  claim if result.is_empty() { @stays_under_limits(load, from, margin) }
+
+  var time = from
+  while time < forever {
+    invariant every moment: Duration {
+      if from <= moment < time { @is_checked_at(load, moment, margin) }
+    }
+
+    span = @span_at(load, time)
+    breaches = span.in_every_view(view => @first_breach_in(load, view, time, span.end, margin))
+    if not breaches.is_empty() { return breaches }
+    time = span.end
+  }
+
+  []
+}
+
+// The breach in the view that finds the load safe for longest.
 pub fn Forecast.first_breach(self, load: Load, from: Duration, margin: F64) -> Breach? {
   claim if result is none { @stays_under_limits(load, from, margin) }
 
-  @search(
-    load.burst,
-    from,
-    (stretch, end_levels) => @worst_breach(load, stretch, end_levels, margin),
-  )
+  try @first_breaches(load, from, margin).max_by(breach => breach.time)
 }
 
-// The worst breach from a first one onward, up to where the load has faded to `faded_rise`.
-pub fn Forecast.worst_breach_from(self, load: Load, first: Breach, faded_rise: F64) -> Breach {
-  var worst = first
-  _ = @search(load.burst, first.safe_until, (stretch, end_levels) => {
+fn Forecast.first_breach_in(
+  self,
+  load: Load,
+  view: View,
+  from: Duration,
+  until: Duration,
+  margin: F64,
+) -> Breach? {
+  claim if result is none { @walks_under_limits(load, Leg { view, from, until }, margin) }
+
+  @search(load.burst, from, until, (stretch, end_levels) => {
+    @worst_breach(load, view, stretch, end_levels, margin)
+  })
+}
+
+// The breaches of the worst span from some first ones onward, up to where the load has faded to
+// `faded_rise`. A span is only as bad as its best view.
+pub fn Forecast.worst_breaches_from(
+  self,
+  load: Load,
+  take first: List<Breach>,
+  faded_rise: F64,
+) -> List<Breach> {
+  var time = safe_until(first), worst = first
+  while time < forever and not @has_faded(load, time, faded_rise) {
+    span = @span_at(load, time)
+    excess = worst.map(breach => breach.excess).min() else panic("a span has views")
+    worse = span.in_every_view(view => @worst_breach_in(load, view, time, excess, faded_rise))
+    if not worse.is_empty() { worst = worse }
+    time = span.end
+  }
+
+  worst
+}
+
+// The worst breach in the rest of a view, if that's worse than some excess.
+fn Forecast.worst_breach_in(
+  self,
+  load: Load,
+  view: View,
+  from: Duration,
+  excess: F64,
+  faded_rise: F64,
+) -> Breach? {
+  var worst: Breach? = none
+  _ = @search(load.burst, from, view.end, (stretch, end_levels) => {
     if @has_faded(load, stretch.start, faded_rise) { return some(stretch.start) }
-    if @worst_breach(load, stretch, end_levels, -worst.excess) is some(worse)
+    if @worst_breach(load, view, stretch, end_levels, -(worst?.excess else excess)) is some(worse)
         and not @has_faded(load, worse.time, faded_rise) {
       worst = worse
     }
@@ -304,28 +386,35 @@ pub fn Forecast.worst_breach_from(self, load: Load, first: Breach, faded_rise: F
   worst
 }
 
+// How far a search got before it found any of a span's breaches.
+pub fn safe_until(breaches: [Breach]) -> Duration {
+  breaches.map(breach => breach.safe_until).min() else forever
+}
+
 fn Forecast.worst_breach(
   self,
   load: Load,
+  view: View,
   stretch: Stretch,
   end_levels: [F64],
   margin: F64,
 ) -> Breach? {
   claim if result is none {
     every part in 0..@allowed_rises.size {
-      @is_under_limit(load, stretch, end_levels, part, margin)
+      @is_under_limit(load, view, stretch, end_levels, part, margin)
     }
   }
 
   var breach: Breach? = none, worst = -margin
   for part, allowed in @allowed_rises {
     invariant if breach is none {
-      identical(worst, -margin)
-        and every done in 0..part { @is_under_limit(load, stretch, end_levels, done, margin) }
+      identical(worst, -margin) and every done in 0..part {
+        @is_under_limit(load, view, stretch, end_levels, done, margin)
+      }
     }
 
     (time, peak) = if @has_series(load) {
-      @judged_wave(load, stretch, part).peak_over(allowed + worst) else continue
+      @judged_wave(load, view, stretch, part).peak_over(allowed + worst) else continue
     } else {
       if @chain.rise_bound(stretch.levels, end_levels, part) - allowed <= worst { continue }
       @peak(stretch, part)
@@ -334,7 +423,7 @@ fn Forecast.worst_breach(
     excess = peak - allowed
     if excess <= worst { continue }
     worst = excess
-    breach = Breach { part, time, excess, safe_until: stretch.start }
+    breach = Breach { part, time, excess, safe_until: stretch.start, view }
   }
 
   breach
@@ -352,41 +441,40 @@ pub fn Forecast.overheated_part(self, load: Load) -> Size? {
   (try @first_breach(load, load.burst.start, grant_margin)).part
 }
 
-// The part that's first to go over its limit with no more load, and when.
+// The part that's first to go over its limit with no more load, and when. Every view errs on the
+// hot side, so this goes by whichever errs least.
 pub fn Forecast.first_overheat(self) -> (Size, Duration)? {
   now = @stretches[0].start
-  breach = try @first_breach(Load { burst: no_burst(now) }, now, 0.0)
-  @search(no_burst(now), breach.safe_until, (stretch, _) => {
+  breaches = @first_breaches(Load { burst: no_burst(now) }, now, 0.0)
+  try breaches.filter_map(breach => @first_crossing(breach)).max_by(((_, time)) => time)
+}
+
+fn Forecast.first_crossing(self, breach: Breach) -> (Size, Duration)? {
+  Breach { safe_until: from, view, .. } = breach
+  @search(no_burst(from), from, view.end, (stretch, _) => {
     var crossings = List<(Size, Duration)>()
     for part in 0..@allowed_rises.size {
-      if @first_time_over_limit(stretch, part) is some(time) { crossings.push((part, time)) }
+      if @first_time_over_limit(view, stretch, part) is some(time) { crossings.push((part, time)) }
     }
 
     try crossings.min_by(((_, time)) => time)
   })
 }
 
-// Following any one of several periods errs on the hot side, so this goes by whichever errs least.
-// Then there's no false alarm when a series comes off the record and changes which is followed.
-fn Forecast.first_time_over_limit(self, stretch: Stretch, part: Size) -> Duration? {
+fn Forecast.first_time_over_limit(self, view: View, stretch: Stretch, part: Size) -> Duration? {
   allowed = @allowed_rises[part]
-  wave = @wave(stretch, part)
+  wave = @wave(view, stretch, part)
   if wave.ripples.is_empty() {
-    return stretch.start + try wave.drift.first_time(rise => rise > allowed)
+    stretch.start + try wave.drift.first_time(rise => rise > allowed)
+  } else {
+    wave.first_time_over(allowed)
   }
-
-  var latest = stretch.start
-  for period in wave.periods() {
-    latest = max(latest, try wave.following(period).first_time_over(allowed))
-  }
-
-  latest
 }
 
 // The first time from `from` onward at which a part's rise is at most `target`, with no more
 // bursts, if there are no series.
 pub fn Forecast.first_time_under(self, part: Size, target: F64, from: Duration) -> Duration? {
-  @search(no_burst(from), from, (stretch, _) => {
+  @search(no_burst(from), from, forever, (stretch, _) => {
     stretch.start + try @curve(stretch, part).first_time(rise => rise <= target)
   })
 }

@@ -1,5 +1,6 @@
 // The record of the bursts and series that have been granted, and not yet finished or canceled.
 
+import ./cuts { left_by, needed_by }
 import ./problem { Problem }
 import ./series { Series }
 
@@ -19,6 +20,14 @@ pub fn Booking.start(self) -> Duration {
   match self {
     :burst(burst) => burst.start
     :series(series) => series.start
+  }
+}
+
+// When it starts, and when its last step ends.
+pub fn Booking.edges(self) -> List<Duration> {
+  match self {
+    :burst(burst) => [burst.start, burst.end()]
+    :series(series) => [series.start, series.end()]
   }
 }
 
@@ -62,48 +71,32 @@ GrantId is Equal
 // For a series, `burst` is only its outline.
 pub data Grant { id: GrantId, burst: Burst }
 
-// A grant's `rank` is higher the more recently it was granted or put off.
-pub data Entry { id: GrantId, booking: Booking, rank: Int }
+pub data Entry { id: GrantId, booking: Booking }
 
-data Ranked { booking: Booking, rank: Int }
-
-pub type Ledger { bookings: Map<Int, Ranked>, issued: Int, top_rank: Int }
+pub type Ledger {
+  bookings: Map<Int, Booking>,
+  issued: Int,
+  pub readonly cuts: List<Duration>,  // in order
+}
   claim every number, _ in @bookings { number <= @issued }
-  claim every _, ranked in @bookings { ranked.booking.is_valid() }
+  claim every _, booking in @bookings { booking.is_valid() }
 
 pub fn Ledger.new() -> Ledger {
   claim every id: GrantId { result.get(id) is none }
 
-  Ledger { bookings: Map(), issued: 0, top_rank: 0 }
+  Ledger { bookings: Map(), issued: 0, cuts: [] }
 }
 
-pub fn Ledger.get(self, id: GrantId) -> Booking? { (try @bookings.get(id.number)).booking }
+pub fn Ledger.get(self, id: GrantId) -> Booking? { try @bookings.get(id.number) }
 
 // In the order in which they were granted.
 pub fn Ledger.entries(self) -> List<Entry> {
   claim @is_listed_by(result)
   claim result.all(entry => entry.booking.is_valid())
 
-  var entries = @bookings.map((number, ranked) => Entry {
-    id: GrantId { number },
-    booking: ranked.booking,
-    rank: ranked.rank,
-  })
-
+  var entries = @bookings.map((number, booking) => Entry { id: GrantId { number }, booking })
   entries.sort_by_int(entry => entry.id.number)
   entries
-}
-
-// The series among some entries, with the one that was granted or put off most recently last.
-pub fn series_by_rank(entries: [Entry]) -> List<Series> {
-  claim result.size == entries.count(entry => entry.booking is :series(_))
-  claim every entry in entries {
-    if entry.booking is :series(series) { result.any(each => identical(each, series)) }
-  }
-
-  var ranked = entries.filter(entry => entry.booking is :series(_))
-  ranked.sort_by_int(entry => entry.rank)
-  ranked.filter_map(entry => entry.booking.as_series())
 }
 
 pub fn Ledger.open(edit self, take booking: Booking) -> GrantId {
@@ -114,8 +107,8 @@ pub fn Ledger.open(edit self, take booking: Booking) -> GrantId {
   claim @differs_only_at(old self, result)
 
   @issued += 1
-  @top_rank += 1
-  @bookings[@issued] = Ranked { booking, rank: @top_rank }
+  @bookings[@issued] = booking
+  @cut_for(booking)
   GrantId { number: @issued }
 }
 
@@ -127,8 +120,8 @@ pub fn Ledger.move(edit self, id: GrantId, start: Duration) {
   claim @differs_only_at(old self, id)
 
   booking = @get(id) else panic("the grant is on record")
-  @top_rank += 1
-  @bookings[id.number] = Ranked { booking: booking.starting_at(start), rank: @top_rank }
+  @bookings[id.number] = booking.starting_at(start)
+  @cut_for(booking.starting_at(start))
 }
 
 pub fn Ledger.close(edit self, id: GrantId) {
@@ -138,6 +131,34 @@ pub fn Ledger.close(edit self, id: GrantId) {
 
   if not @bookings.has(id.number) { fail Problem.not_on_record }
   @bookings.swap_remove(id.number)
+}
+
+// Call this before a grant is closed or moved. It also drops the cuts that have passed.
+pub fn Ledger.keep_cuts_of(edit self, id: GrantId, now: Duration, parts: Size) {
+  claim identical(self, Ledger { ..old self, cuts: @cuts })
+  claim if @get(id) is none { identical(self, old self) }
+
+  booking = @get(id) else return
+  @cuts.retain(cut => cut > now)
+  if booking.outline().end() <= now { return }
+
+  others = @bookings.filter_map((number, other) => {
+    if number == id.number { none } else { other.as_series() }
+  })
+
+  @add_cuts(left_by(booking, others, now, parts))
+}
+
+fn Ledger.cut_for(edit self, booking: Booking) {
+  claim identical(self, Ledger { ..old self, cuts: @cuts })
+
+  if booking is :series(series) { @add_cuts(needed_by(series, @bookings.values(), @cuts)) }
+}
+
+fn Ledger.add_cuts(edit self, take more: List<Duration>) {
+  @cuts += more
+  @cuts.sort()
+  @cuts.dedup()
 }
 
 pub spec fn Ledger.has_issued(self, id: GrantId) -> Bool { id.number <= @issued }

@@ -2,7 +2,6 @@ type Step = open(u8) | move(u8, u8) | close(u8)
 
 test "a ledger agrees with a plain list" (steps: List<Step>) {
   var ledger = Ledger(), model = List<Entry>(), ids = List<GrantId>()
-  var rank = 0
   for step in steps {
     match step {
       :open(watts) => {
@@ -10,8 +9,7 @@ test "a ledger agrees with a plain list" (steps: List<Step>) {
         id = ledger.open(booking)
         expect not ids.has(id)
         ids.push(id)
-        rank += 1
-        model.push(Entry { id, booking, rank })
+        model.push(Entry { id, booking })
       }
       :move(pick, seconds) => {
         if model.is_empty() { continue }
@@ -19,8 +17,6 @@ test "a ledger agrees with a plain list" (steps: List<Step>) {
         start = Int(seconds) * 1s
         ledger.move(entry.id, start)
         entry.booking = :burst(Burst { ..entry.booking.outline(), start })
-        rank += 1
-        entry.rank = rank
       }
       :close(pick) => {
         if ids.is_empty() { continue }

@@ -30,6 +30,11 @@ pub fn Load.at(chain: Chain, booking: Booking, start: Duration) -> Load {
   }
 }
 
+// A series' period, unless it has ended by some time.
+pub fn Load.period_after(self, time: Duration) -> Duration? {
+  if @burst.end() > time { (try @timetable).series[0].period() } else { none }
+}
+
 // What's left of a load once its scale and its duration are open. A burst's scale is its power, and
 // a series' is the factor on its steps' powers. A series' own count is ignored.
 pub type Shape = burst(Duration) | series(Series)  // A burst holds its start.

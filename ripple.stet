@@ -64,9 +64,21 @@ fn highest(pieces: [Piece]) -> F64 {
 
 // The ripple from a time to the end of the step that's running then.
 pub fn Ripple.curve_from(self, time: Duration) -> Curve {
+  (step, elapsed) = @step_at(time)
+  curve = @pieces[step].curve
+  curve.between(elapsed, curve.length)
+}
+
+pub fn Ripple.keeps_to_one_step(self, from: Duration, to: Duration) -> Bool {
+  (step, elapsed) = @step_at(from)
+  to - from <= @pieces[step].curve.length - elapsed
+}
+
+// The step that's running at a time, and for how long it has been.
+fn Ripple.step_at(self, time: Duration) -> (Size, Duration) {
   require time >= @origin
 
   phase = (time - @origin).micros() % @period.micros() * 1us
-  piece = @pieces[@pieces.partition_point(each => each.offset <= phase) - 1]
-  piece.curve.between(phase - piece.offset, piece.curve.length)
+  step = @pieces.partition_point(each => each.offset <= phase) - 1
+  (step, phase - @pieces[step].offset)
 }

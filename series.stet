@@ -62,6 +62,25 @@ internal fn Series.end(self) -> Duration {
   if @duration() == forever { forever } else { @start + @duration() - @rest }
 }
 
+// How far into a repeat each step starts, and then the rest.
+internal fn Series.offsets(self) -> List<Duration> {
+  var starts: List<Duration> = [0s]
+  for at, step in @steps { starts.push(starts[at] + step.duration) }
+  starts
+}
+
+// Each time between two others at which a step or a rest starts.
+internal fn Series.changes_between(self, from: Duration, until: Duration) -> List<Duration> {
+  (period, offsets) = (@period(), @offsets())
+  var changes = List<Duration>(), start = @start + period * (max(from - @start, 0s) / period)
+  while start < min(until, @end()) {
+    changes += offsets.map(offset => start + offset)
+    start += period
+  }
+
+  changes.filter(time => from < time < until)
+}
+
 internal fn Series.peak_watts(self) -> F64 {
   var peak = 0.0
   for step in @steps {

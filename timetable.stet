@@ -13,27 +13,17 @@ data Era { start: Duration, waves: List<Wave> }
 
 // It has no eras if none of its series has any time ahead.
 pub type Timetable {
-  pub readonly series: List<Series>,  // in the order in which they were last granted or put off
+  pub readonly series: List<Series>,
   eras: List<Era>,
-  pub readonly periods: Set<Duration>,
-  joiners: List<Joiner>,
+  pub readonly periods: Set<Duration>,  // of the series that have time ahead
 }
-
-// A series that has the same period as an earlier one, so that it may be taking turns with it.
-data Joiner { start: Duration, period: Duration }
 
 pub fn Timetable.new(chain: Chain, take series: List<Series>, now: Duration) -> Timetable {
   claim identical(result.series, series)
 
-  var periods = Set<Duration>(), joiners = List<Joiner>()
-  for each in series {
-    period = each.period()
-    if periods.has(period) { joiners.push(Joiner { start: each.start, period }) }
-    periods.add(period)
-  }
-
-  eras = eras_of(chain, series.filter(each => each.end() > now), now)
-  Timetable { series, eras, periods, joiners }
+  ahead = series.filter(each => each.end() > now)
+  periods = Set.of(ahead.map(each => each.period()))
+  Timetable { eras: eras_of(chain, ahead, now), series, periods }
 }
 
 pub fn Timetable.is_empty(self) -> Bool { @eras.is_empty() }
@@ -44,26 +34,13 @@ pub fn Timetable.edges(self) -> List<Duration> { @eras.map(era => era.start) }
 // The wave that's in force from a time onward.
 pub fn Timetable.wave(self, part: Size, time: Duration) -> read Wave { @era_at(time).waves[part] }
 
-// Of the periods that are running at a time, the one that's judged exactly. Series that may be
-// taking turns come first, and then the longest period, whose ripple tends to be the largest.
-//
-// `extra` is one more series, which has started by then. The choice is the same once that's on
-// record, so a grant is later judged just as its request was. And since it's the newest, more of
-// its repeats can't take the choice from one set of turns to another, which could lower a wave.
-pub fn Timetable.followed_period(self, time: Duration, extra: Timetable?) -> Duration? {
-  var running = @periods_at(time)
-  if extra is some(added) {
-    running += added.periods_at(time)
-    period = added.series[0].period()
-    if @periods.has(period) and running.has(period) { return period }
-  }
-
-  newest = @joiners.last_where(joiner => joiner.start <= time and running.has(joiner.period))
-  newest?.period else running.max()
+pub fn Timetable.periods_at(self, time: Duration) -> List<Duration> {
+  if @is_empty() { [] } else { @wave(0, time).periods() }
 }
 
-fn Timetable.periods_at(self, time: Duration) -> List<Duration> {
-  if @is_empty() { [] } else { @wave(0, time).periods() }
+// When a series next starts or ends.
+pub fn Timetable.edge_after(self, time: Duration) -> Duration {
+  if @is_empty() { forever } else { @wave(0, time).end() }
 }
 
 fn Timetable.era_at(self, time: Duration) -> read Era {
@@ -126,7 +103,7 @@ fn merge(group: [Series]) -> Cycle {
   period = group[0].period()
   var cuts = group
     .flat_map(series => {
-      offsets(series).map(offset => phase_of(series.start - origin, offset, period))
+      series.offsets().map(offset => phase_of(series.start - origin, offset, period))
     })
     .sorted()
   cuts.dedup()
@@ -135,7 +112,7 @@ fn merge(group: [Series]) -> Cycle {
   var steps =
     List.filled_by(cuts.size - 1, at => Step { watts: 0.0, duration: cuts[at + 1] - cuts[at] })
   for series in group {
-    starts = offsets(series)
+    starts = series.offsets()
     for at, edit step in steps {
       phase = phase_of(origin - series.start, cuts[at], period)
       index = starts.partition_point(start => start <= phase) - 1
@@ -144,13 +121,6 @@ fn merge(group: [Series]) -> Cycle {
   }
 
   Cycle { steps, origin }
-}
-
-// How far into a repeat each step starts, and then the rest.
-fn offsets(series: Series) -> List<Duration> {
-  var starts: List<Duration> = [0s]
-  for at, step in series.steps { starts.push(starts[at] + step.duration) }
-  starts
 }
 
 // This adds in microseconds, since a sum of Durations would stop at `forever`.

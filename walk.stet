@@ -7,12 +7,28 @@ spec data Walk { steps: List<Step> }
 
 spec data Step { stretch: Stretch, end_levels: List<F64> }
 
+// A time that one walk covers, and the view that it takes.
+spec data Leg { view: View, from: Duration, until: Duration }
+
 // Whether, with one more load, every part stays `margin` under its limit from a time to forever.
 pub spec fn Forecast.stays_under_limits(self, load: Load, from: Duration, margin: F64) -> Bool {
+  every moment: Duration {
+    if from <= moment < forever { @is_checked_at(load, moment, margin) }
+  }
+}
+
+spec fn Forecast.is_checked_at(self, load: Load, moment: Duration, margin: F64) -> Bool {
+  any leg: Leg {
+    leg.from <= moment < leg.until and @walks_under_limits(load, leg, margin)
+  }
+}
+
+spec fn Forecast.walks_under_limits(self, load: Load, leg: Leg, margin: F64) -> Bool {
+  opaque
   any walk: Walk {
-    @is_walk(walk, load.burst, from, forever) and walk.steps.all(step => {
+    @is_walk(walk, load.burst, leg.from, leg.until) and walk.steps.all(step => {
       every part in 0..@allowed_rises.size {
-        @is_under_limit(load, step.stretch, step.end_levels, part, margin)
+        @is_under_limit(load, leg.view, step.stretch, step.end_levels, part, margin)
       }
     })
   }
@@ -61,6 +77,7 @@ spec fn Forecast.adds_burst(self, stretch: Stretch, burst: Burst) -> Bool {
 spec fn Forecast.is_under_limit(
   self,
   load: Load,
+  view: View,
   stretch: Stretch,
   end_levels: [F64],
   part: Size,
@@ -68,9 +85,10 @@ spec fn Forecast.is_under_limit(
 ) -> Bool {
   allowed = @allowed_rises.get(part) else return false
   if @has_series(load) {
-    return @judged_wave(load, stretch, part) returns _
-      and @judged_wave(load, stretch, part).peak_over(allowed + -margin) returns _
-      and (@judged_wave(load, stretch, part).peak_over(allowed + -margin) is not some((_, peak))
+    return @judged_wave(load, view, stretch, part) returns _
+      and @judged_wave(load, view, stretch, part).peak_over(allowed + -margin) returns _
+      and (@judged_wave(load, view, stretch, part).peak_over(allowed + -margin)
+          is not some((_, peak))
         or peak - allowed <= -margin)
   }
 

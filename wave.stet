@@ -46,14 +46,20 @@ pub fn Wave.plus(take self, other: Wave) -> Wave {
 }
 
 // A wave that's never lower than this one, and has at most one period, as the searches need. It
-// takes each ripple of any other period to be always at its top.
+// takes each ripple of any other period to be always at its top, unless it keeps to one step.
 pub fn Wave.following(self, period: Duration?) -> Wave {
-  Wave {
-    start: @start,
-    drift: @drift,
-    ripples: @ripples.filter(ripple => ripple.period == period),
-    lift: @lift + @ripples.sum(ripple => if ripple.period == period { 0.0 } else { ripple.top }),
+  var wave = Wave { start: @start, drift: @drift, lift: @lift }
+  for ripple in @ripples {
+    if ripple.period == period {
+      wave.ripples.push(ripple)
+    } else if ripple.keeps_to_one_step(@start, @end()) {
+      wave.drift = wave.drift.plus(ripple.curve_from(@start))
+    } else {
+      wave.lift += ripple.top
+    }
   }
+
+  wave
 }
 
 // A wave with no ripple counts as one long period.

@@ -50,6 +50,19 @@ test "canceling a series raises no alarm where the others need two periods follo
   expect tracker.request(236.0, 10s, start: 4000s) is :granted(_)
 }
 
+// The burst needs the longest period to be followed, so the two that take turns share a top.
+test "finishing a series just after its turn doesn't put its heat on top of the other's" {
+  var tracker = Tracker(block())
+  _ = granted(request(edit tracker, block_pulses(900s, period: 1000s, start: 0s)))
+  _ = granted(request(edit tracker, block_pulses(210s, period: 400s, start: 0s)))
+  turn = granted(request(edit tracker, block_pulses(10s, period: 400s, start: 0s)))
+  tracker.report_power(0.0, until: 10s)
+  tracker.report_power(158.0, until: 20s)
+  before = tracker.highest_power(10s)
+  tracker.finish(turn, ended: 20s)
+  expect tracker.highest_power(10s) >= before > 200.0
+}
+
 // A device with series of up to three periods, some of which take turns, and bursts among them.
 type Shop { tracker: Tracker, periods: List<Duration>, rng: random.Rng }
 
@@ -88,6 +101,7 @@ fn Shop.offered_series(edit self) -> Series? {
 
 // Takes up a share of an offer.
 fn Shop.book(edit self, share: F64) {
+  was_safe = @tracker.next_overheat() is none
   if @rng.chance(0.3) {
     burst = @offered_burst() else return
     _ = granted(@tracker.request(share * burst.watts, burst.duration, burst.start))
@@ -95,6 +109,8 @@ fn Shop.book(edit self, share: F64) {
     series = @offered_series() else return
     _ = granted(request(edit @tracker, series.scaled(share)))
   }
+
+  expect @tracker.next_overheat() is none or not was_safe
 }
 
 // Gives each grant back on a copy, and asks there for all that was offered before.
@@ -126,8 +142,7 @@ fn Shop.expect_room_to_be_kept(edit self) {
 }
 
 // This looks at the harm, and knows nothing of which period is followed.
-test "whatever would be granted still is once any grant is given back" (seed: u64) {
-  set_time_limit(120s)
+fn run_shop(seed: u64) {
   var shop = Shop(seed)
   for _ in 0..5 { shop.book(share: 0.1 + 0.6 * shop.rng.float()) }
   for _ in 0..2 {
@@ -140,3 +155,10 @@ test "whatever would be granted still is once any grant is given back" (seed: u6
     shop.tracker.cancel(grant.id)
   }
 }
+
+test "whatever would be granted still is once any grant is given back" (seed: u64) {
+  set_time_limit(120s)
+  run_shop(seed)
+}
+
+test "a series that joins others of its period raises no alarm in a short span" { run_shop(127) }

@@ -81,7 +81,7 @@ test "a series with another period can start in the last rest of one that's done
   expect tracker.highest_factor(job(100.0).steps, 100s, endless, start: 8h).is_near(2.213, 0.001)
 }
 
-test "a series that's put off counts as the newest, so it leaves the room that it was judged to" {
+test "a series that's put off leaves the room that it was judged to" {
   var tracker = Tracker(motor())
   late = granted(request(edit tracker, job(200.0, 5)))
   for (rest, start) in [(100s, 0s), (101s, 0s), (101s, 60s)] {
@@ -100,8 +100,8 @@ test "a series that's put off counts as the newest, so it leaves the room that i
 }
 
 // The burst needs the longer period to be followed, and the pulse a minute later needs the shorter.
-// The last series starts between the two, and that's what changes which is followed.
-test "a series isn't put off if that would raise a false alarm about the others" {
+// The last series starts between the two, and that's where the followed one can change.
+test "putting a series off raises no false alarm about the others" {
   var tracker = Tracker(block())
   _ = granted(request(edit tracker, block_pulses(10s, period: 1000s, start: 990s)))
   _ = granted(request(edit tracker, block_pulses(10s, period: 1500s, start: 1050s)))
@@ -109,9 +109,20 @@ test "a series isn't put off if that would raise a false alarm about the others"
   _ = granted(tracker.request(236.0, 10s, start: 4000s))
   expect tracker.next_overheat() is none
 
-  // At the second start it runs into the first series too, and is offered no way around that.
-  expect tracker.put_off(late, each(4100s, 4600s))
-    == :refused(Refusal { part: "block", fits_at: none })
-  expect tracker.put_off(late, 4058s) == :granted(late)
+  start = each(4058s, 4100s)
+  expect tracker.put_off(late, start) == :granted(late)
   expect tracker.next_overheat() is none
+
+  // Here it runs into the first series.
+  expect tracker.put_off(late, 4600s) is :refused(Refusal { part: "block", fits_at: some(later) })
+    and tracker.put_off(late, later) == :granted(late)
+  expect tracker.next_overheat() is none
+}
+
+test "a small series can join a period that a burst needs not to be followed" {
+  var tracker = Tracker(motor())
+  _ = granted(request(edit tracker, job(200.0)))
+  _ = granted(request(edit tracker, Series { ..job(1.0), rest: 1h }))
+  _ = granted(tracker.request(450.0, 5s, start: 7258s))
+  expect request(edit tracker, Series { ..job(1.0), rest: 1h, start: 1s }) is :granted(_)
 }
