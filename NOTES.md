@@ -49,7 +49,9 @@
 - A burst of 0 W is judged like any other, so it's refused if a part would be too hot anyway.
 - If the idle power alone would overheat a part in the long run, every burst is refused.
 - A reading never leaves a part colder than all of these: the surroundings, the reading, and the coldest part before it.
-- An offer leaves about two millionths of a degree under a limit, where a grant needs one, so that rounding can't get it refused. If a grant is already closer to a limit than that, a burst or a series is offered before it only if it will have ended and its heat gone by then. Nothing is offered before one that's within 1.25 millionths, which is closer than any offer comes.
+- A grant has to leave 1.05 millionths of a degree under a limit, and only one millionth once it has ended and its heat has faded to half a billionth. So a grant at its limit doesn't rule out those that come long before it.
+- So that rounding can't get it refused, an offer leaves about 1.5 millionths more, or 0.3% of the room if that's less. A start leaves less, where it would otherwise be later by 0.1 s or a thousandth of the wait.
+  - An offer always leaves a ten-trillionth of the highest rise that's allowed. So it can be 0 W where a request is granted only if less than that is left, as when a hundred faded grants have each added their trace to a grant at its limit.
 - A predicted start reserves nothing. It holds while the device does what's forecast and nothing more is granted.
 - Limits are checked at whole microseconds. Times run from 0 to about 18,000 years, and `forever` is twice that.
 - A capacity or a resistance is between 1e-30 and 1e30, and a sensor's error is at least 1e-9 degrees.

@@ -2,26 +2,31 @@
 
 import ./comb { Comb }
 import ./curve { first_passing }
-import ./forecast { Breach, Forecast, Sides, grant_margin, safe_until }
+import ./forecast {
+  Breach, Forecast, Margins, Sides, faded_rise, grant_margin, least_margin, safe_until,
+}
 import ./ledger { Booking, Burst }
 import ./load { Load, Shape }
 import ./problem { forever, last_time }
 import ./ruled_out { RuledOut }
 import ./series { Series }
 
-// An offer leaves more room than a grant needs, so that rounding can't get it refused.
-const offer_margin = 2.0 * grant_margin
+// An offer leaves some slack on top of a grant's margin, so that rounding can't get it refused.
+// That's this many degrees, or this share of the room if that's less.
+const ample_slack = 1e-6
+const slack_share = 0.002
 
-// The least room that any offer leaves, which is for a burst that only fits a cold device.
-const thin_margin = 1.5 * grant_margin
+// A start makes do with less, where waiting for ample slack would make it noticeably later.
+const thin_slack = 1e-9
+const unnoticed_wait = 100ms
 
-// Once a burst adds fewer degrees than this, the room that's left is down to the other grants. They
-// may have been offered at the thin margin, so from then on it only has to leave a thinner one.
-const faded_rise = 0.001 * grant_margin
-const faded_margin = 1.25 * grant_margin
+// An offer has faded a little later than a grant.
+const faded_offer = (1.0 - slack_share) * faded_rise
 
-// Each step of a search aims for this much more than its margin, so that it always makes headway.
-const headway = 0.25 * grant_margin
+// Each step of a search aims for more than its slack, so that it always makes headway. The search
+// for a power aims for more than the one for a start, so that one can be found for its answer.
+const power_aim = 1.5
+const start_aim = 1.25
 
 // The highest power, or factor on a series' powers, that fits for a duration. It's 0 if there's no
 // room.
@@ -75,7 +80,7 @@ fn solve_power(forecast: Forecast, shape: Shape, duration: Duration, most: F64) 
   var scale = most, from: Duration? = none
   loop {
     load = shape.load(forecast.chain, scale, duration)
-    breaches = offer_breaches(forecast, load, from else load.burst.start, offer_margin)
+    breaches = offer_breaches(forecast, load, from else load.burst.start, ample_slack)
     if breaches.is_empty() { return scale }
     lower = breaches.filter_map(breach => scale_to_avoid(forecast, load, scale, breach)).max()
       else return 0.0
@@ -85,28 +90,21 @@ fn solve_power(forecast: Forecast, shape: Shape, duration: Duration, most: F64) 
   }
 }
 
-// It's none if there's no room at all. It aims lower than the search for a start does, so that one
-// can be found for the same load again.
+// The scale at which a load would leave its slack at a breach, or would have faded by then. It's
+// none if there's no room at all.
 fn scale_to_avoid(forecast: Forecast, load: Load, scale: F64, breach: Breach) -> F64? {
-  if forecast.has_series(load) {
-    Sides { planned, added } = forecast.sides(load, breach)
-    room =
-      forecast.allowed_rises[breach.part] - offer_margin - 2.0 * headway - planned.at(breach.time)
-    if room <= 0.0 { return none }
-    scale * (room / added.at(breach.time))
-  } else {
-    room = room_at(forecast, breach, offer_margin + headway)
-    if room <= 0.0 { return none }
-    room / forecast.rise_added(Burst { ..load.burst, watts: 1.0 }, breach.part, breach.time)
-  }
-}
+  Room { added, under_limit, slack, .. } = room_at(forecast, load, breach, ample_slack)
+  room = under_limit - grant_margin - power_aim * slack
+  faded_room = under_limit - least_margin - power_aim * least_slack(forecast)
 
-// How many degrees a new burst may add where the breach is.
-fn room_at(forecast: Forecast, breach: Breach, margin: F64) -> F64 {
-  forecast.allowed_rises[breach.part]
-    - margin
-    - headway
-    - forecast.rise_at(breach.part, breach.time)
+  var shares = List<F64>()
+  if room > 0.0 { shares.push(room / added) }
+  if faded_room > 0.0 and forecast.rise_left(load, breach.time) is some(left) {
+    fading = (1.0 - power_aim * slack_share) * faded_rise / left
+    shares.push(if added > faded_room { min(fading, faded_room / added) } else { fading })
+  }
+
+  scale * try shares.max()
 }
 
 // The longest duration for which a power or a factor fits, which may be 0s or forever. For a
@@ -145,28 +143,32 @@ fn fits_with_rest(forecast: Forecast, series: Series, rest: Duration) -> Bool {
 
 // The earliest start, from the booking's own onward, at which it fits.
 pub fn earliest_start(forecast: Forecast, booking: Booking) -> Duration? {
-  // The most that a cold device is offered uses up the offer margin, and earlier heat never quite
-  // fades. It would be granted again in the end, so try a thinner margin before saying never.
-  fit_within(forecast, booking, offer_margin) else fit_within(forecast, booking, thin_margin)
+  first = try fit_within(forecast, booking, last_time, thin_slack)
+  if first == booking.start() { return first }
+
+  // Each power report until then rounds the temperatures, so more slack is better.
+  latest = min(first + min((first - booking.start()) / 1000, unnoticed_wait), last_time)
+  fit_within(forecast, booking.starting_at(first), latest, ample_slack) else first
 }
 
-fn fit_within(forecast: Forecast, booking: Booking, margin: F64) -> Duration? {
+fn fit_within(forecast: Forecast, booking: Booking, latest: Duration, slack: F64) -> Duration? {
   if booking is :burst(burst) and not forecast.has_series(Load { burst }) {
-    first_fit(forecast, burst, margin)
+    first_fit(forecast, burst, latest, slack)
   } else {
-    first_fit_with_series(forecast, booking, margin)
+    first_fit_with_series(forecast, booking, latest, slack)
   }
 }
 
 // A burst may fit in a gap between grants and not just after it, so this can't be a bisection.
 // Instead, each breach rules out a run of starts, and the search skips to the end of that run.
-fn first_fit(forecast: Forecast, asked: Burst, margin: F64) -> Duration? {
+fn first_fit(forecast: Forecast, asked: Burst, latest: Duration, slack: F64) -> Duration? {
   var burst = asked
-  while burst.start <= last_time {
-    breach =
-      offer_breaches(forecast, Load { burst }, burst.start, margin).first() else return burst.start
-    cool_enough = try start_when_cooler(forecast, burst, breach, margin)
-    burst.start = max(cool_enough, start_clear_of(forecast, burst, breach, margin))
+  while burst.start <= latest {
+    load = Load { burst }
+    breach = offer_breaches(forecast, load, burst.start, slack).first() else return burst.start
+    room = room_at(forecast, load, breach, slack)
+    cool_enough = try start_when_cooler(forecast, burst, breach, room)
+    burst.start = max(cool_enough, start_clear_of(forecast, burst, breach, room))
   }
 
   none
@@ -174,32 +176,37 @@ fn first_fit(forecast: Forecast, asked: Burst, margin: F64) -> Duration? {
 
 // Wherever the burst starts, it adds the same rise the same while after its start. So it can't fit
 // until the part will be cool enough to take that rise.
-fn start_when_cooler(forecast: Forecast, burst: Burst, breach: Breach, margin: F64) -> Duration? {
-  added = forecast.rise_added(burst, breach.part, breach.time)
-  target = forecast.allowed_rises[breach.part] - margin - headway - added
+fn start_when_cooler(forecast: Forecast, burst: Burst, breach: Breach, room: Room) -> Duration? {
+  target = forecast.allowed_rises[breach.part] - room.start_margin() - room.added
   cool_time = try forecast.first_time_under(breach.part, target, breach.time)
   burst.start + (cool_time - breach.time)
 }
 
 // The breach may belong to another grant, and stay where it is as the burst moves. What the burst
 // adds at that time has a single peak, so the starts that add too much are all in one run.
-fn start_clear_of(forecast: Forecast, burst: Burst, breach: Breach, margin: F64) -> Duration {
-  room = room_at(forecast, breach, margin)
+fn start_clear_of(forecast: Forecast, burst: Burst, breach: Breach, room: Room) -> Duration {
+  most = room.under_limit - room.start_margin()
   first_passing(burst.start, breach.time + 1us, start => {
-    forecast.rise_added(Burst { ..burst, start }, breach.part, breach.time) <= room
+    forecast.rise_added(Burst { ..burst, start }, breach.part, breach.time) <= most
   })
 }
 
 // With a series, skipping one run of starts at a time would visit every period. So each breach also
 // rules out the same run in later periods. The worst one is used, since it holds for the longest.
-fn first_fit_with_series(forecast: Forecast, booking: Booking, margin: F64) -> Duration? {
+fn first_fit_with_series(
+  forecast: Forecast,
+  booking: Booking,
+  latest: Duration,
+  slack: F64,
+) -> Duration? {
   var ruled_out = RuledOut(), start = booking.start()
-  while start <= last_time {
+  while start <= latest {
     load = Load.at(forecast.chain, booking, start)
-    first = offer_breaches(forecast, load, start, margin)
+    first = offer_breaches(forecast, load, start, slack)
     if first.is_empty() { return start }
-    ruled_out.add(forecast.worst_breaches_from(load, first, faded_rise).map(worst => {
-      (worst.view, starts_ruled_out(forecast.sides(load, worst), start, worst, margin))
+    ruled_out.add(forecast.worst_breaches_from(load, first, faded_offer).map(worst => {
+      excess = worst.excess + room_at(forecast, load, worst, slack).start_margin()
+      (worst.view, starts_ruled_out(forecast.sides(load, worst), start, worst.time, excess))
     }))
 
     start = ruled_out.first_gap(start)
@@ -214,15 +221,11 @@ fn first_fit_with_series(forecast: Forecast, booking: Booking, margin: F64) -> D
 //
 // Any move is some whole periods and a part of one, and each of those may go either way. So the
 // breach remains for as long as each gives up at most half of its excess.
-fn starts_ruled_out(sides: Sides, start: Duration, breach: Breach, margin: F64) -> Comb {
-  // The headway mustn't use up the room that the other grants leave, or no start would be enough.
-  room = sides.added.at(breach.time) - breach.excess - margin
-  extra = if room > 0.0 { (room / 2.0).clamp(faded_rise, headway) } else { headway }
-  excess = breach.excess + margin + extra
+fn starts_ruled_out(sides: Sides, start: Duration, time: Duration, excess: F64) -> Comb {
   period = (sides.planned.periods() + sides.added.periods()).first()
   fall = if period is none { excess } else { excess / 2.0 }
-  moving = sides.planned.hold(breach.time, :ahead, fall)
-  staying = sides.added.hold(breach.time, :back, fall)
+  moving = sides.planned.hold(time, :ahead, fall)
+  staying = sides.added.hold(time, :back, fall)
 
   width = max(moving.rise, staying.rise)
 
@@ -237,18 +240,74 @@ fn starts_ruled_out(sides: Sides, start: Duration, breach: Breach, margin: F64) 
 }
 
 fn can_offer(forecast: Forecast, load: Load) -> Bool {
-  offer_breaches(forecast, load, load.burst.start, offer_margin).is_empty()
+  offer_breaches(forecast, load, load.burst.start, ample_slack).is_empty()
 }
 
-// The first breaches from a time onward that keep a load from being offered.
-fn offer_breaches(forecast: Forecast, load: Load, from: Duration, margin: F64) -> List<Breach> {
-  breaches = forecast.first_breaches(load, from, margin)
+// The breaches from a time onward that keep a load from being offered. Where the other grants leave
+// too little room for the `most` slack, it goes on with less.
+fn offer_breaches(forecast: Forecast, load: Load, from: Duration, most: F64) -> List<Breach> {
+  faded = least_margin + least_slack(forecast)
+  var margins = Margins {
+    unfaded: grant_margin + max(most, least_slack(forecast)),
+    faded,
+    faded_rise: faded_offer,
+  }
 
-  // One stretch can hold every repeat of a series, so there it's the breach's own time that counts.
-  times =
-    breaches.map(breach => if forecast.has_series(load) { breach.time } else { breach.safe_until })
-  if not times.any(time => forecast.has_faded(load, time, faded_rise)) { return breaches }
-  forecast.first_breaches(load, safe_until(breaches), faded_margin)
+  var breaches = forecast.breaches_of(load, from, margins)
+  while breaches.filter_map(breach => margin_kept(forecast, load, breach, most)).max()
+      is some(kept) {
+    margins.unfaded = kept
+    breaches = forecast.breaches_of(load, safe_until(breaches), margins)
+  }
+
+  breaches
+}
+
+// The margin that an offer needs at a breach, if it keeps to that after all.
+fn margin_kept(forecast: Forecast, load: Load, breach: Breach, most: F64) -> F64? {
+  if breach.excess > -grant_margin { return none }
+  needed = grant_margin + room_at(forecast, load, breach, most).slack
+  if breach.excess <= -needed { needed } else { none }
+}
+
+// How things stand where a breach is, in degrees.
+data Room {
+  under_limit: F64,  // without the load
+  added: F64,        // by the load
+  margin: F64,       // what a grant has to leave
+  slack: F64,        // what an offer leaves on top of that
+}
+
+fn Room.start_margin(self) -> F64 { @margin + start_aim * @slack }
+
+fn room_at(forecast: Forecast, load: Load, breach: Breach, most_slack: F64) -> Room {
+  Breach { part, time, excess, .. } = breach
+  (planned, added) = if forecast.has_series(load) {
+    sides = forecast.sides(load, breach)
+    (sides.planned.at(time), sides.added.at(time))
+  } else {
+    (forecast.rise_at(part, time), forecast.rise_added(load.burst, part, time))
+  }
+
+  // These only differ by rounding, which is less for the smaller side.
+  under_limit = if added < planned {
+    added - excess
+  } else {
+    forecast.allowed_rises[part] - planned
+  }
+
+  least = least_slack(forecast)
+  if forecast.has_faded(load, time, faded_offer) {
+    return Room { under_limit, added, margin: least_margin, slack: least }
+  }
+
+  share = slack_share * min(added, under_limit - grant_margin)
+  Room { under_limit, added, margin: grant_margin, slack: max(min(share, most_slack), least) }
+}
+
+// A few hundred times the rounding of the highest rise that's allowed.
+fn least_slack(forecast: Forecast) -> F64 {
+  1e-13 * max(forecast.allowed_rises.max() else panic("a device has parts"), 1.0)
 }
 
 pub proof fn longer_is_never_higher(

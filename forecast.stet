@@ -6,7 +6,7 @@
 part walk
 
 import ./chain { Chain }
-import ./curve { Curve }
+import ./curve { Curve, first_passing }
 import ./device { Device }
 import ./ledger { Burst }
 import ./load { Load }
@@ -17,9 +17,15 @@ import ./span { Span, View }
 import ./timetable { Timetable }
 import ./wave { Wave }
 
-// A burst is granted if every part stays this many degrees under its limit, which is far more than
+// Whatever is granted, every part stays this many degrees under its limit, which is far more than
 // the rounding of a forecast.
-pub const grant_margin = 1e-6
+pub const least_margin = 1e-6
+
+// Until a load has ended and its heat has faded to `faded_rise`, it has to leave a little more.
+// Heat never quite fades, so a grant that used up all of the room would rule out everything before
+// it, or leave that to rounding. This keeps room for a hundred such traces.
+pub const grant_margin = 1.05e-6
+pub const faded_rise = 5e-10
 
 // A stretch of time with constant power, and the modes' levels at its start.
 data Stretch { start: Duration, end: Duration, watts: F64, levels: List<F64> }
@@ -284,38 +290,65 @@ fn Forecast.wave_added(self, load: Load, part: Size, time: Duration) -> Wave {
   Wave { start, drift: @curve(stretch, part) }
 }
 
-// Whether a load has ended by some time, and adds less than `rise` to every part then.
-pub fn Forecast.has_faded(self, load: Load, time: Duration, rise: F64) -> Bool {
-  if time < load.burst.end() { return false }
-  for part in 0..@allowed_rises.size {
-    added = if load.timetable is some(extra) {
-      extra.wave(part, time).at(time)
-    } else {
-      @rise_added(load.burst, part, time)
-    }
-
-    if added >= rise { return false }
+// The most that a load still adds to any part at some time, if it has ended. That only falls.
+pub fn Forecast.rise_left(self, load: Load, time: Duration) -> F64? {
+  if time < load.burst.end() { return none }
+  rises = if load.timetable is some(extra) {
+    List.filled_by(@allowed_rises.size, part => extra.wave(part, time).at(time))
+  } else {
+    @chain.rises_of(@levels_added(load.burst, time))
   }
 
-  true
+  try rises.max()
 }
 
-// Looks from a time onward for a span in which one more load would leave a part less than `margin`
+pub fn Forecast.has_faded(self, load: Load, time: Duration, rise: F64) -> Bool {
+  @rise_left(load, time) is some(left) and left < rise
+}
+
+// A load has to leave `unfaded` degrees under each limit, and only `faded` once it has faded to
+// `faded_rise`.
+pub data Margins { unfaded: F64, faded: F64, faded_rise: F64 }
+
+// The breaches of a span, from a time onward, in which a load doesn't keep to some margins.
+pub fn Forecast.breaches_of(self, load: Load, from: Duration, margins: Margins) -> List<Breach> {
+  breaches = @first_breaches(load, from, forever, margins.unfaded)
+  faded = breaches.first_where(breach => @has_faded(load, breach.time, margins.faded_rise))
+    else return breaches
+
+  // A breach of the thinner margin is the worse one, so it's returned unless it comes later.
+  entered = safe_until(breaches)
+  late = @first_breaches(load, entered, forever, margins.faded)
+  if safe_until(late) == entered { return late }
+
+  fades_at = first_passing(from, faded.time, time => @has_faded(load, time, margins.faded_rise))
+  early = @first_breaches(load, entered, fades_at - 1us, margins.unfaded)
+  if early.is_empty() { late } else { early }
+}
+
+// Looks between two times for a span in which one more load would leave a part less than `margin`
 // under its limit, in every view. For each view, it returns the worst breach in the first stretch
 // that has any. So the load has to avoid one of them, and there are none if it fits.
-pub fn Forecast.first_breaches(self, load: Load, from: Duration, margin: F64) -> List<Breach> {
-  claim if result.is_empty() { @stays_under_limits(load, from, margin) }
+fn Forecast.first_breaches(
+  self,
+  load: Load,
+  from: Duration,
+  until: Duration,
+  margin: F64,
+) -> List<Breach> {
+  claim if result.is_empty() and until == forever { @stays_under_limits(load, from, margin) }
 
   var time = from
-  while time < forever {
+  while time < until {
     invariant every moment: Duration {
       if from <= moment < time { @is_checked_at(load, moment, margin) }
     }
 
     span = @span_at(load, time)
-    breaches = span.in_every_view(view => @first_breach_in(load, view, time, span.end, margin))
+    end = min(span.end, until)
+    breaches = span.in_every_view(view => @first_breach_in(load, view, time, end, margin))
     if not breaches.is_empty() { return breaches }
-    time = span.end
+    time = end
   }
 
   []
@@ -325,7 +358,7 @@ pub fn Forecast.first_breaches(self, load: Load, from: Duration, margin: F64) ->
 pub fn Forecast.first_breach(self, load: Load, from: Duration, margin: F64) -> Breach? {
   claim if result is none { @stays_under_limits(load, from, margin) }
 
-  try @first_breaches(load, from, margin).max_by(breach => breach.time)
+  try @first_breaches(load, from, forever, margin).max_by(breach => breach.time)
 }
 
 fn Forecast.first_breach_in(
@@ -344,18 +377,18 @@ fn Forecast.first_breach_in(
 }
 
 // The breaches of the worst span from some first ones onward, up to where the load has faded to
-// `faded_rise`. A span is only as bad as its best view.
+// `rise`. A span is only as bad as its best view.
 pub fn Forecast.worst_breaches_from(
   self,
   load: Load,
   take first: List<Breach>,
-  faded_rise: F64,
+  rise: F64,
 ) -> List<Breach> {
   var time = safe_until(first), worst = first
-  while time < forever and not @has_faded(load, time, faded_rise) {
+  while time < forever and not @has_faded(load, time, rise) {
     span = @span_at(load, time)
     excess = worst.map(breach => breach.excess).min() else panic("a span has views")
-    worse = span.in_every_view(view => @worst_breach_in(load, view, time, excess, faded_rise))
+    worse = span.in_every_view(view => @worst_breach_in(load, view, time, excess, rise))
     if not worse.is_empty() { worst = worse }
     time = span.end
   }
@@ -370,17 +403,16 @@ fn Forecast.worst_breach_in(
   view: View,
   from: Duration,
   excess: F64,
-  faded_rise: F64,
+  rise: F64,
 ) -> Breach? {
   var worst: Breach? = none
   _ = @search(load.burst, from, view.end, (stretch, end_levels) => {
-    if @has_faded(load, stretch.start, faded_rise) { return some(stretch.start) }
     if @worst_breach(load, view, stretch, end_levels, -(worst?.excess else excess)) is some(worse)
-        and not @has_faded(load, worse.time, faded_rise) {
+        and (worse.excess > -least_margin or not @has_faded(load, worse.time, rise)) {
       worst = worse
     }
 
-    none
+    if @has_faded(load, stretch.start, rise) { some(stretch.start) } else { none }
   })
 
   worst
@@ -438,14 +470,17 @@ fn Forecast.peak(self, stretch: Stretch, part: Size) -> (Duration, F64) {
 
 // The part that rules out one more load, if any does.
 pub fn Forecast.overheated_part(self, load: Load) -> Size? {
-  (try @first_breach(load, load.burst.start, grant_margin)).part
+  start = load.burst.start
+  if @first_breach(load, start, least_margin) is some(breach) { return breach.part }
+  margins = Margins { unfaded: grant_margin, faded: least_margin, faded_rise }
+  @breaches_of(load, start, margins).first()?.part
 }
 
 // The part that's first to go over its limit with no more load, and when. Every view errs on the
 // hot side, so this goes by whichever errs least.
 pub fn Forecast.first_overheat(self) -> (Size, Duration)? {
   now = @stretches[0].start
-  breaches = @first_breaches(Load { burst: no_burst(now) }, now, 0.0)
+  breaches = @first_breaches(Load { burst: no_burst(now) }, now, forever, 0.0)
   try breaches.filter_map(breach => @first_crossing(breach)).max_by(((_, time)) => time)
 }
 

@@ -216,7 +216,7 @@ test "after any reports, with any doubts, questions are answered" (seed: u64) {
   expect_answers_after_any_reports(edit rng, device, edit tracker)
 }
 
-test "a device of absurd sizes is either refused or answered for" (seed: u64) {
+fn expect_absurd_device_answered_for(seed: u64) {
   var rng = random.new(seed), device = any_device(edit rng)
   digits = rng.choice([10.0, 30.0, 305.0]) else panic("there are three")
   for edit part in device.parts {
@@ -236,4 +236,38 @@ test "a device of absurd sizes is either refused or answered for" (seed: u64) {
   expect would_grant(tracker, tracker.highest_power(duration), duration, 0s)
   if rng.chance(0.5) { book_any_series(edit rng, edit tracker) }
   expect_answers_after_any_reports(edit rng, device, edit tracker)
+}
+
+test "a device of absurd sizes is either refused or answered for" (seed: u64) {
+  expect_absurd_device_answered_for(seed)
+}
+
+test "a slight breach at the start doesn't keep a search from leaping past a deep one" {
+  expect_absurd_device_answered_for(100_000)
+}
+
+test "at any scale, offers that are squeezed in before each other are granted" (seed: u64) {
+  set_time_limit(120s)
+  var rng = random.new(seed)
+  device = any_device(edit rng)
+  resistance = device.parts.sum(part => part.resistance)
+  slowest = Int(1e6 * resistance * device.parts.sum(part => part.capacity)) * 1us + 100us
+  var tracker = Tracker(device), start = slowest * 100
+  for _ in 0..8 {
+    duration = min(any_duration(edit rng) + 100us, slowest)
+    if rng.chance(0.8) {
+      watts = tracker.highest_power(duration, start)
+      if watts > 0.0 { _ = granted(tracker.request(watts, duration, start)) }
+      if tracker.earliest_start(watts, duration, start) is some(again) {
+        expect would_grant(tracker, watts, duration, again)
+      }
+    } else {
+      unit = Series { ..any_series(edit rng, duration, 0s), start }
+      factor = tracker.highest_factor(unit.steps, unit.rest, unit.repeats, start)
+      if factor > 0.0 { _ = granted(request(edit tracker, unit.scaled(factor))) }
+    }
+
+    expect tracker.next_overheat() is none
+    start -= slowest * rng.below(600) / 100
+  }
 }

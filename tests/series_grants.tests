@@ -172,19 +172,21 @@ test "repeats with no rest come to one long burst" {
 }
 
 // A pulse every 10 s on a part that cools in a second or so, which leaves it a few millionths of a
-// degree under its limit. An offer leaves 2.5, out of a rise of 80.
+// degree under its limit. An offer leaves 2.55, out of a rise of 80.
 fn quick_device_with_pulses(millionths: F64, repeats: Int) -> Tracker {
   var device = block()
   device.parts[0].capacity = 0.05
   var tracker = Tracker(device)
   unit = Series { steps: [Step { watts: 1.0, duration: 50ms }], rest: 9950ms, repeats, start: 0s }
   factor = tracker.highest_factor(unit.steps, unit.rest, repeats)
-  _ = granted(request(edit tracker, unit.scaled(factor * (1.0 + (2.5 - millionths) * 1e-6 / 80.0))))
+  _ = granted(
+    request(edit tracker, unit.scaled(factor * (1.0 + (2.55 - millionths) * 1e-6 / 80.0)))
+  )
   tracker
 }
 
 test "a faint series waits no longer than it has to for one that has little room to spare" {
-  tracker = quick_device_with_pulses(2.1, 2)
+  tracker = quick_device_with_pulses(1.15, 2)
   steps = [
     Step { watts: 0.0, duration: 5s },
     Step { watts: 1e-7 * F64(each(5..20)), duration: 50ms },
@@ -194,7 +196,7 @@ test "a faint series waits no longer than it has to for one that has little room
 }
 
 test "a burst is offered in the rest of a series that has less room, if its heat will have gone" {
-  tracker = quick_device_with_pulses(1.6, each(100, endless))
+  tracker = quick_device_with_pulses(each(1.051, 1.6), each(100, endless))
   expect tracker.highest_power(50ms, start: 15s) > 100.0
   expect tracker.earliest_start(50.0, 50ms, from: 15s) == 15s
 }
