@@ -144,6 +144,12 @@ fn run_series(steps: Int, period: Duration, spread: Duration) {
     var late = copy tracker
     promptly("put_off", () => put_off(edit late, grant.id, grant.burst.start + period / 9))
     if late.next_overheat() is not none { panic("a grant that was put off overheats a part") }
+
+    var fewer = copy tracker
+    promptly("cancel and highest_power", () => {
+      fewer.cancel(grant.id)
+      if fewer.highest_power(5s, start: 2h) < 0.9999 * watts { panic("canceling took room away") }
+    })
   }
 
   if tracker.next_overheat() is not none { panic("the grants overheat a part") }

@@ -155,10 +155,7 @@ fn Shift.put_off_any(edit self, edit rng: random.Rng) {
   was_safe = @tracker.next_overheat() is none
 
   if @tracker.put_off(id, start) is :refused(refusal) {
-    if @is_exact() {
-      expect book(edit rebooked, burst, series, start) == :refused(refusal)
-    }
-
+    expect book(edit rebooked, burst, series, start) == :refused(refusal)
     start = refusal.fits_at else return
     expect @tracker.put_off(id, start) is :granted(_)
   }

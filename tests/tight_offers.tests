@@ -101,3 +101,13 @@ test "however many offers are taken up, the next is about all that's granted" (s
   set_time_limit(120s)
   take_offers_back_to_front(seed)
 }
+
+test "offers that use up the room for traces still don't hold back the day before" {
+  var tracker = motor_booked_at(48h)
+  for _ in 0..150 {
+    watts = tracker.highest_power(10s, start: 47h)
+    if watts > 0.0 { _ = granted(tracker.request(watts, 10s, start: 47h)) }
+  }
+
+  expect tracker.highest_power(10s).is_near(Tracker(motor()).highest_power(10s), 1e-4)
+}
