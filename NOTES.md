@@ -4,7 +4,7 @@
 1. A burst or a series is granted only if the model keeps every part within its limit from then on, through every repeat, counting all other grants, and the heat that spreads after they end. No later grant takes that away, and a grant alone never causes a warning. The same goes for putting a grant off, where its own old time doesn't count against it, and a refusal leaves it at its old time.
 2. Asking for a longer duration, or for more repeats, never yields more power.
 3. Each grant stays on record until it's finished or canceled, and that happens exactly once. A series is one grant. One that's put off is still one grant, with the same id and place in the list. Only its start changes, and no other grant does.
-4. What I'm offered is granted if I ask for it, and I'm not offered noticeably less, or later, than would fit. The exceptions are a series' rest, where a longer one can be worse, and a start that has to suit two periods which take too many tries to line up (README.md says how many).
+4. What I'm offered is granted if I ask for it, and I'm not offered noticeably less, or later, than would fit, even after I've taken up other offers. The exceptions are a series' rest, where a longer one can be worse, room that's too small to tell from rounding (see below), and a start that has to suit two periods which take too many tries to line up (README.md says how many).
 5. A call that's refused changes nothing.
 6. A hot reading is never ignored, and one wild cold reading can't talk the model out of what it's sure of. It changes no temperature, cooling rate or answer, however long ago the last reading was.
    - The model is *sure of* the cooling rate as closely as readings have ever pinned it down, and that no cooling takes a part below both the surroundings and the other parts. It isn't sure of heat that rests only on the guess at the start, on one surprisingly hot reading or on a first reading that's put down to steady running, until a part that can judge it is read or the heat has had time to fade.
