@@ -1,23 +1,22 @@
 # Notes
 
 ## What must always hold
-1. A burst or a series is granted only if the model keeps every part within its limit from then on, through every repeat, counting all other grants, and the heat that spreads after they end. No later grant takes that away, and a grant alone never causes a warning. The same goes for putting a grant off, where its own old time doesn't count against it, and a refusal leaves it at its old time.
+1. A burst or a series is granted only if the model keeps every part within its limit from then on, through every repeat, counting all other grants and the heat that spreads after they end. No later grant takes that away, and a grant alone never causes a warning.
 2. Asking for a longer duration, or for more repeats, never yields more power.
-3. Each grant stays on record until it's finished or canceled, and that happens exactly once. A series is one grant. One that's put off is still one grant, with the same id and place in the list. Only its start changes, and no other grant does.
-4. What I'm offered is granted if I ask for it, and I'm not offered noticeably less, or later, than would fit, even after I've taken up other offers. The exceptions are a series' rest, where a longer one can be worse, room that's too small to tell from rounding (see below), and a start that has to suit two periods which take too many tries to line up (README.md says how many).
-5. A call that's refused changes nothing.
-6. A hot reading is never ignored, and one wild cold reading can't talk the model out of what it's sure of. It changes no temperature, cooling rate or answer, however long ago the last reading was.
+3. Each grant stays on record until it's finished or canceled, and that happens exactly once. A series is one grant.
+4. Finishing or canceling a grant never takes room away or causes a warning. Whatever would have been granted still is.
+5. Putting a grant off changes only its start. It keeps its id and its place in the list, and no other grant changes. Rule 1 holds for its new start, where its old time doesn't count against it. From then on, every prediction, question and warning counts it as if it had been booked for its new start alone.
+6. A call that's refused changes nothing.
+7. What's offered is granted if it's asked for, and it isn't noticeably less, or later, than would fit, even after other offers have been taken up. The exceptions are a series' rest, where a longer one can be worse, room that's too small to tell from rounding, and a start that has to suit two periods which take too many tries to line up.
+8. A series counts just as its steps would if each were a single burst, except where series with different periods run at the same time. There the package may refuse more, offer less or warn early, but never the reverse. Predicted temperatures are always exact.
+9. A hot reading is never ignored, and a cold glitch can't talk the model out of what it's sure of.
+   - No reading cools a part to more than three sensor errors under what that part has read since the clock last moved.
+   - One wild reading is set aside, however long ago the last reading was, and so is every impossible one. A reading that's reported as set aside has changed no temperature, cooling rate or answer.
    - The model is *sure of* the cooling rate as closely as readings have ever pinned it down, and that no cooling takes a part below both the surroundings and the other parts. It isn't sure of heat that rests only on the guess at the start, on one surprisingly hot reading or on a first reading that's put down to steady running, until a part that can judge it is read or the heat has had time to fade.
-   - A reading is *wild* if it's more than three standard deviations colder than that allows, counting the sensor's error and `Doubts.model`. For the tests' motor, settled at 50 W, that's about 4 degrees.
-   - A reading is also wild if counting it would leave its part more than eight of those deviations above it. So with the default doubts and sensor error, one that's reported as counted leaves its part under 9 degrees above it.
-7. Impossible readings, however many, change no temperature, cooling rate or answer. A wild reading is *impossible* if it's also more than three standard deviations colder than the surroundings and than every part, counted in the same way. It's always set aside, and neither backs up nor cancels another.
-8. A reading that's reported as set aside has changed no temperature, cooling rate or answer.
-9. Whatever the sensors say, the cooling rate is never above the described one times `Doubts.max_cooling_improvement`.
-10. A series counts just as its steps would if each were a single burst, except where series with different periods run at the same time. There the package may refuse more, offer less or warn early, but never the reverse. Predicted temperatures are always exact.
-11. Once a grant is put off, predicted temperatures are just as if it had been booked for its new start. Every question and warning counts it at its new time alone.
-12. After steady running, high guesses and true readings never get me offered noticeably more than fits.
-13. A hot reading is never wiped out by another at the same instant. No reading cools a part to more than three sensor errors under what that part has read since the clock last moved.
-14. Finishing or canceling a grant never takes room away or causes a warning. Whatever would have been granted still is.
+   - A reading is *wild* if it's more than three standard deviations colder than that allows, counting the sensor's error and `Doubts.model`. For the tests' motor, settled at 50 W, that's about 4 degrees. It's also wild if counting it would leave its part more than eight of those deviations above it. So with the default doubts and sensor error, one that's reported as counted leaves its part under 9 degrees above it.
+   - A wild reading is *impossible* if it's also more than three of those deviations colder than the surroundings and than every part. It neither backs up nor cancels another.
+10. Whatever the sensors say, the cooling rate is never above the described one times `Doubts.max_cooling_improvement`.
+11. After steady running, high guesses and true readings never lead to an offer of noticeably more than fits.
 
 ## Other rules
 - `max_cooling_improvement` is 1.1 by default, and is a finite number of at least 1. If `max_cooling_factor` is tighter, that holds instead. Readings still correct the temperatures when the rate is at its ceiling.
