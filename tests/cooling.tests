@@ -2,34 +2,8 @@
 
 import random
 import ../burst { Device, Doubts, Tracker, forever }
+import ./rig { Rig, modeled }
 import ../samples { motor, random_chain, uncapped }
-
-// `real` stands in for the hardware. It's never corrected, so it only follows the physics.
-type Rig { real: Tracker, tracker: Tracker }
-
-fn Rig.new(device: Device) -> Rig { Rig { real: Tracker(device), tracker: Tracker(device) } }
-
-fn Rig.run(edit self, watts: F64, duration: Duration) {
-  @real.report_power(watts, until: @real.now + duration)
-  @tracker.report_power(watts, until: @real.now)
-}
-
-fn Rig.read(edit self, part: Str, off_by: F64 = 0.0) {
-  @tracker.report_temperature(part, @real.temperature(part) + off_by)
-}
-
-// The motor can give off 56.25 W for ever.
-fn Rig.rating(self) -> F64 { @tracker.highest_power(forever) }
-
-fn settled_motor() -> Rig {
-  var rig = Rig(uncapped(motor()))
-  for _ in 0..40 {
-    rig.run(50.0, 10m)
-    rig.read("housing")
-  }
-
-  rig
-}
 
 fn motor_at_its_limits() -> Device {
   var device = uncapped(motor())
@@ -38,7 +12,7 @@ fn motor_at_its_limits() -> Device {
 }
 
 test "a weekend of noisy readings at rest leaves the rating alone" {
-  var rig = settled_motor(), rng = random.new(1)
+  var rig = modeled(uncapped(motor())).settled(), rng = random.new(1)
   sensor = each("housing", "winding")
   for _ in 0..48 * 120 {
     rig.run(0.0, 30s)
@@ -49,18 +23,14 @@ test "a weekend of noisy readings at rest leaves the rating alone" {
 }
 
 test "a night's idling with a sensor that's a degree off barely moves the rating" {
-  var rig = settled_motor()
+  var rig = modeled(uncapped(motor())).settled()
   (idle_watts, off_by) = (each(0.0, 2.0), each(-1.0, 1.0))
-  for _ in 0..16 * 60 {
-    rig.run(idle_watts, 1m)
-    rig.read("housing", off_by)
-  }
-
+  rig.run_and_read(idle_watts, minutes: 16 * 60, off_by: off_by)
   expect rig.rating().is_near(56.25, 6.0)
 }
 
 test "a start that was guessed too warm isn't taken for good cooling" {
-  var rig = Rig { real: Tracker(motor()), tracker: Tracker(motor_at_its_limits()) }
+  var rig = modeled(motor_at_its_limits(), real: motor())
   gap = each(1s, 30s)
   for _ in 0..1000 {
     rig.run(0.0, gap)
@@ -94,7 +64,7 @@ test "with too little power to measure, a sensor's error doesn't change the cool
 ) {
   var rng = random.new(seed)
   device = random_chain(edit rng, rng.between(1, 5))
-  var rig = Rig(device)
+  var rig = modeled(device)
   offset = 2.0 * rng.float() - 1.0
   for _ in 0..30 {
     rig.run(rng.float(), any_gap(edit rng))
@@ -105,7 +75,7 @@ test "with too little power to measure, a sensor's error doesn't change the cool
 
 test "the cooling is measured once the last part is three of the model's doubts above the room" {
   model = each(0.5, 2.0)
-  var rig = Rig(Device { ..motor(), doubts: Doubts { model } })
+  var rig = modeled(Device { ..motor(), doubts: Doubts { model } })
   doubts_above = each(2.9, 3.1)
   rig.run(doubts_above * model / 0.8, 8h)
   rig.read("housing", off_by: 0.5)
@@ -115,19 +85,15 @@ test "the cooling is measured once the last part is three of the model's doubts 
 test "cooling that has failed is noticed, even where the data sheet's would be too good to measure" {
   var described = motor()
   described.parts[2].resistance = 0.05
-  var rig = Rig { real: Tracker(motor()), tracker: Tracker(described) }
-  for _ in 0..60 {
-    rig.run(50.0, 1m)
-    rig.read("housing")
-  }
-
+  var rig = modeled(described, real: motor())
+  rig.run_and_read(50.0, minutes: 60)
   expect rig.rating().is_near(56.25, 1.0)
 }
 
 test "a room that turns colder shows the cooling, as power would" {
   var real = motor()
   real.parts[2].resistance = 1.6
-  var rig = Rig { real: Tracker(real), tracker: Tracker(motor()) }
+  var rig = modeled(motor(), real)
   rig.real.set_ambient(-5.0)
   rig.tracker.set_ambient(-5.0)
   for _ in 0..60 {
@@ -151,7 +117,7 @@ fn Rig.highest_rating(edit self, watts: F64, gap: Duration) -> F64 {
 }
 
 test "taking back readings that were too hot doesn't raise the rating" {
-  var rig = settled_motor()
+  var rig = modeled(uncapped(motor())).settled()
   (glitches, gap) = each((1, 5m), (2, 1s), (2, 30s), (5, 30s))
   for _ in 0..glitches {
     rig.run(50.0, gap)
@@ -162,12 +128,12 @@ test "taking back readings that were too hot doesn't raise the rating" {
 }
 
 test "a start that was guessed too warm doesn't raise the rating under load" {
-  var rig = Rig { real: Tracker(motor()), tracker: Tracker(motor_at_its_limits()) }
+  var rig = modeled(motor_at_its_limits(), real: motor())
   expect rig.highest_rating(30.0, gap: 30s).is_near(56.25, 0.25)
 }
 
 test "noise that reopens the cooling rate doesn't let it run high" {
-  var rig = settled_motor(), rng = random.new(1)
+  var rig = modeled(uncapped(motor())).settled(), rng = random.new(1)
   for _ in 0..4000 {
     rig.run(40.0, 1s)
     for part in motor().parts { rig.read(part.name, off_by: 0.5 * rng.normal()) }
@@ -182,7 +148,7 @@ fn expect_cooling_no_better_than_it_is(seed: u64) {
   var guess = uncapped(device), real = copy device
   for edit part in guess.parts { part.start_temperature = 25.0 + F64(rng.below(2)) * 80.0 }
   real.parts[real.parts.size - 1].resistance *= F64(0.5).pow(rng.float())
-  var rig = Rig { real: Tracker(real), tracker: Tracker(guess) }
+  var rig = modeled(guess, real)
   for _ in 0..40 {
     if rng.chance(0.1) {
       rig.real.report_power(1000.0 * rng.float(), until: rig.real.now + 1s)
@@ -205,28 +171,21 @@ test "a cooling rate that glitches drove far down doesn't overshoot on its way b
 }
 
 test "a room that has just warmed up isn't taken for good cooling" {
-  var rig = settled_motor()
+  var rig = modeled(uncapped(motor())).settled()
   rig.real.set_ambient(35.0)
   rig.tracker.set_ambient(35.0)
   rig.read("housing", off_by: 10.0)
   expect rig.highest_rating(40.0, gap: 5m).is_near(43.75, 0.1)
 }
 
-fn Rig.run_and_read(edit self, watts: F64, minutes: Int, off_by: F64 = 0.0) {
-  for _ in 0..minutes {
-    @run(watts, 1m)
-    @read("housing", off_by)
-  }
-}
-
 test "a night with a sensor that reads a degree low raises the rating by a tenth at most" {
-  var rig = Rig(motor())
+  var rig = modeled(motor())
   rig.run_and_read(5.0, minutes: 8 * 60, off_by: -1.0)
   expect rig.tracker.cooling_rate() <= 1.375 and rig.rating() <= 61.9
 }
 
 test "one wrong first reading raises the rating by a tenth at most" {
-  var rig = Rig(motor())
+  var rig = modeled(motor())
   rig.run(50.0, 8h)
   expect rig.tracker.report_temperature("housing", 30.0) == :counted
   expect rig.rating() <= 61.9
@@ -235,7 +194,7 @@ test "one wrong first reading raises the rating by a tenth at most" {
 fn motor_with(doubts: Doubts) -> Device { Device { ..motor(), doubts } }
 
 test "with a factor of 1, a low sensor never raises the rating" {
-  var rig = Rig(motor_with(Doubts { max_cooling_improvement: 1.0 }))
+  var rig = modeled(motor_with(Doubts { max_cooling_improvement: 1.0 }))
   rig.run_and_read(5.0, minutes: 8 * 60, off_by: -1.0)
   expect rig.tracker.cooling_rate() <= 1.25 and rig.rating() <= 56.25
 }
@@ -244,7 +203,7 @@ test "with a factor of 1, a low sensor never raises the rating" {
 fn misdescribed_motor(resistance: F64, watts: F64, doubts: Doubts = Doubts {}) -> Tracker {
   var real = motor()
   real.parts[2].resistance = resistance
-  var rig = Rig { real: Tracker(real), tracker: Tracker(motor_with(doubts)) }
+  var rig = modeled(motor_with(doubts), real)
   rig.run_and_read(watts, minutes: 120)
   rig.tracker
 }
@@ -269,7 +228,7 @@ test "the ceiling doesn't stop worse cooling from being learned" {
 test "whatever the sensors say, the cooling is at most a tenth better than described" (seed: u64) {
   var rng = random.new(seed)
   device = random_chain(edit rng, rng.between(1, 5))
-  var rig = Rig(device)
+  var rig = modeled(device)
   for _ in 0..30 {
     rig.run(60.0 * rng.float(), any_gap(edit rng))
     rig.read(any_part(edit rng, device), off_by: F64(100.0).pow(rng.float()) * (rng.float() - 0.8))

@@ -1,41 +1,11 @@
-// What one cold reading can do, when readings are only occasional.
+// Readings that are wrong: which ones are set aside, which count, and what the caller is told.
 
 import random
 import ../burst { Device, Doubts, Tracker, Verdict, forever }
-import ../reference { Plant }
+import ./rig { Rig, Simulation, simulated }
 import ../samples { block, motor, random_chain, uncapped }
 
-// A real motor, and a tracker that's told its power.
-type Rig { plant: Plant, tracker: Tracker }
-
-fn Rig.new(device: Device = motor()) -> Rig {
-  plant = Plant { capacities: [40.0, 200.0, 400.0], resistances: [0.5, 0.2, 0.8], rises: [0.0; 3] }
-  Rig { plant, tracker: Tracker(device) }
-}
-
-fn Rig.run(edit self, watts: F64, duration: Duration, reports: Int = 1) {
-  @plant.run(watts, duration.float_seconds(), 1 + duration.seconds() / 10)
-  for _ in 0..reports {
-    @tracker.report_power(watts, until: @tracker.now + duration / reports)
-  }
-}
-
-fn Rig.read_truly(edit self, part: Size = 2) {
-  @tracker.report_temperature(motor().parts[part].name, 25.0 + @plant.rises[part])
-}
-
-fn Rig.winding_error(self) -> F64 { @tracker.temperature("winding") - 25.0 - @plant.rises[0] }
-
-// The housing is at 65 degrees and the winding at 100, and the continuous rating is 56 W.
-fn settled_rig() -> Rig {
-  var rig = Rig(uncapped(motor()))
-  for _ in 0..40 {
-    rig.run(50.0, 10m)
-    rig.read_truly()
-  }
-
-  rig
-}
+fn settled_rig() -> Rig<Simulation> { simulated(uncapped(motor())).settled() }
 
 fn answers(tracker: Tracker) -> List<F64> {
   [tracker.cooling_rate(), tracker.highest_power(10s), tracker.highest_power(forever)]
@@ -96,7 +66,7 @@ test "a night of idle readings doesn't wear down what was learned" {
   var rig = settled_rig()
   for _ in 0..24 {
     rig.run(0.0, 1h)
-    rig.read_truly()
+    rig.read("housing")
   }
 
   rig.run(50.0, 1h)
@@ -104,7 +74,7 @@ test "a night of idle readings doesn't wear down what was learned" {
 }
 
 test "a model that has never been read still knows that nothing is colder than the room" {
-  var rig = Rig()
+  var rig = simulated(motor())
   rig.run(50.0, 1h)
   rig.expect_set_aside("housing", each(0.0, 20.0))
 }
@@ -121,7 +91,7 @@ test "glitches don't back each other up across sensors, or across a true reading
     rig.run(50.0, 8h)
     degrees = each(0.0, 40.0)
     for part in motor().parts { rig.expect_set_aside(part.name, degrees) }
-    for part in 0..3 { rig.read_truly(part) }
+    for part in motor().parts { rig.read(part.name) }
   }
 }
 
@@ -129,7 +99,7 @@ test "a true reading at rest clears a glitch that was colder than the room" {
   var rig = settled_rig()
   rig.expect_set_aside("housing", 0.0)
   rig.run(0.0, 8h)
-  rig.read_truly()
+  rig.read("housing")
   rig.run(50.0, 8h)
   rig.expect_set_aside("housing", 0.0)
 }
@@ -138,7 +108,7 @@ test "a true reading under a lighter load clears a glitch that was warmer than i
   var rig = settled_rig()
   rig.expect_set_aside("housing", 55.0)
   rig.run(20.0, 2h)
-  rig.read_truly()
+  rig.read("housing")
   rig.run(50.0, 8h)
   rig.expect_set_aside("housing", 0.0)
 }
@@ -147,7 +117,7 @@ test "two wild readings in a row count for less the further off they are" {
   drops = [55.0, 40.0, 25.0].map(degrees => {
     var rig = settled_rig()
     for _ in 0..2 { rig.tracker.report_temperature("housing", degrees) }
-    -rig.winding_error()
+    -rig.error("winding")
   })
 
   expect 0.5 > drops[0] > drops[1] > drops[2] > 0.0
@@ -164,36 +134,36 @@ test "two cold readings count only as far as the milder one" {
 
 test "better cooling is learned from the second reading, which then backs up no glitch" {
   var rig = settled_rig()
-  rig.plant.resistances[2] = 0.5
+  rig.real.plant.resistances[2] = 0.5
   for _ in 0..2 {
     rig.run(50.0, 2h)
-    rig.read_truly()
+    rig.read("housing")
   }
 
-  expect rig.winding_error().abs() < 0.5
+  expect rig.error("winding").abs() < 0.5
   rig.run(50.0, 8h)
   rig.expect_set_aside("housing", 25.0)
 }
 
 test "better cooling is learned from a sensor that's only read before and after each run" {
   var rig = settled_rig()
-  rig.plant.resistances[2] = 0.5
+  rig.real.plant.resistances[2] = 0.5
   for _ in 0..4 {
     rig.run(0.0, 8h)
-    rig.read_truly()
+    rig.read("housing")
     rig.run(50.0, 2h)
-    rig.read_truly()
+    rig.read("housing")
   }
 
-  expect rig.winding_error().abs() < 0.5 and rig.tracker.cooling_rate().is_near(2.0, 0.05)
+  expect rig.error("winding").abs() < 0.5 and rig.tracker.cooling_rate().is_near(2.0, 0.05)
 }
 
 test "worse cooling is believed from the first reading, however long the sensor was quiet" {
   var rig = settled_rig()
-  rig.plant.resistances[2] = 1.2
+  rig.real.plant.resistances[2] = 1.2
   rig.run(50.0, each(1h, 8h))
-  rig.read_truly()
-  expect rig.winding_error().abs() < 1.0 and rig.tracker.highest_power(forever) < 38.0
+  rig.read("housing")
+  expect rig.error("winding").abs() < 1.0 and rig.tracker.highest_power(forever) < 38.0
 }
 
 test "one true reading takes back a hot glitch, but the chance to do so passes" {
@@ -202,7 +172,7 @@ test "one true reading takes back a hot glitch, but the chance to do so passes" 
   if each(true, false) {
     rig.run(50.0, each(1us, 1m))
     rig.tracker.report_temperature("housing", each(64.0, 65.0, 66.0))
-    expect rig.winding_error().abs() < 3.0
+    expect rig.error("winding").abs() < 3.0
   } else {
     rig.run(50.0, 8h)
   }
@@ -218,14 +188,6 @@ test "a hot glitch opens no door for a cold one" {
   rig.expect_set_aside("housing", cold)
 }
 
-// Runs at 50 W, with a true reading each minute.
-fn Rig.run_and_read(edit self, minutes: Int) {
-  for _ in 0..minutes {
-    @run(50.0, 1m)
-    @read_truly()
-  }
-}
-
 fn Rig.read_housing_each_second(edit self, readings: [F64]) {
   for degrees in readings {
     @run(50.0, 1s)
@@ -234,8 +196,8 @@ fn Rig.read_housing_each_second(edit self, readings: [F64]) {
 }
 
 test "taking back a hot glitch doesn't make a cold one believed" {
-  var rig = Rig()
-  rig.run_and_read(minutes: 120)
+  var rig = simulated(motor())
+  rig.run_and_read(50.0, minutes: 120)
   rig.read_housing_each_second([85.0, 45.0, 45.0])
   expect rig.tracker.temperature("winding").is_near(100.0, 1.0)
 }
@@ -246,28 +208,27 @@ test "cold glitches do no more harm after a hot one than they would alone" (seed
   (hot, cold) = (70.0 + 100.0 * rng.float(), 25.0 + 30.0 * rng.float())
   alone.read_housing_each_second([cold, cold])
   after_hot.read_housing_each_second([hot, cold, cold])
-  expect after_hot.winding_error() > alone.winding_error() - 1.0
+  expect after_hot.error("winding") > alone.error("winding") - 1.0
 }
 
 // This looks at the harm, and knows nothing of which readings count as wild.
 test "after true readings, no one reading leaves the winding much cooler than it is" (seed: u64) {
-  var rng = random.new(seed), rig = Rig(uncapped(motor()))
-  rig.plant.resistances[2] = 0.5 + 0.5 * rng.float()
-  sensor = rng.below(3)
+  var rng = random.new(seed), rig = simulated(uncapped(motor()))
+  rig.real.plant.resistances[2] = 0.5 + 0.5 * rng.float()
+  sensor = motor().parts[rng.below(3)].name
   for _ in 0..12 {
     rig.run(30.0 + 20.0 * rng.float(), rng.between(10, 60) * 1m)
-    rig.read_truly(sensor)
+    rig.read(sensor)
   }
 
   rig.run(50.0 * rng.float(), rng.between(1, 600) * 1m, reports: rng.between(1, 50))
-  degrees = 25.0 + rig.plant.rises[sensor] - F64(200.0).pow(rng.float())
-  rig.tracker.report_temperature(motor().parts[sensor].name, degrees)
-  expect rig.winding_error() > -5.0
+  rig.read(sensor, off_by: -F64(200.0).pow(rng.float()))
+  expect rig.error("winding") > -5.0
 }
 
 test "an unplugged sensor is set aside for as long as it's unplugged" {
-  var rig = Rig()
-  rig.run_and_read(minutes: 60)
+  var rig = simulated(motor())
+  rig.run_and_read(50.0, minutes: 60)
   var unread = copy rig
   degrees = each(-127.0, 0.0)
   for _ in 0..60 {
@@ -280,8 +241,8 @@ test "an unplugged sensor is set aside for as long as it's unplugged" {
 }
 
 test "an impossible reading neither backs up a wild one nor cancels it" {
-  var rig = Rig()
-  rig.run_and_read(minutes: 60)
+  var rig = simulated(motor())
+  rig.run_and_read(50.0, minutes: 60)
   verdicts = [-127.0, 26.0, -127.0, 26.0, 65.0].map(degrees => {
     rig.run(50.0, 1m)
     rig.tracker.report_temperature("housing", degrees)
@@ -304,7 +265,7 @@ test "a wild reading is impossible beyond three deviations under the room and ev
 }
 
 test "a sensor that's unplugged just after a hot reading doesn't take it back" {
-  var rig = Rig()
+  var rig = simulated(motor())
   rig.tracker.report_temperature("housing", 65.0)
   for _ in 0..3 { rig.expect_set_aside("housing", each(-127.0, 0.0, 15.0)) }
 }

@@ -3,6 +3,7 @@
 import random
 import ../burst { Burst, Device, Grant, Part, Series, Tracker, forever }
 import ../reference { Plant }
+import ./rig { plant_of }
 import ../samples { bursts_of, granted, random_series, request }
 
 // The simulation's own error, in degrees.
@@ -41,13 +42,7 @@ type Day {
 }
 
 fn Day.new(device: Device) -> Day {
-  plant = Plant {
-    capacities: device.parts.map(part => part.capacity),
-    resistances: device.parts.map(part => part.resistance),
-    rises: device.parts.map(_ => 0.0),
-  }
-
-  Day { tracker: Tracker(device), device, plant, grants: [], series: Map() }
+  Day { tracker: Tracker(device), device, plant: plant_of(device), grants: [], series: Map() }
 }
 
 // A series counts just as its steps would if each were a single burst.

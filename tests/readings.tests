@@ -1,75 +1,62 @@
 import random
 import ../burst { Device, Doubts, Tracker, forever }
-import ../reference { Plant }
+import ./rig { Rig, Simulation, simulated }
 import ../samples { block, motor, uncapped }
 
-// A real motor, whose cooling and start may differ from the description, and a tracker that only
-// sees its power and one noisy sensor.
-type Rig { plant: Plant, tracker: Tracker, rng: random.Rng }
-
-fn Rig.new(seed: u64, cooling_rate: F64, start_rise: F64 = 0.0) -> Rig {
-  plant = Plant {
-    capacities: [40.0, 200.0, 400.0],
-    resistances: [0.5, 0.2, 1.0 / cooling_rate],
-    rises: List.filled(3, start_rise),
-  }
-
-  Rig { plant, tracker: Tracker(uncapped(motor())), rng: random.new(seed) }
+// The real motor's cooling may differ from the description.
+fn motor_rig(cooling_rate: F64 = 1.25) -> Rig<Simulation> {
+  var rig = simulated(uncapped(motor()), step: 6s)
+  rig.real.plant.resistances[2] = 1.0 / cooling_rate
+  rig
 }
 
-// Runs at random powers, and reads the sensor every 30 seconds.
-fn Rig.run(edit self, minutes: Int, sensor: Size = 2) {
+// Runs at random powers, and reads a noisy sensor every 30 seconds.
+fn Rig.run_at_random(edit self, edit rng: random.Rng, minutes: Int, sensor: Str = "housing") {
   for _ in 0..2 * minutes {
-    watts = 80.0 * @rng.float()
-    @plant.run(watts, 30.0, 6)
-    @tracker.report_power(watts, until: @tracker.now + 30s)
-    reading = 25.0 + @plant.rises[sensor] + 0.5 * @rng.normal()
-    @tracker.report_temperature(motor().parts[sensor].name, reading)
+    @run(80.0 * rng.float(), 30s)
+    @read(sensor, off_by: 0.5 * rng.normal())
   }
-}
-
-fn Rig.error(self, part: Size) -> F64 {
-  @tracker.temperature(motor().parts[part].name) - 25.0 - @plant.rises[part]
 }
 
 test "one sensor is enough to learn the cooling rate and the hidden temperatures" {
   cooling_rate = each(0.4, 1.25, 3.0)
-  var rig = Rig(each(1, 2), cooling_rate)
-  rig.run(minutes: 40, sensor: each(0, 2))
+  var rig = motor_rig(cooling_rate), rng = random.new(each(1, 2))
+  rig.run_at_random(edit rng, minutes: 40, sensor: each("winding", "housing"))
   expect rig.tracker.cooling_rate().is_near(cooling_rate, 0.1 * cooling_rate)
-  for part in 0..3 { expect rig.error(part).abs() < 1.0 }
+  for part in motor().parts { expect rig.error(part.name).abs() < 1.0 }
 }
 
 test "a motor that started hot is found out by the first reading" {
-  var rig = Rig(1, 1.25)
-  rig.plant.rises = [75.0, 50.0, 40.0]
-  rig.run(minutes: 1)
-  expect rig.error(0).abs() < 3.0
+  var rig = motor_rig(), rng = random.new(1)
+  rig.real.plant.rises = [75.0, 50.0, 40.0]
+  rig.run_at_random(edit rng, minutes: 1)
+  expect rig.error("winding").abs() < 3.0
   expect rig.tracker.cooling_rate().is_near(1.25, 0.25)
 }
 
 test "a motor that was warmed from outside is thought too hot, but not for long" {
-  var rig = Rig(1, 1.25, start_rise: 50.0)
-  rig.run(minutes: 1)
-  expect rig.error(0) > 0.0 and rig.tracker.cooling_rate().is_near(1.25, 0.25)
-  rig.run(minutes: 1)
-  expect rig.error(0).abs() < 3.0
+  var rig = motor_rig(), rng = random.new(1)
+  rig.real.plant.rises = [50.0, 50.0, 50.0]
+  rig.run_at_random(edit rng, minutes: 1)
+  expect rig.error("winding") > 0.0 and rig.tracker.cooling_rate().is_near(1.25, 0.25)
+  rig.run_at_random(edit rng, minutes: 1)
+  expect rig.error("winding").abs() < 3.0
 }
 
 test "a fan that stops is noticed within minutes, and so is its repair" {
-  var rig = Rig(each(1, 2, 3), 1.25)
-  rig.run(minutes: 30)
-  rig.plant.resistances[2] = 3.0
-  rig.run(minutes: 6)
-  expect rig.tracker.cooling_rate() < 0.5 and rig.error(0).abs() < 1.5
-  rig.plant.resistances[2] = 0.8
-  rig.run(minutes: 40)
-  expect rig.tracker.cooling_rate().is_near(1.25, 0.1) and rig.error(0).abs() < 1.5
+  var rig = motor_rig(), rng = random.new(each(1, 2, 3))
+  rig.run_at_random(edit rng, minutes: 30)
+  rig.real.plant.resistances[2] = 3.0
+  rig.run_at_random(edit rng, minutes: 6)
+  expect rig.tracker.cooling_rate() < 0.5 and rig.error("winding").abs() < 1.5
+  rig.real.plant.resistances[2] = 0.8
+  rig.run_at_random(edit rng, minutes: 40)
+  expect rig.tracker.cooling_rate().is_near(1.25, 0.1) and rig.error("winding").abs() < 1.5
 }
 
 test "one wild cold reading barely moves the model" {
-  var rig = Rig(1, 1.25)
-  rig.run(minutes: 30)
+  var rig = motor_rig(), rng = random.new(1)
+  rig.run_at_random(edit rng, minutes: 30)
   before = copy rig.tracker
   rig.tracker.report_temperature("housing", each(0.0, -127.0))
   expect rig.tracker.temperature("winding").is_near(before.temperature("winding"), 0.1)
@@ -77,20 +64,20 @@ test "one wild cold reading barely moves the model" {
 }
 
 test "a hot glitch is believed, and the next reading takes it back" {
-  var rig = Rig(1, 1.25)
-  rig.run(minutes: 30)
+  var rig = motor_rig(), rng = random.new(1)
+  rig.run_at_random(edit rng, minutes: 30)
   rig.tracker.report_temperature("housing", 200.0)
   expect rig.tracker.temperature("housing") > 199.0 and rig.tracker.temperature("winding") > 199.0
-  rig.run(minutes: 1)
-  expect rig.error(0).abs() < 1.0 and rig.tracker.cooling_rate().is_near(1.25, 0.15)
+  rig.run_at_random(edit rng, minutes: 1)
+  expect rig.error("winding").abs() < 1.0 and rig.tracker.cooling_rate().is_near(1.25, 0.15)
 }
 
 test "a loose wire that reads too hot and then too cold doesn't leave the model cold" {
-  var rig = Rig(1, 1.25)
-  rig.run(minutes: 30)
+  var rig = motor_rig(), rng = random.new(1)
+  rig.run_at_random(edit rng, minutes: 30)
   rig.tracker.report_temperature("housing", 200.0)
   rig.tracker.report_temperature("housing", each(0.0, -127.0))
-  expect rig.error(0) > 0.0
+  expect rig.error("winding") > 0.0
 }
 
 test "a large correction doesn't leave a hidden part colder than anything around it" {
@@ -131,14 +118,14 @@ test "a hot reading warms its part, cools none, and never improves the cooling" 
 // wanders for a few minutes. So this takes the median of the last quarter of an hour.
 fn expect_learning_from_three_sensors(seed: u64) {
   cooling_rate = [0.6, 1.25, 2.5][Int(seed % 3)]
-  var rig = Rig(seed, cooling_rate), rates = List<F64>()
+  var rig = motor_rig(cooling_rate), rng = random.new(seed), rates = List<F64>()
   for minute in 0..60 {
-    rig.run(minutes: 1, sensor: minute % 3)
+    rig.run_at_random(edit rng, minutes: 1, sensor: motor().parts[minute % 3].name)
     if minute >= 45 { rates.push(rig.tracker.cooling_rate()) }
   }
 
   expect rates.sorted_by(rate => rate)[7].is_near(cooling_rate, 0.1 * cooling_rate)
-  for part in 0..3 { expect rig.error(part).abs() < 1.5 }
+  for part in motor().parts { expect rig.error(part.name).abs() < 1.5 }
 }
 
 test "several noisy sensors, read in turn, lead to the true cooling rate" (seed: u64) {

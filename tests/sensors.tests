@@ -2,10 +2,12 @@
 
 import random
 import ../burst { Tracker }
+import ./rig { modeled }
 import ../samples { motor, random_chain }
 
-// The winding is at 100 degrees, the stator at 75 and the housing at 65.
-fn settled_motor() -> Tracker {
+// Only the housing has been read, once. It's at 65 degrees, the stator at 75 and the winding
+// at 100.
+fn once_read_motor() -> Tracker {
   var tracker = Tracker(motor())
   tracker.report_power(50.0, until: 8h)
   tracker.report_temperature("housing", 65.0)
@@ -13,7 +15,7 @@ fn settled_motor() -> Tracker {
 }
 
 test "a usual housing doesn't hide a winding that read over its limit" {
-  var tracker = settled_motor()
+  var tracker = once_read_motor()
   tracker.report_temperature("winding", 139.0)
   tracker.report_power(50.0, until: tracker.now + each(0s, 1s))
   tracker.report_temperature("housing", 65.0)
@@ -63,7 +65,7 @@ test "a reading stands even if it was too cold to count in full" {
 }
 
 test "a reading that was set aside stands when the room changes, but not once time has passed" {
-  var tracker = settled_motor()
+  var tracker = once_read_motor()
   tracker.report_power(50.0, until: 16h)
   tracker.report_temperature("winding", 90.0)
   tracker.report_temperature("housing", 45.0)
@@ -74,7 +76,7 @@ test "a reading that was set aside stands when the room changes, but not once ti
 }
 
 test "a reading that was set aside doesn't undo an earlier one of its part" {
-  var tracker = settled_motor()
+  var tracker = once_read_motor()
   tracker.report_power(50.0, until: 16h)
   tracker.report_temperature("winding", 100.0, error: 3.0)
   expect tracker.report_temperature("winding", each(-127.0, 30.0)) == :set_aside
@@ -83,7 +85,7 @@ test "a reading that was set aside doesn't undo an earlier one of its part" {
 }
 
 test "a hot glitch is taken back by its own sensor, even after another has been read" {
-  var tracker = settled_motor()
+  var tracker = once_read_motor()
   (glitched, other) = each(("winding", "housing"), ("housing", "winding"), ("stator", "housing"))
   before = copy tracker
   tracker.report_temperature(glitched, 200.0)
@@ -96,21 +98,16 @@ test "a hot glitch is taken back by its own sensor, even after another has been 
 }
 
 test "the parts that a hot reading only implies are as uncertain as a third of the jump" {
-  var tracker = settled_motor()
+  var tracker = once_read_motor()
   tracker.report_temperature("housing", 95.0)
   expect tracker.uncertainty("winding").is_near(10.0, 0.1)
 }
 
 // The winding has been read truly each minute, and is at 100 degrees.
 fn watched_motor() -> Tracker {
-  var real = Tracker(motor()), tracker = Tracker(motor())
-  for minute in 1..=120 {
-    real.report_power(50.0, until: minute * 1m)
-    tracker.report_power(50.0, until: real.now)
-    tracker.report_temperature("winding", real.temperature("winding"))
-  }
-
-  tracker
+  var rig = modeled(motor())
+  rig.run_and_read(50.0, minutes: 120, part: "winding")
+  rig.tracker
 }
 
 test "of two sensors on one part, the hotter wins, in either order" {
