@@ -1,4 +1,7 @@
 // Devices and helpers that several test files use.
+//
+// Some tests pin a seed that once found a bug. To keep their inputs, don't change what a random
+// helper draws, or in which order.
 
 import random
 import ./burst { Answer, Burst, Device, Doubts, GrantId, Part, Series, Step, Tracker, endless }
@@ -23,6 +26,14 @@ pub fn motor() -> Device {
   }
 }
 
+// Has start temperatures for the winding, the stator and the housing, which are at 100, 75 and 65
+// when steady at 50 W.
+pub fn guessed_motor(guesses: [F64]) -> Device {
+  var device = motor()
+  for index, guess in guesses { device.parts[index].start_temperature = guess }
+  device
+}
+
 // Lets the cooling be found far better than described, so that the default ceiling neither stops a
 // test from learning it nor hides a rate that runs high.
 pub fn uncapped(take device: Device) -> Device {
@@ -40,6 +51,15 @@ pub fn random_chain(edit rng: random.Rng, size: Size) -> Device {
   })
 
   Device { parts, ambient: 25.0 }
+}
+
+pub fn any_part(edit rng: random.Rng, device: Device) -> Text {
+  device.parts[rng.below(device.parts.size)].name
+}
+
+// Whole seconds, with each order of magnitude up to the longest as likely as any other.
+pub fn any_gap(edit rng: random.Rng, longest: Duration = 3000s) -> Duration {
+  Int(longest.float_seconds().pow(rng.float())) * 1s
 }
 
 pub fn granted(answer: Answer) -> GrantId {
@@ -89,4 +109,14 @@ pub fn bursts_of(series: Series) -> List<Burst> {
 
 pub fn request(edit tracker: Tracker, series: Series) -> Answer {
   tracker.request_series(series.steps, series.rest, series.repeats, series.start)
+}
+
+pub fn would_grant(tracker: Tracker, watts: F64, duration: Duration, start: Duration) -> Bool {
+  var trial = copy tracker
+  trial.request(watts, duration, start) is :granted(_)
+}
+
+pub fn would_grant_series(tracker: Tracker, series: Series) -> Bool {
+  var trial = copy tracker
+  request(edit trial, series) is :granted(_)
 }

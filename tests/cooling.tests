@@ -3,7 +3,7 @@
 import random
 import ../burst { Device, Doubts, Tracker, forever }
 import ./rig { Rig, modeled }
-import ../samples { motor, random_chain, uncapped }
+import ../samples { any_gap, any_part, motor, random_chain, uncapped }
 
 fn motor_at_its_limits() -> Device {
   var device = uncapped(motor())
@@ -38,12 +38,6 @@ test "a start that was guessed too warm isn't taken for good cooling" {
   }
 
   expect rig.rating().is_near(56.25, 0.1)
-}
-
-fn any_gap(edit rng: random.Rng) -> Duration { Int(F64(3000.0).pow(rng.float())) * 1s }
-
-fn any_part(edit rng: random.Rng, device: Device) -> Text {
-  device.parts[rng.below(device.parts.size)].name
 }
 
 test "with no power, no guess or reading changes the cooling rate" (seed: u64) {

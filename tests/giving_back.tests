@@ -2,6 +2,7 @@
 
 import random
 import ../burst { Burst, Series, Step, Tracker, endless, forever }
+import ./schedules { burst_in_the_rests, periods_followed_in_turn }
 import ../samples { block, block_pulses, granted, job, motor, random_chain, random_series, request }
 
 test "finishing a series that has run keeps a predicted start" {
@@ -28,25 +29,19 @@ test "a series that has long ended counts for nothing, on record or not" {
 }
 
 test "canceling a small series lowers no offer" {
-  var tracker = Tracker(motor())
-  _ = granted(request(edit tracker, job(200.0)))
-  _ = granted(request(edit tracker, Series { ..job(1.0), rest: each(1h, 1h + 1us) }))
-  third = granted(request(edit tracker, Series { ..job(1.0), start: 30s }))
-  _ = granted(tracker.request(500.0, 5s, start: 7260s))
+  schedule = burst_in_the_rests(other_rest: each(1h, 1h + 1us))
+  var tracker = schedule.tracker
   before = tracker.highest_power(5s, start: 60s)
-  tracker.cancel(third)
+  tracker.cancel(schedule.series)
   expect tracker.highest_power(5s, start: 60s) >= before >= 808.0
 }
 
 test "canceling a series raises no alarm where the others need two periods followed in turn" {
-  var tracker = Tracker(block())
-  _ = granted(request(edit tracker, block_pulses(10s, period: 1000s, start: 990s)))
-  _ = granted(request(edit tracker, block_pulses(10s, period: 1500s, start: 1050s)))
-  third = granted(request(edit tracker, block_pulses(400s, period: 1000s, start: 4055s)))
-  burst = granted(tracker.request(236.0, 10s, start: 4000s))
-  tracker.cancel(third)
+  schedule = periods_followed_in_turn()
+  var tracker = schedule.tracker
+  tracker.cancel(schedule.series)
   expect tracker.next_overheat() is none
-  tracker.cancel(burst)
+  tracker.cancel(schedule.burst)
   expect tracker.request(236.0, 10s, start: 4000s) is :granted(_)
 }
 

@@ -3,7 +3,7 @@
 import random
 import ../burst { Device, Doubts, Tracker, Verdict, forever }
 import ./rig { Rig, Simulation, simulated }
-import ../samples { block, motor, random_chain, uncapped }
+import ../samples { any_gap, any_part, block, motor, random_chain, uncapped }
 
 fn settled_rig() -> Rig<Simulation> { simulated(uncapped(motor())).settled() }
 
@@ -215,7 +215,7 @@ test "cold glitches do no more harm after a hot one than they would alone" (seed
 test "after true readings, no one reading leaves the winding much cooler than it is" (seed: u64) {
   var rng = random.new(seed), rig = simulated(uncapped(motor()))
   rig.real.plant.resistances[2] = 0.5 + 0.5 * rng.float()
-  sensor = motor().parts[rng.below(3)].name
+  sensor = any_part(edit rng, motor())
   for _ in 0..12 {
     rig.run(30.0 + 20.0 * rng.float(), rng.between(10, 60) * 1m)
     rig.read(sensor)
@@ -285,18 +285,18 @@ fn expect_impossible_readings_to_leave_no_trace(seed: u64) {
       // wild.
       coldest = 25.0 - 3.0 * (error.hypot(doubts.model) + doubts.start_temperature)
       degrees = coldest - 0.01 * F64(10_000.0).pow(rng.float())
-      name = device.parts[rng.below(3)].name
+      name = any_part(edit rng, device)
       expect loose.report_temperature(name, degrees, error) == :set_aside
     }
 
     if rng.chance(0.5) {
-      (watts, until) = (60.0 * rng.float(), real.now + Int(F64(3000.0).pow(rng.float())) * 1s)
+      (watts, until) = (60.0 * rng.float(), real.now + any_gap(edit rng))
       real.report_power(watts, until)
       sound.report_power(watts, until)
       loose.report_power(watts, until)
     }
 
-    name = device.parts[rng.below(3)].name
+    name = any_part(edit rng, device)
     degrees = if rng.chance(0.5) { real.temperature(name) } else { 25.0 + 100.0 * rng.float() }
     expect loose.report_temperature(name, degrees) == sound.report_temperature(name, degrees)
     expect answers(loose) == answers(sound)
@@ -345,9 +345,9 @@ test "a reading that's reported as counted leaves its part at most 10 degrees ab
 
   var tracker = Tracker(device)
   for _ in 0..40 {
-    elapsed = rng.below(2) * Int(F64(3000.0).pow(rng.float())) * 1s
+    elapsed = rng.below(2) * any_gap(edit rng)
     tracker.report_power(F64(rng.below(2)) * 60.0 * rng.float(), until: tracker.now + elapsed)
-    name = device.parts[rng.below(device.parts.size)].name
+    name = any_part(edit rng, device)
     degrees = 20.0 + F64(150.0).pow(rng.float())
     if tracker.report_temperature(name, degrees) == :counted {
       expect tracker.temperature(name) <= degrees + 10.0

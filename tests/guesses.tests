@@ -2,17 +2,10 @@
 
 import random
 import ../burst { Tracker }
-import ../samples { motor, random_chain }
-
-// The winding, the stator and the housing, which are at 100, 75 and 65 when steady at 50 W.
-fn guessed(guesses: [F64]) -> Tracker {
-  var device = motor()
-  for index, guess in guesses { device.parts[index].start_temperature = guess }
-  Tracker(device)
-}
+import ../samples { any_gap, any_part, guessed_motor, random_chain }
 
 test "a true housing doesn't bring a high guess at the winding down too far" {
-  var tracker = guessed([110.0, 110.0, 110.0])
+  var tracker = Tracker(guessed_motor([110.0, 110.0, 110.0]))
   for second in -2..=60 {
     tracker.report_power(50.0, until: max(second, 0) * 1s)
     tracker.report_temperature("housing", 65.0)
@@ -23,7 +16,7 @@ test "a true housing doesn't bring a high guess at the winding down too far" {
 }
 
 test "a cold motor that was guessed hot gets its room back" {
-  var tracker = guessed([110.0, 110.0, 110.0])
+  var tracker = Tracker(guessed_motor([110.0, 110.0, 110.0]))
   for second in -2..=60 {
     tracker.report_power(0.0, until: max(second, 0) * 1s)
     tracker.report_temperature("housing", 25.0)
@@ -33,33 +26,31 @@ test "a cold motor that was guessed hot gets its room back" {
 }
 
 test "a true winding doesn't bring a high guess at the housing down too far" {
-  var tracker = guessed([130.0, 110.0, 70.0])
+  var tracker = Tracker(guessed_motor([130.0, 110.0, 70.0]))
   tracker.report_temperature("winding", 100.0)
   expect tracker.temperature("housing") >= 64.0 and tracker.highest_power(5m) <= 68.0
 }
 
 test "guesses that are right stay as they are" {
-  var tracker = guessed([100.0, 75.0, 65.0])
+  var tracker = Tracker(guessed_motor([100.0, 75.0, 65.0]))
   tracker.report_temperature("housing", 65.0)
   expect tracker.highest_power(10s).is_near(201.0, 0.5)
 }
 
 test "a part is kept no hotter than its own guess" {
-  var tracker = guessed([80.0, 80.0, 80.0])
+  var tracker = Tracker(guessed_motor([80.0, 80.0, 80.0]))
   tracker.report_temperature("housing", 65.0)
   expect tracker.temperature("winding") == 80.0
     and tracker.temperature("stator").is_near(75.0, 1e-9)
 }
 
 test "a part's own sensor takes back what was kept of its guess" {
-  var tracker = guessed([110.0, 110.0, 110.0])
+  var tracker = Tracker(guessed_motor([110.0, 110.0, 110.0]))
   for _ in 0..5 { tracker.report_temperature("housing", 65.0) }
   expect tracker.uncertainty("winding") > 10.0
   expect tracker.report_temperature("winding", 65.0) == :counted
   expect tracker.temperature("winding").is_near(65.0, 0.5) and tracker.uncertainty("winding") < 0.5
 }
-
-fn any_time(edit rng: random.Rng) -> Duration { Int(F64(2000.0).pow(rng.float())) * 1s }
 
 // This looks at the harm, and knows nothing of how far a guess may come down. `real` stands in for
 // the hardware. It's never corrected, so it only follows the physics.
@@ -78,9 +69,9 @@ fn expect_no_more_than_fits(seed: u64) {
   }
 
   var tracker = Tracker(device, now: real.now)
-  sensors = List.filled_by(rng.between(1, 3), _ => device.parts[rng.below(device.parts.size)].name)
+  sensors = List.filled_by(rng.between(1, 3), _ => any_part(edit rng, device))
   for _ in 0..20 {
-    (watts, until) = (55.0 * rng.float(), real.now + rng.below(2) * any_time(edit rng))
+    (watts, until) = (55.0 * rng.float(), real.now + rng.below(2) * any_gap(edit rng, 2000s))
     real.report_power(watts, until)
     tracker.report_power(watts, until)
     sensor = sensors[rng.below(sensors.size)]
@@ -89,7 +80,7 @@ fn expect_no_more_than_fits(seed: u64) {
       expect tracker.temperature(part.name) > real.temperature(part.name) - 0.05
     }
 
-    duration = any_time(edit rng)
+    duration = any_gap(edit rng, 2000s)
     expect tracker.highest_power(duration) <= 1.01 * real.highest_power(duration)
   }
 }

@@ -1,7 +1,8 @@
 // Series with different periods may be judged too hot, but that mustn't raise false alarms.
 
 import ../burst { Refusal, Series, Step, Tracker, endless }
-import ../samples { block, block_pulses, granted, job, motor, request }
+import ./schedules { burst_in_the_rests, periods_followed_in_turn, two_periods }
+import ../samples { granted, job, motor, request }
 
 fn take_most(edit tracker: Tracker, series: Series) -> Series {
   most =
@@ -46,12 +47,9 @@ test "fast pulses leave room for a burst in a slow series' rests" {
 }
 
 test "taking one series off the record raises no alarm about the others" {
-  var tracker = Tracker(motor())
-  _ = granted(request(edit tracker, job(200.0)))
-  _ = granted(request(edit tracker, Series { ..job(1.0), rest: 1h }))
-  turn = granted(request(edit tracker, Series { ..job(1.0), start: 30s }))
-  _ = granted(tracker.request(500.0, 5s, start: 7260s))
-  tracker.cancel(turn)
+  schedule = burst_in_the_rests()
+  var tracker = schedule.tracker
+  tracker.cancel(schedule.series)
   expect tracker.next_overheat() is none
 }
 
@@ -99,14 +97,10 @@ test "a series that's put off leaves the room that it was judged to" {
   expect tracker.highest_power(5s, start: 7380s) == rebooked.highest_power(5s, start: 7380s)
 }
 
-// The burst needs the longer period to be followed, and the pulse a minute later needs the shorter.
-// The last series starts between the two, and that's where the followed one can change.
 test "putting a series off raises no false alarm about the others" {
-  var tracker = Tracker(block())
-  _ = granted(request(edit tracker, block_pulses(10s, period: 1000s, start: 990s)))
-  _ = granted(request(edit tracker, block_pulses(10s, period: 1500s, start: 1050s)))
-  late = granted(request(edit tracker, block_pulses(400s, period: 1000s, start: 4055s)))
-  _ = granted(tracker.request(236.0, 10s, start: 4000s))
+  schedule = periods_followed_in_turn()
+  var tracker = schedule.tracker
+  late = schedule.series
   expect tracker.next_overheat() is none
 
   start = each(4058s, 4100s)
@@ -120,9 +114,7 @@ test "putting a series off raises no false alarm about the others" {
 }
 
 test "a small series can join a period that a burst needs not to be followed" {
-  var tracker = Tracker(motor())
-  _ = granted(request(edit tracker, job(200.0)))
-  _ = granted(request(edit tracker, Series { ..job(1.0), rest: 1h }))
+  var tracker = two_periods()
   _ = granted(tracker.request(450.0, 5s, start: 7258s))
   expect request(edit tracker, Series { ..job(1.0), rest: 1h, start: 1s }) is :granted(_)
 }

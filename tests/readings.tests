@@ -1,7 +1,7 @@
 import random
 import ../burst { Device, Doubts, Tracker, forever }
 import ./rig { Rig, Simulation, simulated }
-import ../samples { block, motor, uncapped }
+import ../samples { any_gap, any_part, block, motor, uncapped }
 
 // The real motor's cooling may differ from the description.
 fn motor_rig(cooling_rate: F64 = 1.25) -> Rig<Simulation> {
@@ -99,10 +99,10 @@ test "a winding that reads hot while warming up doesn't raise the rating" {
 test "a hot reading warms its part, cools none, and never improves the cooling" (seed: u64) {
   var rng = random.new(seed), tracker = Tracker(motor())
   for _ in 0..12 {
-    elapsed = Int(F64(30_000.0).pow(rng.float())) * 1s
+    elapsed = any_gap(edit rng, 30_000s)
     tracker.report_power(80.0 * rng.float() * F64(rng.below(2)), until: tracker.now + elapsed)
     before = copy tracker
-    name = motor().parts[rng.below(3)].name
+    name = any_part(edit rng, motor())
     surprise = 2.0 * rng.normal()
     tracker.report_temperature(name, before.temperature(name) + surprise)
     if surprise < 0.001 { continue }

@@ -2,7 +2,7 @@
 
 import random
 import ../burst { Tracker }
-import ../samples { motor, random_chain }
+import ../samples { any_gap, motor, random_chain }
 
 fn temperatures(tracker: Tracker) -> List<F64> {
   motor().parts.map(part => tracker.temperature(part.name))
@@ -151,7 +151,7 @@ test "after a restart from steady running, one true reading finds the heat behin
   var tracker = Tracker(device, now: real.now)
   for _ in 0..rng.below(3) {
     watts = 80.0 * rng.float()
-    real.report_power(watts, until: real.now + Int(F64(10_000.0).pow(rng.float())) * 1s)
+    real.report_power(watts, until: real.now + any_gap(edit rng, 10_000s))
     tracker.report_power(watts, until: real.now)
   }
 

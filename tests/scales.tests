@@ -3,7 +3,7 @@
 
 import random
 import ../burst { Device, Doubts, Grant, Part, Series, Tracker, endless, forever }
-import ../samples { granted, random_series, request }
+import ../samples { any_part, granted, random_series, request, would_grant, would_grant_series }
 
 fn power_of_ten(edit rng: random.Rng, low: F64, high: F64) -> F64 {
   F64(10.0).pow(low + (high - low) * rng.float())
@@ -20,11 +20,6 @@ fn any_device(edit rng: random.Rng) -> Device {
   })
 
   Device { parts, ambient: 20.0 }
-}
-
-fn would_grant(tracker: Tracker, watts: F64, duration: Duration, start: Duration) -> Bool {
-  var trial = copy tracker
-  trial.request(watts, duration, start) is :granted(_)
 }
 
 // Sampling shares nothing with the search for peaks. It looks at each grant's end, and at times
@@ -93,11 +88,6 @@ fn any_series(edit rng: random.Rng, period: Duration, now: Duration) -> Series {
     repeats: if rng.chance(0.3) { endless } else { Int(power_of_ten(edit rng, 0.0, 10.0)) },
     start: now + rng.below(2) * any_duration(edit rng),
   }
-}
-
-fn would_grant_series(tracker: Tracker, series: Series) -> Bool {
-  var trial = copy tracker
-  request(edit trial, series) is :granted(_)
 }
 
 // Asks each question about a series, and returns the start that's offered.
@@ -177,7 +167,7 @@ fn expect_answers_after_any_reports(edit rng: random.Rng, device: Device, edit t
   for _ in 0..5 {
     watts = power_of_ten(edit rng, -3.0, 12.0)
     tracker.report_power(watts, until: tracker.now + any_duration(edit rng))
-    part = device.parts[rng.below(device.parts.size)].name
+    part = any_part(edit rng, device)
     degrees = power_of_ten(edit rng, 0.0, 4.0) - 200.0
     if rng.chance(0.7) {
       tracker.report_temperature(part, degrees, power_of_ten(edit rng, -9.0, 4.0))

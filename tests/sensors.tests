@@ -3,10 +3,9 @@
 import random
 import ../burst { Tracker }
 import ./rig { modeled }
-import ../samples { motor, random_chain }
+import ../samples { any_gap, motor, random_chain }
 
-// Only the housing has been read, once. It's at 65 degrees, the stator at 75 and the winding
-// at 100.
+// The winding is at 100 degrees, the stator at 75 and the housing, which was read once, at 65.
 fn once_read_motor() -> Tracker {
   var tracker = Tracker(motor())
   tracker.report_power(50.0, until: 8h)
@@ -42,9 +41,9 @@ fn expect_rounds_of_readings_to_stand(seed: u64) {
   var real = Tracker(device), tracker = Tracker(device)
   for _ in 0..8 {
     watts = 60.0 * rng.float()
-    seconds = Int(F64(3000.0).pow(rng.float()))
+    gap = any_gap(edit rng)
     unreported_joules = F64(rng.below(2)) * 10_000.0 * rng.float()
-    real.report_power(watts + unreported_joules / F64(seconds), until: real.now + seconds * 1s)
+    real.report_power(watts + unreported_joules / gap.float_seconds(), until: real.now + gap)
     tracker.report_power(watts, until: real.now)
 
     var sensors = device.parts.map(part => part.name).filter(_ => rng.chance(0.7))
@@ -164,7 +163,7 @@ test "no reading wipes out a hotter one from the same instant" (seed: u64) {
       }
     }
 
-    elapsed = Int(F64(3000.0).pow(rng.float())) * 1s
+    elapsed = any_gap(edit rng)
     tracker.report_power(60.0 * rng.float(), until: tracker.now + elapsed)
   }
 }

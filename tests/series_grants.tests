@@ -1,7 +1,7 @@
 import ../burst { Burst, Grant, Refusal, Series, Step, Tracker, endless, forever }
-import ../samples { block, granted, job, motor, request }
+import ../samples { block, granted, guessed_motor, job, motor, request }
 
-fn motor_with(series: Series) -> Tracker {
+fn motor_running(series: Series) -> Tracker {
   var tracker = Tracker(motor())
   _ = granted(request(edit tracker, series))
   tracker
@@ -34,7 +34,7 @@ test "a series is listed in order among the bursts, and reads back as it was ask
 }
 
 test "every question counts a series, and a burst can fit into its rests" {
-  var tracker = motor_with(job(200.0))
+  var tracker = motor_running(job(200.0))
   expect tracker.predict("winding", 20s).is_near(89.97, 0.01)
   expect tracker.predict("winding", 7220s).is_near(119.89, 0.01)
   expect tracker.highest_power(forever).is_near(6.74, 0.01)
@@ -63,7 +63,7 @@ test "a series holds back only what's ahead, and is finished once, partway throu
 }
 
 test "a series stays on record after its last repeat, and holds nothing back" {
-  var tracker = motor_with(job(250.0, 5)), free = Tracker(motor())
+  var tracker = motor_running(job(250.0, 5)), free = Tracker(motor())
   now = each(500s, 1h)
   tracker.report_power(0.0, until: now)
   free.report_power(0.0, until: now)
@@ -72,7 +72,7 @@ test "a series stays on record after its last repeat, and holds nothing back" {
 }
 
 test "a series that a warmer room makes unsafe stays on record, and the warning says when" {
-  var tracker = motor_with(job(200.0))
+  var tracker = motor_running(job(200.0))
   tracker.set_ambient(40.0)
   expect tracker.grants().size == 1
   expect tracker.next_overheat() is some(overheat)
@@ -81,7 +81,7 @@ test "a series that a warmer room makes unsafe stays on record, and the warning 
 }
 
 test "a series that a reading makes unsafe stays on record, and raises the alarm" {
-  var tracker = motor_with(job(200.0))
+  var tracker = motor_running(job(200.0))
   tracker.report_temperature("housing", 65.0)
   expect tracker.next_overheat() is some(overheat) and 0s < overheat.time < 20s
   tracker.cancel(tracker.grants()[0].id)
@@ -89,9 +89,7 @@ test "a series that a reading makes unsafe stays on record, and raises the alarm
 }
 
 test "a refused series is granted at the start that the refusal gives" {
-  var device = motor()
-  for index, degrees in [100.0, 75.0, 65.0] { device.parts[index].start_temperature = degrees }
-  var tracker = Tracker(device)
+  var tracker = Tracker(guessed_motor([100.0, 75.0, 65.0]))
   :refused(Refusal { part: "winding", fits_at: some(start) }) = request(
     edit tracker,
     job(200.0),
@@ -104,7 +102,7 @@ test "a refused series is granted at the start that the refusal gives" {
 }
 
 test "series with the same period can take turns" {
-  var tracker = motor_with(job(150.0))
+  var tracker = motor_running(job(150.0))
   expect request(edit tracker, job(150.0)) is :refused(refusal)
     and is_near(refusal.fits_at, 37.58, 0.01)
   expect tracker.shortest_rest(job(150.0).steps, endless, start: 60s) == 100s
@@ -114,7 +112,7 @@ test "series with the same period can take turns" {
 
 test "series that would drift together have to fit together" {
   watts = each(100.0, 150.0)
-  var tracker = motor_with(job(watts))
+  var tracker = motor_running(job(watts))
   answer = request(edit tracker, Series { ..job(watts), rest: 100_001ms, start: 60s })
   if watts == 100.0 {
     expect answer is :granted(_)
@@ -127,7 +125,7 @@ test "series that would drift together have to fit together" {
 
 test "endless pulses are granted, and predicted months ahead" {
   tracker =
-    motor_with(Series { ..job(1.0), steps: [Step { watts: 500.0, duration: 1ms }], rest: 9ms })
+    motor_running(Series { ..job(1.0), steps: [Step { watts: 500.0, duration: 1ms }], rest: 9ms })
   expect tracker.predict("housing", 100 * 24h).is_near(65.00, 0.01)
 }
 
@@ -151,7 +149,7 @@ test "a request for a series that makes no sense fails, and changes nothing" {
 }
 
 test "repeats with no rest come to one long burst" {
-  series = motor_with(Series {
+  series = motor_running(Series {
     steps: [Step { watts: 100.0, duration: 10s }],
     rest: 0s,
     repeats: 3,

@@ -6,7 +6,7 @@ import ../allowance
 import ../burst { Answer, Burst, Device, Grant, Series, Tracker, forever }
 import ../forecast { Forecast }
 import ../load { Load }
-import ../samples { bursts_of, granted, random_chain, random_series, request }
+import ../samples { bursts_of, granted, random_chain, random_series, request, would_grant }
 
 // With one period, the answers have to be exact. With several, they only have to be safe.
 type Shift { tracker: Tracker, device: Device, periods: List<Duration>, bursts: List<Burst> }

@@ -1,5 +1,5 @@
 import ../burst { Device, Step, Tracker, endless, forever }
-import ../samples { block, granted, job, motor }
+import ../samples { block, granted, guessed_motor, job, motor }
 
 const move: List<Step> = [
   Step { watts: 400.0, duration: 2s },
@@ -79,9 +79,8 @@ test "a rest is found that ends the series before another grant, where a longer 
 }
 
 test "a warm motor has to wait for the job" {
-  var device = motor()
-  for index, degrees in [100.0, 75.0, 65.0] { device.parts[index].start_temperature = degrees }
-  expect Tracker(device).earliest_series_start(job(200.0).steps, 100s, endless) is some(start)
+  tracker = Tracker(guessed_motor([100.0, 75.0, 65.0]))
+  expect tracker.earliest_series_start(job(200.0).steps, 100s, endless) is some(start)
     and start.float_seconds().is_near(103.8, 0.1)
 }
 

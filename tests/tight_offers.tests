@@ -2,11 +2,8 @@
 
 import random
 import ../burst { Series, Tracker, endless, forever }
-import ../samples { granted, motor, random_chain, random_series, request }
-
-fn would_grant(tracker: Tracker, watts: F64, duration: Duration, start: Duration) -> Bool {
-  var trial = copy tracker
-  trial.request(watts, duration, start) is :granted(_)
+import ../samples {
+  granted, motor, random_chain, random_series, request, would_grant, would_grant_series,
 }
 
 fn motor_booked_at(start: Duration) -> Tracker {
@@ -28,11 +25,6 @@ test "what's offered before an offer that was taken up is within 1% of what's gr
   watts = tracker.highest_power(10s)
   expect watts > least and would_grant(tracker, watts, 10s, 0s)
   expect not would_grant(tracker, 1.01 * watts, 10s, 0s)
-}
-
-fn would_grant_series(tracker: Tracker, series: Series) -> Bool {
-  var trial = copy tracker
-  request(edit trial, series) is :granted(_)
 }
 
 // Starts from all over a wait, up to a few seconds before its end.

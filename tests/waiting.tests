@@ -1,6 +1,6 @@
 import random
 import ../burst { Answer, Device, Tracker, forever }
-import ../samples { block, granted, motor, random_chain }
+import ../samples { any_gap, block, granted, motor, random_chain }
 
 fn refused_until(answer: Answer) -> Duration? {
   :refused(refusal) = answer else panic("the burst was granted")
@@ -112,7 +112,7 @@ test "whatever offers are taken up for next week, today's stay the same" (seed: 
   free = Tracker(random_chain(edit rng, rng.between(1, 4)))
   var tracker = copy free, from = 7 * 24h
   for _ in 0..3 {
-    var duration = Int(F64(30_000.0).pow(rng.float())) * 1s
+    var duration = any_gap(edit rng, 30_000s)
     watts = tracker.highest_power(duration, from)
     if rng.chance(0.5) { duration = min(tracker.longest_duration(watts, from), 24h) }
     for _ in 0..rng.between(1, 3) {
