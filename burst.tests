@@ -1,4 +1,4 @@
-import ./samples { block, motor }
+import ./samples { block, granted, motor }
 
 test "reported power warms the parts and moves the clock" {
   var tracker = Tracker(block(), now: 5s)
@@ -69,4 +69,27 @@ test "sizes that can't be modeled accurately are refused" {
   ]
 
   expect Tracker(Device { parts, ambient: 20.0 }) fails :sizes_too_far_apart
+}
+
+fn problem_of(call: fn() fails Problem) -> Text {
+  call() catch problem { return "{problem}" }
+  panic("the call succeeded")
+}
+
+test "a problem says what went wrong" {
+  var tracker = Tracker(motor())
+  id = granted(tracker.request(300.0, 20s, start: 60s))
+  expect problem_of(() => tracker.finish(id, ended: 10s))
+    == "a burst can't finish before it starts, but it can be canceled"
+  expect problem_of(() => tracker.finish(id, ended: 70s))
+    == "report the power up to a burst's end before finishing it"
+  expect problem_of(() => { _ = tracker.put_off(id, 30s) }) == "the new start is out of range"
+  expect problem_of(() => { _ = tracker.temperature("fan") }) == "no part is named fan"
+
+  tracker.report_power(0.0, until: 10s)
+  expect problem_of(() => tracker.report_power(0.0, until: 5s))
+    == "that time is before the latest power report"
+
+  tracker.cancel(id)
+  expect problem_of(() => tracker.cancel(id)) == "that grant has already been finished or canceled"
 }

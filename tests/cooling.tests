@@ -2,7 +2,7 @@
 
 import random
 import ../burst { Device, Doubts, Tracker, forever }
-import ./rig { Rig, modeled }
+import ./rig { Rig, modeled, simulated }
 import ../samples { any_gap, any_part, motor, random_chain, uncapped }
 
 fn motor_at_its_limits() -> Device {
@@ -205,6 +205,19 @@ fn misdescribed_motor(resistance: F64, watts: F64, doubts: Doubts = Doubts {}) -
 test "readings still correct the temperatures when the cooling rate is at its ceiling" {
   tracker = misdescribed_motor(0.4, 50.0)
   expect tracker.cooling_rate() == 1.375 and 79.0 <= tracker.temperature("winding") <= 85.0
+}
+
+test "a cooling rate that's at its ceiling comes down within minutes when the cooling fails" {
+  var rig = simulated(motor())
+  rig.real.plant.resistances[2] = 0.4
+  rig.run_and_read(50.0, minutes: 120)
+  expect rig.tracker.cooling_rate() == 1.375
+
+  rig.real.plant.resistances[2] = 1.6
+  rig.run_and_read(50.0, minutes: 4)
+  expect rig.tracker.cooling_rate() < 1.2
+  rig.run_and_read(50.0, minutes: 2)
+  expect rig.tracker.cooling_rate() < 0.75
 }
 
 test "better cooling is learned as far as the tighter of the two factors allows" {

@@ -52,6 +52,16 @@ test "a part's own sensor takes back what was kept of its guess" {
   expect tracker.temperature("winding").is_near(65.0, 0.5) and tracker.uncertainty("winding") < 0.5
 }
 
+test "high guesses come down as far when the room has just changed" {
+  var tracker = Tracker(guessed_motor([110.0, 110.0, 110.0]))
+  tracker.set_ambient(each(45.0, 5.0))
+  verdicts = List.filled_by(5, _ => tracker.report_temperature("housing", 65.0))
+  expect verdicts == [:set_aside, :backed_up, :counted, :counted, :counted]
+  expect tracker.temperature("winding").is_near(100.0, 0.1)
+  expect tracker.temperature("stator").is_near(75.0, 0.1)
+  expect tracker.highest_power(10s).is_near(201.3, 0.5)
+}
+
 // This looks at the harm, and knows nothing of how far a guess may come down. `real` stands in for
 // the hardware. It's never corrected, so it only follows the physics.
 fn expect_no_more_than_fits(seed: u64) {

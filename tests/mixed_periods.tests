@@ -113,6 +113,16 @@ test "putting a series off raises no false alarm about the others" {
   expect tracker.next_overheat() is none
 }
 
+test "a series that's put off among others of its period raises no alarm in a short span" {
+  var tracker = Tracker(motor())
+  _ = granted(request(edit tracker, Series { ..job(100.0), start: 440s }))
+  _ = granted(request(edit tracker, Series { ..job(50.0), rest: 380s, start: 420s }))
+  late = granted(request(edit tracker, Series { ..job(50.0), rest: 380s, start: 250s }))
+  _ = granted(tracker.request(360.0, 10s, start: 990s))
+  expect tracker.put_off(late, 390s) == :granted(late)
+  expect tracker.next_overheat() is none
+}
+
 test "a small series can join a period that a burst needs not to be followed" {
   var tracker = two_periods()
   _ = granted(tracker.request(450.0, 5s, start: 7258s))

@@ -1,7 +1,8 @@
 // A program that starts while its device is already warm.
 
 import random
-import ../burst { Tracker }
+import ../burst { Overheat, Tracker }
+import ./rig { simulated }
 import ../samples { any_gap, motor, random_chain }
 
 fn temperatures(tracker: Tracker) -> List<F64> {
@@ -69,6 +70,21 @@ test "the parts beyond the one that was read are only as warm as it is" {
   var tracker = Tracker(motor())
   tracker.report_temperature("stator", 75.0)
   expect_near(tracker, [100.0, 75.0, 75.0], 0.2)
+}
+
+test "a first reading of the winding holds every offer back for minutes" {
+  var rig = simulated(motor())
+  rig.real.plant.rises = [75.0, 50.0, 40.0]
+  rig.read("winding")
+  expect rig.tracker.temperature("housing").is_near(100.0, 0.2)
+  expect rig.tracker.next_overheat() == Overheat { part: "housing", time: 0s }
+  while rig.tracker.now < 150s {
+    expect rig.tracker.highest_power(10s) == 0.0
+    rig.run(0.0, 10s)
+    rig.read("winding")
+  }
+
+  expect rig.tracker.highest_power(10s) > 0.0
 }
 
 test "heat that can't have been there since the start isn't put down to it" {

@@ -120,6 +120,33 @@ test "of two sensors on one part, the hotter wins, in either order" {
   }
 }
 
+test "a low sensor that's reported before a true one can still raise the cooling rate" {
+  var rig = modeled(motor())
+  (shares, rating) = each(([1.0, 5.0 / 6.0], 56.2), ([5.0 / 6.0, 1.0], 61.3))
+  while rig.tracker.now < 2h {
+    rig.run(40.0, 2s)
+    rise = rig.real.temperature("winding") - 25.0
+    for share in shares {
+      rig.tracker.report_temperature("winding", 25.0 + share * rise)
+    }
+  }
+
+  expect rig.rating().is_near(rating, 0.2)
+  expect rig.tracker.temperature("winding").is_near(85.0, 0.5)
+}
+
+test "a hot reading stands through every call that doesn't move the clock" {
+  var tracker = watched_motor()
+  tracker.report_power(50.0, until: tracker.now + 1s)
+  tracker.report_temperature("winding", 140.0)
+  tracker.report_power(50.0, until: tracker.now)
+  tracker.set_ambient(30.0)
+  tracker.set_idle_power(1.0)
+  expect tracker.report_temperature("winding", 100.0) == :set_aside
+  expect tracker.report_temperature("winding", 100.0) == :backed_up
+  expect tracker.temperature("winding") >= 138.5 and tracker.next_overheat() is not none
+}
+
 test "a reading that a hotter one overrules isn't reported as counted" {
   var tracker = watched_motor()
   expect tracker.report_temperature("winding", 140.0) == :counted
