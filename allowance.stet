@@ -1,13 +1,14 @@
 // Searches a forecast for the most that could be granted.
 
+import ./booking { Booking, Burst }
+import ./chain { Chain }
 import ./comb { Comb }
 import ./curve { first_passing }
 import ./forecast {
   Breach, Forecast, Margins, Sides, faded_rise, grant_margin, least_margin, safe_until,
 }
-import ./ledger { Booking, Burst }
-import ./load { Load, Shape }
-import ./problem { forever, last_time }
+import ./load { Load }
+import ./problem { forever, last_time, max_temperature, max_watts }
 import ./ruled_out { RuledOut }
 import ./series { Series }
 
@@ -28,32 +29,50 @@ const faded_offer = (1.0 - slack_share) * faded_rise
 const power_aim = 1.5
 const start_aim = 1.25
 
-// The highest power, or factor on a series' powers, that fits for a duration. It's 0 if there's no
-// room.
+// The most that a booking's power could be multiplied by for it to fit, if it lasted for a duration
+// in place of its own. It's 0 if there's no room.
 //
-// The true answer never grows with the duration, but where it's flat, solve_power's last digits
+// The true answer never grows with the duration, but where it's flat, solve_factor's last digits
 // could. So we reach every duration by the same bisection, and keep each answer on the way between
 // those that were found for a longer duration and a shorter one. That's safe, because a power that
 // fits for longer also fits here, and so does one that's lower than what was solved for.
-pub fn highest_power(forecast: Forecast, shape: Shape, duration: Duration) -> F64 {
+pub fn highest_factor(forecast: Forecast, booking: Booking, duration: Duration) -> F64 {
   require duration > 0s
 
   claim 0.0 <= result
-  claim if shape is :burst(_) { result <= 1e12 }
+  claim if booking is :burst(burst) and burst.watts == 1.0 { result <= 1e12 }
 
-  descend(forecast, shape, duration, widest_bracket(forecast, shape))
+  descend(forecast, booking, duration, widest_bracket(forecast, booking))
 }
 
 // Two durations, and the answers for them.
 data Bracket { shorter: Duration, most: F64, longer: Duration, least: F64 }
 
-fn widest_bracket(forecast: Forecast, shape: Shape) -> Bracket {
-  most = within(shape.highest_scale(forecast.chain), 0.0, F64.max_value())
-  least = within(solve_power(forecast, shape, forever, most), 0.0, most)
+fn widest_bracket(forecast: Forecast, booking: Booking) -> Bracket {
+  most = within(factor_ceiling(forecast.chain, booking), 0.0, F64.max_value())
+  least = within(solve_factor(forecast, booking, forever, most), 0.0, most)
   Bracket { shorter: 0s, most, longer: forever, least }
 }
 
-fn descend(forecast: Forecast, shape: Shape, duration: Duration, bracket: Bracket) -> F64 {
+// No higher factor could be granted.
+fn factor_ceiling(chain: Chain, booking: Booking) -> F64 {
+  :series(series) = booking else return max_watts / booking.outline().watts
+
+  // This is a little low, so that rounding can't take a step over the most that may be asked for.
+  var highest = max_watts / series.peak_watts() * (1.0 - 4.0 * F64.epsilon())
+
+  // A ripple's rounding grows with its largest step. So stop where one step would overheat any
+  // device, and the rounding stays far below the margins.
+  cold = chain.modes.map(_ => 0.0)
+  for step in series.steps {
+    rise = chain.rises_after(cold, step.watts, step.duration.float_seconds())[0]
+    if rise > 0.0 { highest = min(highest, 2.0 * max_temperature / rise) }
+  }
+
+  highest
+}
+
+fn descend(forecast: Forecast, booking: Booking, duration: Duration, bracket: Bracket) -> F64 {
   require 0s <= bracket.shorter < duration <= bracket.longer, bracket.least <= bracket.most
   decreases (bracket.longer - bracket.shorter).micros()
 
@@ -61,38 +80,39 @@ fn descend(forecast: Forecast, shape: Shape, duration: Duration, bracket: Bracke
 
   if duration == bracket.longer { return bracket.least }
   middle = bracket.shorter + (bracket.longer - bracket.shorter) / 2
-  watts = within(solve_power(forecast, shape, middle, bracket.most), bracket.least, bracket.most)
+  factor =
+    within(solve_factor(forecast, booking, middle, bracket.most), bracket.least, bracket.most)
   if duration <= middle {
-    descend(forecast, shape, duration, Bracket { ..bracket, longer: middle, least: watts })
+    descend(forecast, booking, duration, Bracket { ..bracket, longer: middle, least: factor })
   } else {
-    descend(forecast, shape, duration, Bracket { ..bracket, shorter: middle, most: watts })
+    descend(forecast, booking, duration, Bracket { ..bracket, shorter: middle, most: factor })
   }
 }
 
 // Unlike clamp, this never returns a NaN.
-fn within(watts: F64, least: F64, most: F64) -> F64 {
-  if watts > most { most } else if watts > least { watts } else { least }
+fn within(factor: F64, least: F64, most: F64) -> F64 {
+  if factor > most { most } else if factor > least { factor } else { least }
 }
 
-// Starts at the `most` scale, and at each breach lowers it to what would just avoid that. This is
+// Starts at the `most` factor, and at each breach lowers it to what would just avoid that. This is
 // Newton's method on the peak temperature, so it takes few steps.
-fn solve_power(forecast: Forecast, shape: Shape, duration: Duration, most: F64) -> F64 {
-  var scale = most, from: Duration? = none
+fn solve_factor(forecast: Forecast, booking: Booking, duration: Duration, most: F64) -> F64 {
+  var factor = most, from: Duration? = none
   loop {
-    load = shape.load(forecast.chain, scale, duration)
+    load = Load.of(forecast.chain, booking.scaled(factor).lasting(duration))
     breaches = offer_breaches(forecast, load, from else load.burst.start, ample_slack)
-    if breaches.is_empty() { return scale }
-    lower = breaches.filter_map(breach => scale_to_avoid(forecast, load, scale, breach)).max()
+    if breaches.is_empty() { return factor }
+    lower = breaches.filter_map(breach => factor_to_avoid(forecast, load, factor, breach)).max()
       else return 0.0
-    if not 0.0 <= lower < scale { panic("rounding is smaller than the margins") }
-    scale = lower
+    if not 0.0 <= lower < factor { panic("rounding is smaller than the margins") }
+    factor = lower
     from = safe_until(breaches)
   }
 }
 
-// The scale at which a load would leave its slack at a breach, or would have faded by then. It's
+// The factor at which a load would leave its slack at a breach, or would have faded by then. It's
 // none if there's no room at all.
-fn scale_to_avoid(forecast: Forecast, load: Load, scale: F64, breach: Breach) -> F64? {
+fn factor_to_avoid(forecast: Forecast, load: Load, factor: F64, breach: Breach) -> F64? {
   Room { added, under_limit, slack, .. } = room_at(forecast, load, breach, ample_slack)
   room = under_limit - grant_margin - power_aim * slack
   faded_room = under_limit - least_margin - power_aim * least_slack(forecast)
@@ -104,18 +124,14 @@ fn scale_to_avoid(forecast: Forecast, load: Load, scale: F64, breach: Breach) ->
     shares.push(if added > faded_room { min(fading, faded_room / added) } else { fading })
   }
 
-  scale * try shares.max()
+  factor * try shares.max()
 }
 
-// The longest duration for which a power or a factor fits, which may be 0s or forever. For a
-// series, it's a whole number of periods.
-pub fn longest_duration(forecast: Forecast, shape: Shape, scale: F64) -> Duration {
-  if can_offer(forecast, shape.load(forecast.chain, scale, forever)) { return forever }
-  first_passing(
-    0s,
-    forever,
-    duration => not can_offer(forecast, shape.load(forecast.chain, scale, duration)),
-  ) - 1us
+// The longest that a booking could last and fit, which may be 0s or forever. For a series, it's a
+// whole number of periods.
+pub fn longest_duration(forecast: Forecast, booking: Booking) -> Duration {
+  if can_offer(forecast, booking.lasting(forever)) { return forever }
+  first_passing(0s, forever, duration => not can_offer(forecast, booking.lasting(duration))) - 1us
 }
 
 // The shortest rest with which a series fits, whatever rest it has now.
@@ -138,7 +154,7 @@ pub fn shortest_rest(forecast: Forecast, series: Series) -> Duration? {
 }
 
 fn fits_with_rest(forecast: Forecast, series: Series, rest: Duration) -> Bool {
-  can_offer(forecast, Load.of_series(forecast.chain, Series { ..series, rest }))
+  can_offer(forecast, :series(Series { ..series, rest }))
 }
 
 // The earliest start, from the booking's own onward, at which it fits.
@@ -201,7 +217,7 @@ fn first_fit_with_series(
 ) -> Duration? {
   var ruled_out = RuledOut(), start = booking.start()
   while start <= latest {
-    load = Load.at(forecast.chain, booking, start)
+    load = Load.of(forecast.chain, booking.starting_at(start))
     first = offer_breaches(forecast, load, start, slack)
     if first.is_empty() { return start }
     ruled_out.add(forecast.worst_breaches_from(load, first, faded_offer).map(worst => {
@@ -239,7 +255,8 @@ fn starts_ruled_out(sides: Sides, start: Duration, time: Duration, excess: F64) 
   }
 }
 
-fn can_offer(forecast: Forecast, load: Load) -> Bool {
+fn can_offer(forecast: Forecast, take booking: Booking) -> Bool {
+  load = Load.of(forecast.chain, booking)
   offer_breaches(forecast, load, load.burst.start, ample_slack).is_empty()
 }
 
@@ -312,49 +329,50 @@ fn least_slack(forecast: Forecast) -> F64 {
 
 pub proof fn longer_is_never_higher(
   forecast: Forecast,
-  shape: Shape,
+  booking: Booking,
   short: Duration,
   long: Duration,
 ) {
   require 0s < short <= long
-  require highest_power(forecast, shape, short) returns _,
-    highest_power(forecast, shape, long) returns _
+  require highest_factor(forecast, booking, short) returns _,
+    highest_factor(forecast, booking, long) returns _
 
-  claim highest_power(forecast, shape, long) <= highest_power(forecast, shape, short)
+  claim highest_factor(forecast, booking, long) <= highest_factor(forecast, booking, short)
 
-  descents_are_ordered(forecast, shape, short, long, widest_bracket(forecast, shape))
+  descents_are_ordered(forecast, booking, short, long, widest_bracket(forecast, booking))
 }
 
 // Two durations take the same path until some middle parts them, and then its answer is between
 // theirs.
 proof fn descents_are_ordered(
   forecast: Forecast,
-  shape: Shape,
+  booking: Booking,
   short: Duration,
   long: Duration,
   bracket: Bracket,
 ) {
   require 0s <= bracket.shorter < short <= long <= bracket.longer, bracket.least <= bracket.most
-  require descend(forecast, shape, short, bracket) returns _,
-    descend(forecast, shape, long, bracket) returns _
+  require descend(forecast, booking, short, bracket) returns _,
+    descend(forecast, booking, long, bracket) returns _
   decreases (bracket.longer - bracket.shorter).micros()
 
-  claim descend(forecast, shape, long, bracket) <= descend(forecast, shape, short, bracket)
+  claim descend(forecast, booking, long, bracket) <= descend(forecast, booking, short, bracket)
 
   if long != bracket.longer {
     middle = bracket.shorter + (bracket.longer - bracket.shorter) / 2
-    watts = within(solve_power(forecast, shape, middle, bracket.most), bracket.least, bracket.most)
+    factor =
+      within(solve_factor(forecast, booking, middle, bracket.most), bracket.least, bracket.most)
     if long <= middle {
-      descents_are_ordered(forecast, shape, short, long, Bracket {
+      descents_are_ordered(forecast, booking, short, long, Bracket {
         ..bracket,
         longer: middle,
-        least: watts,
+        least: factor,
       })
     } else if short > middle {
-      descents_are_ordered(forecast, shape, short, long, Bracket {
+      descents_are_ordered(forecast, booking, short, long, Bracket {
         ..bracket,
         shorter: middle,
-        most: watts,
+        most: factor,
       })
     }
   }

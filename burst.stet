@@ -10,11 +10,12 @@ pub module
 part laws
 
 import ./allowance
+import ./booking as bookings { Booking }
 import ./device
 import ./estimate { Estimate }
 import ./forecast { Forecast }
 import ./ledger { Ledger }
-import ./load { Load, repeats_in }
+import ./load { Load }
 import ./problem { check_duration, check_power, check_sensor_error, check_temperature, check_time }
 import ./screen
 import ./series as cycles
@@ -23,7 +24,7 @@ pub type Part = device.Part
 pub type Device = device.Device
 pub type Doubts = device.Doubts
 pub type Problem = problem.Problem
-pub type Burst = ledger.Burst
+pub type Burst = bookings.Burst
 pub type Step = cycles.Step
 pub type Series = cycles.Series
 pub type Grant = ledger.Grant
@@ -167,9 +168,11 @@ pub fn Tracker.next_overheat(self) -> Overheat? {
 // if there's no room. For `forever`, it's the continuous rating.
 pub fn Tracker.highest_power(self, duration: Duration, start: Duration? = none) -> F64
     fails Problem {
+  claim if succeeds { 0.0 <= result <= 1e12 }
+
   check_duration(duration)
   check_time(start else @now, @now)
-  allowance.highest_power(@forecast(), :burst(start else @now), duration)
+  allowance.highest_factor(@forecast(), open_ended_burst(1.0, start else @now), duration)
 }
 
 // The longest duration for which `request` would grant a power, starting now or at `start`. It's 0s
@@ -178,7 +181,7 @@ pub fn Tracker.longest_duration(self, watts: F64, start: Duration? = none) -> Du
     fails Problem {
   check_power(watts)
   check_time(start else @now, @now)
-  allowance.longest_duration(@forecast(), :burst(start else @now), watts)
+  allowance.longest_duration(@forecast(), open_ended_burst(watts, start else @now))
 }
 
 // The earliest start, from now or from `from`, at which `request` would grant a burst. It's none if
@@ -207,7 +210,7 @@ pub fn Tracker.highest_factor(
   series = Series { steps, rest, repeats, start: start else @now }
   series.check(@now)
   open_ended = Series { ..series, repeats: endless }
-  allowance.highest_power(@forecast(), :series(open_ended), open_ended.period() * repeats)
+  allowance.highest_factor(@forecast(), :series(open_ended), open_ended.period() * repeats)
 }
 
 // The most repeats that `request_series` would grant, starting now or at `start`. It's 0 if there's
@@ -216,7 +219,7 @@ pub fn Tracker.most_repeats(self, steps: [Step], rest: Duration, start: Duration
     fails Problem {
   series = Series { steps, rest, repeats: endless, start: start else @now }
   series.check(@now)
-  repeats_in(allowance.longest_duration(@forecast(), :series(series), 1.0), series.period())
+  series.repeats_in(allowance.longest_duration(@forecast(), :series(series)))
 }
 
 // The earliest start, from now or from `from`, at which `request_series` would grant a series. It's
@@ -360,7 +363,7 @@ pub fn Tracker.put_off(edit self, id: GrantId, start: Duration) -> Answer fails 
   if start <= booking.start() { fail :out_of_range("new start") }
 
   future = @without(id).forecast()
-  overheated = future.overheated_part(Load.at(@estimate.chain, booking, start))
+  overheated = future.overheated_part(Load.of(@estimate.chain, booking.starting_at(start)))
   part = overheated else @new_warning(id, start) else {
     @move(id, start)
     return :granted(id)
@@ -415,6 +418,10 @@ pub fn Tracker.grants(self) -> List<Grant> {
   claim every i in 1..result.size { result[i - 1].id.number < result[i].id.number }
 
   @ledger.entries().map(entry => Grant { id: entry.id, burst: entry.booking.outline() })
+}
+
+fn open_ended_burst(watts: F64, start: Duration) -> Booking {
+  :burst(Burst { watts, start, duration: forever })
 }
 
 fn Tracker.check_burst(self, burst: Burst) {

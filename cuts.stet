@@ -3,7 +3,7 @@
 // With mixed periods, the shorter a span is, the more closely it's judged. Cuts see to it that no
 // change to the record gets the other grants judged hotter than they were.
 
-import ./ledger { Booking }
+import ./booking { Booking }
 import ./series { Series }
 
 // The cuts that a grant leaves when it's given back, since others may rely on a change of view at

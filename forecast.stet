@@ -5,10 +5,10 @@
 
 part walk
 
+import ./booking { Burst }
 import ./chain { Chain }
 import ./curve { Curve, first_passing }
 import ./device { Device }
-import ./ledger { Burst }
 import ./load { Load }
 import ./power { Power, exact, is_rounded }
 import ./problem { forever }

@@ -15,7 +15,8 @@ pub proof fn longer_never_yields_more(
 
   claim tracker.highest_power(long, start) <= tracker.highest_power(short, start)
 
-  allowance.longer_is_never_higher(tracker.forecast(), :burst(start else tracker.now), short, long)
+  one_watt = open_ended_burst(1.0, start else tracker.now)
+  allowance.longer_is_never_higher(tracker.forecast(), one_watt, short, long)
 }
 
 // Nor does asking for more repeats.

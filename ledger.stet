@@ -1,67 +1,8 @@
 // The record of the bursts and series that have been granted, and not yet finished or canceled.
 
+import ./booking { Booking, Burst }
 import ./cuts { left_by, needed_by }
 import ./problem { Problem }
-import ./series { Series }
-
-// Extra power, on top of the device's idle power and any other bursts.
-pub data Burst { watts: F64, start: Duration, duration: Duration }
-
-pub fn Burst.end(self) -> Duration { @start + @duration }
-
-pub spec fn Burst.is_valid(self) -> Bool { 0.0 <= @watts <= 1e12 and @duration > 0s }
-
-pub spec fn Burst.is_running(self, time: Duration) -> Bool { @start <= time < @start + @duration }
-
-// What a grant is for.
-pub type Booking = burst(Burst) | series(Series)
-
-pub fn Booking.start(self) -> Duration {
-  match self {
-    :burst(burst) => burst.start
-    :series(series) => series.start
-  }
-}
-
-// When it starts, and when its last step ends.
-pub fn Booking.edges(self) -> List<Duration> {
-  match self {
-    :burst(burst) => [burst.start, burst.end()]
-    :series(series) => [series.start, series.end()]
-  }
-}
-
-pub fn Booking.starting_at(self, start: Duration) -> Booking {
-  match self {
-    :burst(burst) => :burst(Burst { ..burst, start })
-    :series(series) => :series(Series { ..series, start })
-  }
-}
-
-// A series' outline starts when it does, lasts through its last rest, and has its highest power.
-pub fn Booking.outline(self) -> Burst {
-  match self {
-    :burst(burst) => burst
-    :series(series) => Burst {
-      watts: series.peak_watts(),
-      start: series.start,
-      duration: series.duration(),
-    }
-  }
-}
-
-pub fn Booking.as_burst(self) -> Burst? {
-  // A booking that isn't counted as a series is counted as the burst that callers see.
-  claim identical(result, if @as_series() is none { some(@outline()) } else { none })
-
-  if self is :burst(burst) { burst } else { none }
-}
-
-pub fn Booking.as_series(self) -> Series? {
-  if self is :series(series) { series } else { none }
-}
-
-pub spec fn Booking.is_valid(self) -> Bool { self is not :burst(burst) or burst.is_valid() }
 
 // Names a grant. Nothing ties it to one tracker, so use it only with the one that it came from.
 pub type GrantId { pub readonly number: Int }

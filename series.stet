@@ -57,6 +57,11 @@ internal fn Series.duration(self) -> Duration {
   if @start + duration == forever { forever } else { duration }
 }
 
+// How many repeats would begin within a duration, whatever the count is now.
+internal fn Series.repeats_in(self, duration: Duration) -> Int {
+  if duration == forever { endless } else { duration.micros().ceil_div(@period().micros()) }
+}
+
 // When the last repeat's last step ends.
 internal fn Series.end(self) -> Duration {
   if @duration() == forever { forever } else { @start + @duration() - @rest }
