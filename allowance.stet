@@ -7,7 +7,7 @@ import ./curve { first_passing }
 import ./forecast {
   Breach, Forecast, Margins, Sides, faded_rise, grant_margin, least_margin, safe_until,
 }
-import ./load { Load }
+import ./load { Load, rise_added }
 import ./problem { forever, last_time, max_temperature, max_watts }
 import ./ruled_out { RuledOut }
 import ./series { Series }
@@ -56,7 +56,12 @@ fn widest_bracket(forecast: Forecast, booking: Booking) -> Bracket {
 
 // No higher factor could be granted.
 fn factor_ceiling(chain: Chain, booking: Booking) -> F64 {
-  :series(series) = booking else return max_watts / booking.outline().watts
+  claim if booking is :burst(burst) and burst.watts == 1.0 { result <= 1e12 }
+
+  series = match booking {
+    :burst(burst) => return max_watts / burst.watts
+    :series(series) => series
+  }
 
   // This is a little low, so that rounding can't take a step over the most that may be asked for.
   var highest = max_watts / series.peak_watts() * (1.0 - 4.0 * F64.epsilon())
@@ -99,8 +104,8 @@ fn within(factor: F64, least: F64, most: F64) -> F64 {
 fn solve_factor(forecast: Forecast, booking: Booking, duration: Duration, most: F64) -> F64 {
   var factor = most, from: Duration? = none
   loop {
-    load = Load.of(forecast.chain, booking.scaled(factor).lasting(duration))
-    breaches = offer_breaches(forecast, load, from else load.burst.start, ample_slack)
+    load = Load(forecast.chain, booking.scaled(factor).lasting(duration))
+    breaches = offer_breaches(forecast, load, from else load.start(), ample_slack)
     if breaches.is_empty() { return factor }
     lower = breaches.filter_map(breach => factor_to_avoid(forecast, load, factor, breach)).max()
       else return 0.0
@@ -119,7 +124,7 @@ fn factor_to_avoid(forecast: Forecast, load: Load, factor: F64, breach: Breach) 
 
   var shares = List<F64>()
   if room > 0.0 { shares.push(room / added) }
-  if faded_room > 0.0 and forecast.rise_left(load, breach.time) is some(left) {
+  if faded_room > 0.0 and load.rise_left(forecast.chain, breach.time) is some(left) {
     fading = (1.0 - power_aim * slack_share) * faded_rise / left
     shares.push(if added > faded_room { min(fading, faded_room / added) } else { fading })
   }
@@ -168,7 +173,7 @@ pub fn earliest_start(forecast: Forecast, booking: Booking) -> Duration? {
 }
 
 fn fit_within(forecast: Forecast, booking: Booking, latest: Duration, slack: F64) -> Duration? {
-  if booking is :burst(burst) and not forecast.has_series(Load { burst }) {
+  if booking is :burst(burst) and not forecast.has_series() {
     first_fit(forecast, burst, latest, slack)
   } else {
     first_fit_with_series(forecast, booking, latest, slack)
@@ -180,7 +185,7 @@ fn fit_within(forecast: Forecast, booking: Booking, latest: Duration, slack: F64
 fn first_fit(forecast: Forecast, asked: Burst, latest: Duration, slack: F64) -> Duration? {
   var burst = asked
   while burst.start <= latest {
-    load = Load { burst }
+    load = Load(forecast.chain, :burst(burst))
     breach = offer_breaches(forecast, load, burst.start, slack).first() else return burst.start
     room = room_at(forecast, load, breach, slack)
     cool_enough = try start_when_cooler(forecast, burst, breach, room)
@@ -203,7 +208,7 @@ fn start_when_cooler(forecast: Forecast, burst: Burst, breach: Breach, room: Roo
 fn start_clear_of(forecast: Forecast, burst: Burst, breach: Breach, room: Room) -> Duration {
   most = room.under_limit - room.start_margin()
   first_passing(burst.start, breach.time + 1us, start => {
-    forecast.rise_added(Burst { ..burst, start }, breach.part, breach.time) <= most
+    rise_added(forecast.chain, Burst { ..burst, start }, breach.part, breach.time) <= most
   })
 }
 
@@ -217,7 +222,7 @@ fn first_fit_with_series(
 ) -> Duration? {
   var ruled_out = RuledOut(), start = booking.start()
   while start <= latest {
-    load = Load.of(forecast.chain, booking.starting_at(start))
+    load = Load(forecast.chain, booking.starting_at(start))
     first = offer_breaches(forecast, load, start, slack)
     if first.is_empty() { return start }
     ruled_out.add(forecast.worst_breaches_from(load, first, faded_offer).map(worst => {
@@ -256,8 +261,8 @@ fn starts_ruled_out(sides: Sides, start: Duration, time: Duration, excess: F64) 
 }
 
 fn can_offer(forecast: Forecast, take booking: Booking) -> Bool {
-  load = Load.of(forecast.chain, booking)
-  offer_breaches(forecast, load, load.burst.start, ample_slack).is_empty()
+  load = Load(forecast.chain, booking)
+  offer_breaches(forecast, load, load.start(), ample_slack).is_empty()
 }
 
 // The breaches from a time onward that keep a load from being offered. Where the other grants leave
@@ -299,11 +304,11 @@ fn Room.start_margin(self) -> F64 { @margin + start_aim * @slack }
 
 fn room_at(forecast: Forecast, load: Load, breach: Breach, most_slack: F64) -> Room {
   Breach { part, time, excess, .. } = breach
-  (planned, added) = if forecast.has_series(load) {
+  (planned, added) = if load.booking is :burst(burst) and not forecast.has_series() {
+    (forecast.rise_at(part, time), rise_added(forecast.chain, burst, part, time))
+  } else {
     sides = forecast.sides(load, breach)
     (sides.planned.at(time), sides.added.at(time))
-  } else {
-    (forecast.rise_at(part, time), forecast.rise_added(load.burst, part, time))
   }
 
   // These only differ by rounding, which is less for the smaller side.
@@ -314,7 +319,7 @@ fn room_at(forecast: Forecast, load: Load, breach: Breach, most_slack: F64) -> R
   }
 
   least = least_slack(forecast)
-  if forecast.has_faded(load, time, faded_offer) {
+  if load.has_faded(forecast.chain, time, faded_offer) {
     return Room { under_limit, added, margin: least_margin, slack: least }
   }
 

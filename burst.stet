@@ -260,12 +260,12 @@ pub fn Tracker.request(edit self, watts: F64, duration: Duration, start: Duratio
     == not (0.0 <= watts <= 1e12 and duration > 0s and (old self).is_valid_time(asked.start))
   claim if succeeds {
     (result is :granted(_))
-      == ((old self).forecast().overheated_part(Load { burst: asked }) is none)
+      == ((old self).forecast().overheated_part((old self).load_of(:burst(asked))) is none)
   }
 
   // No moment from the burst's start onward, and no part, is left out of that check.
   claim if succeeds and result is :granted(_) {
-    (old self).forecast().stays_under_limits(Load { burst: asked }, asked.start, 1e-6)
+    (old self).forecast().stays_under_limits((old self).load_of(:burst(asked)), asked.start, 1e-6)
   }
 
   claim if succeeds and result is :granted(id) {
@@ -279,7 +279,8 @@ pub fn Tracker.request(edit self, watts: F64, duration: Duration, start: Duratio
   burst = Burst { watts, duration, start: start else @now }
   @check_burst(burst)
   future = @forecast()
-  part = future.overheated_part(Load { burst }) else return :granted(@ledger.open(:burst(burst)))
+  part = future.overheated_part(@load_of(:burst(burst)))
+    else return :granted(@ledger.open(:burst(burst)))
   :refused(Refusal {
     part: @device.parts[part].name,
     fits_at: allowance.earliest_start(future, :burst(burst)),
@@ -300,12 +301,12 @@ pub fn Tracker.request_series(
   claim fails == not (asked.makes_sense() and (old self).is_valid_time(asked.start))
   claim if succeeds {
     (result is :granted(_))
-      == ((old self).forecast().overheated_part((old self).load_of(asked)) is none)
+      == ((old self).forecast().overheated_part((old self).load_of(:series(asked))) is none)
   }
 
   // No moment from the series' start onward, and no part, is left out of that check.
   claim if succeeds and result is :granted(_) {
-    (old self).forecast().stays_under_limits((old self).load_of(asked), asked.start, 1e-6)
+    (old self).forecast().stays_under_limits((old self).load_of(:series(asked)), asked.start, 1e-6)
   }
 
   claim if succeeds and result is :granted(id) {
@@ -317,8 +318,8 @@ pub fn Tracker.request_series(
   series = Series { steps, rest, repeats, start: start else @now }
   series.check(@now)
   future = @forecast()
-  part =
-    future.overheated_part(@load_of(series)) else return :granted(@ledger.open(:series(series)))
+  part = future.overheated_part(@load_of(:series(series)))
+    else return :granted(@ledger.open(:series(series)))
 
   :refused(Refusal {
     part: @device.parts[part].name,
@@ -363,7 +364,7 @@ pub fn Tracker.put_off(edit self, id: GrantId, start: Duration) -> Answer fails 
   if start <= booking.start() { fail :out_of_range("new start") }
 
   future = @without(id).forecast()
-  overheated = future.overheated_part(Load.of(@estimate.chain, booking.starting_at(start)))
+  overheated = future.overheated_part(@load_of(booking.starting_at(start)))
   part = overheated else @new_warning(id, start) else {
     @move(id, start)
     return :granted(id)
@@ -430,7 +431,7 @@ fn Tracker.check_burst(self, burst: Burst) {
   check_time(burst.start, @now)
 }
 
-fn Tracker.load_of(self, series: Series) -> Load { Load.of_series(@estimate.chain, series) }
+fn Tracker.load_of(self, take booking: Booking) -> Load { Load(@estimate.chain, booking) }
 
 fn Tracker.without(self, id: GrantId) -> Tracker {
   claim succeeds == (@granted_burst(id) is not none)
@@ -484,8 +485,8 @@ spec fn Tracker.has_opened_only(self, before: Tracker, id: GrantId) -> Bool {
 
 // What a request for the same burst or series at another start would be judged by.
 spec fn Tracker.moved_load(self, id: GrantId, start: Duration) -> Load? {
-  if @granted_series(id) is some(series) { return @load_of(Series { ..series, start }) }
-  Load { burst: Burst { ..try @granted_burst(id), start } }
+  if @granted_series(id) is some(series) { return @load_of(:series(Series { ..series, start })) }
+  @load_of(:burst(Burst { ..try @granted_burst(id), start }))
 }
 
 spec fn Tracker.has_moved_only(self, before: Tracker, id: GrantId, start: Duration) -> Bool {

@@ -9,7 +9,7 @@ import ./booking { Burst }
 import ./chain { Chain }
 import ./curve { Curve, first_passing }
 import ./device { Device }
-import ./load { Load }
+import ./load { Load, levels_added }
 import ./power { Power, exact, is_rounded }
 import ./problem { forever }
 import ./series { Series }
@@ -140,22 +140,13 @@ pub fn Forecast.rise_at(self, part: Size, time: Duration) -> F64 {
   if @timetable.is_empty() { rise } else { rise + @timetable.wave(part, time).at(time) }
 }
 
-// What one more burst would add to the levels by some time.
-fn Forecast.levels_added(self, burst: Burst, time: Duration) -> List<F64> {
-  heating = (time - burst.start).clamp(0s, burst.duration)
-  cooling = max(time - burst.end(), 0s)
-  cold = List.filled(@chain.modes.size, 0.0)
-  heated = @chain.levels_after(cold, burst.watts, heating.float_seconds())
-  @chain.levels_after(heated, 0.0, cooling.float_seconds())
-}
-
-pub fn Forecast.rise_added(self, burst: Burst, part: Size, time: Duration) -> F64 {
-  @chain.rise_of(@levels_added(burst, time), part)
-}
-
-fn Forecast.levels_with(self, burst: Burst, time: Duration) -> List<F64> {
+// A series' heat is in its timetable, and never in the levels.
+fn Forecast.levels_with(self, load: Load, time: Duration) -> List<F64> {
   var levels = @levels_at(time)
-  for k, added in @levels_added(burst, time) { levels[k] += added }
+  if load.booking is :burst(burst) {
+    for k, added in levels_added(@chain, burst, time) { levels[k] += added }
+  }
+
   levels
 }
 
@@ -164,48 +155,48 @@ fn Forecast.end_levels(self, stretch: Stretch) -> List<F64> {
 }
 
 // Shows `look` each stretch between two times, with the levels at its end, until it returns an
-// answer. The stretches include one more burst, which has started by the first time.
+// answer. The load has started by the first time. A stretch stops at its end, and includes its
+// power if it's a burst.
 fn Forecast.search<R: Owned>(
   self,
-  burst: Burst,
+  load: Load,
   from: Duration,
   until: Duration,
   look: fn(Stretch, [F64]) -> R?,
 ) -> R? {
-  require burst.start <= from <= until
+  require load.start() <= from <= until
 
   claim if result is none {
     any walk: Walk {
-      @is_walk(walk, burst, from, until) and walk.finds_nothing(look)
+      @is_walk(walk, load, from, until) and walk.finds_nothing(look)
     }
   }
 
-  var levels = @levels_with(burst, from), index = @stretch_index(from), start = from
+  var levels = @levels_with(load, from), index = @stretch_index(from), start = from
   spec var walk = Walk { steps: [] }
   while start < until {
-    invariant burst.start <= start <= until
+    invariant load.start() <= start <= until
     invariant start == until
       or index < @stretches.size and @stretches[index].start <= start < @stretches[index].end
-    invariant @is_walk(walk, burst, from, start)
+    invariant @is_walk(walk, load, from, start)
     invariant if walk.steps.last() is some(last) {
       identical(levels, last.end_levels)
     } else {
-      identical(levels, @levels_with(burst, from))
+      identical(levels, @levels_with(load, from))
     }
 
     invariant walk.finds_nothing(look)
 
     planned = @stretches[index]
-    end = min(planned.end, until)
-    stretch = if start < burst.end() {
-      Stretch { start, end: min(end, burst.end()), watts: planned.watts + burst.watts, levels }
-    } else {
-      Stretch { start, end, watts: planned.watts, levels }
+    var stretch = Stretch { start, end: min(planned.end, until), watts: planned.watts, levels }
+    if start < load.end {
+      stretch.end = min(stretch.end, load.end)
+      if load.booking is :burst(burst) { stretch.watts += burst.watts }
     }
 
     levels = @end_levels(stretch)
     if look(stretch, levels) is some(answer) { return answer }
-    prove @adds_burst(stretch, burst)
+    prove @adds_load(stretch, load)
     spec walk = Walk { steps: walk.steps + [Step { stretch, end_levels: levels }] }
     start = stretch.end
     if start == planned.end { index += 1 }
@@ -221,10 +212,11 @@ fn Forecast.curve(self, stretch: Stretch, part: Size) -> Curve {
 // The periods of the series on record.
 pub fn Forecast.periods(self) -> List<Duration> { @timetable.periods.keys() }
 
+// Whether any of them has time ahead.
+pub fn Forecast.has_series(self) -> Bool { not @timetable.is_empty() }
+
 // Without a series, the plain curves are all there is to judge, which is several times as quick.
-pub fn Forecast.has_series(self, load: Load) -> Bool {
-  not @timetable.is_empty() or load.timetable is not none
-}
+fn Forecast.needs_waves(self, load: Load) -> Bool { @has_series() or load.booking is :series(_) }
 
 // The span that a load is judged in at some time.
 //
@@ -257,8 +249,8 @@ fn Forecast.wave(self, view: View, stretch: Stretch, part: Size) -> Wave {
 // The rise that one more load is judged by. It's exact, unless periods are mixed.
 fn Forecast.judged_wave(self, load: Load, view: View, stretch: Stretch, part: Size) -> Wave {
   wave = @wave(view, stretch, part)
-  extra = load.timetable else return wave
-  wave.plus(extra.wave(part, stretch.start).following(view.period))
+  if load.booking is :burst(_) { return wave }
+  wave.plus(load.timetable.wave(part, stretch.start).following(view.period))
 }
 
 // The two sides of the rise that a breach was judged by. Each lasts for as long as its own power
@@ -272,38 +264,8 @@ pub fn Forecast.sides(self, load: Load, breach: Breach) -> Sides {
   stretch = Stretch { start, end, watts: whole.watts, levels: @levels_at(start) }
   Sides {
     planned: @wave(view, stretch, part),
-    added: @wave_added(load, part, start).following(view.period),
+    added: load.wave(@chain, part, start).following(view.period),
   }
-}
-
-// What one more load adds to a part's rise, while it runs or after it has ended.
-fn Forecast.wave_added(self, load: Load, part: Size, time: Duration) -> Wave {
-  if load.timetable is some(extra) { return extra.wave(part, time) }
-  burst = load.burst
-  (start, end, watts) = if time < burst.end() {
-    (burst.start, burst.end(), burst.watts)
-  } else {
-    (burst.end(), forever, 0.0)
-  }
-
-  stretch = Stretch { start, end, watts, levels: @levels_added(burst, start) }
-  Wave { start, drift: @curve(stretch, part) }
-}
-
-// The most that a load still adds to any part at some time, if it has ended. That only falls.
-pub fn Forecast.rise_left(self, load: Load, time: Duration) -> F64? {
-  if time < load.burst.end() { return none }
-  rises = if load.timetable is some(extra) {
-    List.filled_by(@allowed_rises.size, part => extra.wave(part, time).at(time))
-  } else {
-    @chain.rises_of(@levels_added(load.burst, time))
-  }
-
-  try rises.max()
-}
-
-pub fn Forecast.has_faded(self, load: Load, time: Duration, rise: F64) -> Bool {
-  @rise_left(load, time) is some(left) and left < rise
 }
 
 // A load has to leave `unfaded` degrees under each limit, and only `faded` once it has faded to
@@ -313,7 +275,7 @@ pub data Margins { unfaded: F64, faded: F64, faded_rise: F64 }
 // The breaches of a span, from a time onward, in which a load doesn't keep to some margins.
 pub fn Forecast.breaches_of(self, load: Load, from: Duration, margins: Margins) -> List<Breach> {
   breaches = @first_breaches(load, from, forever, margins.unfaded)
-  faded = breaches.first_where(breach => @has_faded(load, breach.time, margins.faded_rise))
+  faded = breaches.first_where(breach => load.has_faded(@chain, breach.time, margins.faded_rise))
     else return breaches
 
   // A breach of the thinner margin is the worse one, so it's returned unless it comes later.
@@ -321,7 +283,8 @@ pub fn Forecast.breaches_of(self, load: Load, from: Duration, margins: Margins) 
   late = @first_breaches(load, entered, forever, margins.faded)
   if safe_until(late) == entered { return late }
 
-  fades_at = first_passing(from, faded.time, time => @has_faded(load, time, margins.faded_rise))
+  fades_at =
+    first_passing(from, faded.time, time => load.has_faded(@chain, time, margins.faded_rise))
   early = @first_breaches(load, entered, fades_at - 1us, margins.unfaded)
   if early.is_empty() { late } else { early }
 }
@@ -371,7 +334,7 @@ fn Forecast.first_breach_in(
 ) -> Breach? {
   claim if result is none { @walks_under_limits(load, Leg { view, from, until }, margin) }
 
-  @search(load.burst, from, until, (stretch, end_levels) => {
+  @search(load, from, until, (stretch, end_levels) => {
     @worst_breach(load, view, stretch, end_levels, margin)
   })
 }
@@ -385,7 +348,7 @@ pub fn Forecast.worst_breaches_from(
   rise: F64,
 ) -> List<Breach> {
   var time = safe_until(first), worst = first
-  while time < forever and not @has_faded(load, time, rise) {
+  while time < forever and not load.has_faded(@chain, time, rise) {
     span = @span_at(load, time)
     excess = worst.map(breach => breach.excess).min() else panic("a span has views")
     worse = span.in_every_view(view => @worst_breach_in(load, view, time, excess, rise))
@@ -406,13 +369,13 @@ fn Forecast.worst_breach_in(
   rise: F64,
 ) -> Breach? {
   var worst: Breach? = none
-  _ = @search(load.burst, from, view.end, (stretch, end_levels) => {
+  _ = @search(load, from, view.end, (stretch, end_levels) => {
     if @worst_breach(load, view, stretch, end_levels, -(worst?.excess else excess)) is some(worse)
-        and (worse.excess > -least_margin or not @has_faded(load, worse.time, rise)) {
+        and (worse.excess > -least_margin or not load.has_faded(@chain, worse.time, rise)) {
       worst = worse
     }
 
-    if @has_faded(load, stretch.start, rise) { some(stretch.start) } else { none }
+    if load.has_faded(@chain, stretch.start, rise) { some(stretch.start) } else { none }
   })
 
   worst
@@ -445,7 +408,7 @@ fn Forecast.worst_breach(
       }
     }
 
-    (time, peak) = if @has_series(load) {
+    (time, peak) = if @needs_waves(load) {
       @judged_wave(load, view, stretch, part).peak_over(allowed + worst) else continue
     } else {
       if @chain.rise_bound(stretch.levels, end_levels, part) - allowed <= worst { continue }
@@ -470,7 +433,7 @@ fn Forecast.peak(self, stretch: Stretch, part: Size) -> (Duration, F64) {
 
 // The part that rules out one more load, if any does.
 pub fn Forecast.overheated_part(self, load: Load) -> Size? {
-  start = load.burst.start
+  start = load.start()
   if @first_breach(load, start, least_margin) is some(breach) { return breach.part }
   margins = Margins { unfaded: grant_margin, faded: least_margin, faded_rise }
   @breaches_of(load, start, margins).first()?.part
@@ -480,13 +443,13 @@ pub fn Forecast.overheated_part(self, load: Load) -> Size? {
 // hot side, so this goes by whichever errs least.
 pub fn Forecast.first_overheat(self) -> (Size, Duration)? {
   now = @stretches[0].start
-  breaches = @first_breaches(Load { burst: no_burst(now) }, now, forever, 0.0)
+  breaches = @first_breaches(Load.nothing(@chain, now), now, forever, 0.0)
   try breaches.filter_map(breach => @first_crossing(breach)).max_by(((_, time)) => time)
 }
 
 fn Forecast.first_crossing(self, breach: Breach) -> (Size, Duration)? {
   Breach { safe_until: from, view, .. } = breach
-  @search(no_burst(from), from, view.end, (stretch, _) => {
+  @search(Load.nothing(@chain, from), from, view.end, (stretch, _) => {
     var crossings = List<(Size, Duration)>()
     for part in 0..@allowed_rises.size {
       if @first_time_over_limit(view, stretch, part) is some(time) { crossings.push((part, time)) }
@@ -509,12 +472,10 @@ fn Forecast.first_time_over_limit(self, view: View, stretch: Stretch, part: Size
 // The first time from `from` onward at which a part's rise is at most `target`, with no more
 // bursts, if there are no series.
 pub fn Forecast.first_time_under(self, part: Size, target: F64, from: Duration) -> Duration? {
-  @search(no_burst(from), from, forever, (stretch, _) => {
+  @search(Load.nothing(@chain, from), from, forever, (stretch, _) => {
     stretch.start + try @curve(stretch, part).first_time(rise => rise <= target)
   })
 }
-
-fn no_burst(start: Duration) -> Burst { Burst { watts: 0.0, start, duration: 0s } }
 
 // The exact total of the bursts that are running at a time.
 spec fn granted_power(bursts: [Burst], time: Duration) -> Int {

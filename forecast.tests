@@ -43,11 +43,11 @@ test "a breach by heat that soaks through after the burst is found" {
   device.parts[2].limit = 28.0
   forecast = forecast_of(device, [])
   burst = Burst { watts: 1000.0, start: 0s, duration: 3s }
-  breach =
-    forecast.first_breach(Load { burst }, 0s, grant_margin) else panic("the housing gets too hot")
+  breach = forecast.first_breach(Load(forecast.chain, :burst(burst)), 0s, grant_margin)
+    else panic("the housing gets too hot")
   expect breach.part == 2 and breach.safe_until == 3s and 1m < breach.time < 3m
-  expect forecast.first_breach(Load { burst: Burst { ..burst, watts: 500.0 } }, 0s, grant_margin)
-    is none
+  smaller = Load(forecast.chain, :burst(Burst { ..burst, watts: 500.0 }))
+  expect forecast.first_breach(smaller, 0s, grant_margin) is none
 }
 
 test "the first overheat is where the limit is crossed" {
@@ -81,7 +81,7 @@ test "a series is tried just as it's judged once it's on record" {
   before = forecast_of(motor(), [], series: [first])
   after = forecast_of(motor(), [], series: [first, second])
   fits = second.start == 60s and second.rest == 100s
-  expect (before.overheated_part(Load.of_series(before.chain, second)) is none) == fits
+  expect (before.overheated_part(Load(before.chain, :series(second))) is none) == fits
   expect (after.first_overheat() is none) == fits
 }
 
@@ -90,5 +90,5 @@ test "series that take turns are followed, whatever else runs with them" {
   other = Series { ..job(1.0), rest: each(1s, 1h) }
   series = if each(true, false) { turns + [other] } else { [other] + turns }
   forecast = forecast_of(motor(), [], series: series[..2])
-  expect forecast.overheated_part(Load.of_series(forecast.chain, series[2])) is none
+  expect forecast.overheated_part(Load(forecast.chain, :series(series[2]))) is none
 }

@@ -26,7 +26,7 @@ spec fn Forecast.is_checked_at(self, load: Load, moment: Duration, margin: F64) 
 spec fn Forecast.walks_under_limits(self, load: Load, leg: Leg, margin: F64) -> Bool {
   opaque
   any walk: Walk {
-    @is_walk(walk, load.burst, leg.from, leg.until) and walk.steps.all(step => {
+    @is_walk(walk, load, leg.from, leg.until) and walk.steps.all(step => {
       every part in 0..@allowed_rises.size {
         @is_under_limit(load, leg.view, step.stretch, step.end_levels, part, margin)
       }
@@ -35,12 +35,12 @@ spec fn Forecast.walks_under_limits(self, load: Load, leg: Leg, margin: F64) -> 
 }
 
 // A walk leaves no gap in time, and each of its steps starts with the heat that the last one left.
-spec fn Forecast.is_walk(self, walk: Walk, burst: Burst, from: Duration, until: Duration) -> Bool {
+spec fn Forecast.is_walk(self, walk: Walk, load: Load, from: Duration, until: Duration) -> Bool {
   (if walk.steps.last() is some(last) { last.stretch.end == until } else { from == until })
     and every index, step in walk.steps {
-      @is_step(step, burst)
+      @is_step(step, load)
         and if index == 0 {
-          @levels_with(burst, from) returns _ and step.starts_at(from, @levels_with(burst, from))
+          @levels_with(load, from) returns _ and step.starts_at(from, @levels_with(load, from))
         } else {
           step.starts_at(walk.steps[index - 1].stretch.end, walk.steps[index - 1].end_levels)
         }
@@ -51,22 +51,26 @@ spec fn Step.starts_at(self, time: Duration, levels: [F64]) -> Bool {
   @stretch.start == time and identical(@stretch.levels, levels)
 }
 
-spec fn Forecast.is_step(self, step: Step, burst: Burst) -> Bool {
-  @adds_burst(step.stretch, burst)
+spec fn Forecast.is_step(self, step: Step, load: Load) -> Bool {
+  @adds_load(step.stretch, load)
     and @end_levels(step.stretch) returns _
     and identical(step.end_levels, @end_levels(step.stretch))
 }
 
-// Whether a stretch's power is the planned power, plus the burst's at just the moments that it
+// Whether a stretch's power is the planned power, plus a burst's at just the moments that it
 // runs.
-spec fn Forecast.adds_burst(self, stretch: Stretch, burst: Burst) -> Bool {
+spec fn Forecast.adds_load(self, stretch: Stretch, load: Load) -> Bool {
   opaque
   any planned in @stretches {
     planned.start <= stretch.start < stretch.end <= planned.end and every time: Duration {
       if stretch.start <= time < stretch.end {
         identical(
           stretch.watts,
-          if burst.is_running(time) { planned.watts + burst.watts } else { planned.watts },
+          if load.booking is :burst(burst) and burst.is_running(time) {
+            planned.watts + burst.watts
+          } else {
+            planned.watts
+          },
         )
       }
     }
@@ -84,7 +88,7 @@ spec fn Forecast.is_under_limit(
   margin: F64,
 ) -> Bool {
   allowed = @allowed_rises.get(part) else return false
-  if @has_series(load) {
+  if @needs_waves(load) {
     return @judged_wave(load, view, stretch, part) returns _
       and @judged_wave(load, view, stretch, part).peak_over(allowed + -margin) returns _
       and (@judged_wave(load, view, stretch, part).peak_over(allowed + -margin)
