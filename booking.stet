@@ -1,11 +1,18 @@
 // A burst or a series. It has this one shape whether it's asked for, tried or on record.
 
+import ./problem { check_duration, check_power, check_time }
 import ./series { Series }
 
 // Extra power, on top of the device's idle power and any other bursts.
 pub data Burst { watts: F64, start: Duration, duration: Duration }
 
 pub fn Burst.end(self) -> Duration { @start + @duration }
+
+internal fn Burst.check(self, now: Duration) {
+  check_power(@watts)
+  check_duration(@duration)
+  check_time(@start, now)
+}
 
 pub spec fn Burst.is_valid(self) -> Bool { 0.0 <= @watts <= 1e12 and @duration > 0s }
 

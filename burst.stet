@@ -194,7 +194,7 @@ pub fn Tracker.earliest_start(
   from: Duration? = none,
 ) -> Duration? fails Problem {
   burst = Burst { watts, duration, start: from else @now }
-  @check_burst(burst)
+  burst.check(@now)
   allowance.earliest_start(@forecast(), :burst(burst))
 }
 
@@ -277,14 +277,8 @@ pub fn Tracker.request(edit self, watts: F64, duration: Duration, start: Duratio
   }
 
   burst = Burst { watts, duration, start: start else @now }
-  @check_burst(burst)
-  future = @forecast()
-  part = future.overheated_part(@load_of(:burst(burst)))
-    else return :granted(@ledger.open(:burst(burst)))
-  :refused(Refusal {
-    part: @device.parts[part].name,
-    fits_at: allowance.earliest_start(future, :burst(burst)),
-  })
+  burst.check(@now)
+  @book(:burst(burst))
 }
 
 // Asks for steps that run back to back and are followed by a rest, repeated some number of times or
@@ -317,14 +311,7 @@ pub fn Tracker.request_series(
 
   series = Series { steps, rest, repeats, start: start else @now }
   series.check(@now)
-  future = @forecast()
-  part = future.overheated_part(@load_of(:series(series)))
-    else return :granted(@ledger.open(:series(series)))
-
-  :refused(Refusal {
-    part: @device.parts[part].name,
-    fits_at: allowance.earliest_start(future, :series(series)),
-  })
+  @book(:series(series))
 }
 
 // Moves a burst or a series to a later start, from which it runs whole, even if some of it has run
@@ -363,19 +350,19 @@ pub fn Tracker.put_off(edit self, id: GrantId, start: Duration) -> Answer fails 
   check_time(start, @now)
   if start <= booking.start() { fail :out_of_range("new start") }
 
-  future = @without(id).forecast()
-  overheated = future.overheated_part(@load_of(booking.starting_at(start)))
-  part = overheated else @new_warning(id, start) else {
-    @move(id, start)
-    return :granted(id)
+  (others, moved) = (@without(id), booking.starting_at(start))
+  var refusal = others.refusal(moved) else {
+    part = @new_warning(id, start) else {
+      @move(id, start)
+      return :granted(id)
+    }
+
+    others.refusal_naming(part, others.forecast(), moved)
   }
 
-  // A false warning comes before the new start, so waiting longer wouldn't avoid it.
-  fit = allowance.earliest_start(future, booking.starting_at(start))
-  :refused(Refusal {
-    part: @device.parts[part].name,
-    fits_at: if fit is some(time) and @new_warning(id, time) is none { time } else { none },
-  })
+  // What's offered has to pass both checks too.
+  if refusal.fits_at is some(time) and @new_warning(id, time) is not none { refusal.fits_at = none }
+  :refused(refusal)
 }
 
 // Takes a burst or a series that has run off the record. It may have ended early or late. Its heat
@@ -425,10 +412,24 @@ fn open_ended_burst(watts: F64, start: Duration) -> Booking {
   :burst(Burst { watts, start, duration: forever })
 }
 
-fn Tracker.check_burst(self, burst: Burst) {
-  check_power(burst.watts)
-  check_duration(burst.duration)
-  check_time(burst.start, @now)
+fn Tracker.book(edit self, take booking: Booking) -> Answer {
+  proved require booking.is_valid()
+
+  if @refusal(booking) is some(refusal) {
+    :refused(refusal)
+  } else {
+    :granted(@ledger.open(booking))
+  }
+}
+
+// The check that every grant has to pass. It's none if the booking fits on top of those on record.
+fn Tracker.refusal(self, booking: Booking) -> Refusal? {
+  future = @forecast()
+  @refusal_naming(try future.overheated_part(@load_of(booking)), future, booking)
+}
+
+fn Tracker.refusal_naming(self, part: Size, future: Forecast, booking: Booking) -> Refusal {
+  Refusal { part: @device.parts[part].name, fits_at: allowance.earliest_start(future, booking) }
 }
 
 fn Tracker.load_of(self, take booking: Booking) -> Load { Load(@estimate.chain, booking) }
@@ -449,7 +450,7 @@ fn Tracker.move(edit self, id: GrantId, start: Duration) {
 
 // The part that there'd be a warning about if a grant were moved, unless there's one already.
 //
-// That freeing a grant's old time causes no warning is only tested, so `put_off` checks it.
+// No move that fits is known to cause one. But that's only tested, so `put_off` checks it.
 fn Tracker.new_warning(self, id: GrantId, start: Duration) -> Size? {
   var moved = self
   moved.move(id, start)
