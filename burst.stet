@@ -77,7 +77,7 @@ pub fn Tracker.new(take device: Device, now: Duration = 0s) -> Tracker fails Pro
 
   device.check()
   check_time(now, 0s)
-  Tracker { estimate: Estimate(device), device, ledger: Ledger(), now }
+  Tracker { estimate: Estimate(device), ledger: Ledger(device.parts.size), device, now }
 }
 
 // Reports the power that the device has given off since the last report, including its idle power
@@ -353,7 +353,7 @@ pub fn Tracker.put_off(edit self, id: GrantId, start: Duration) -> Answer fails 
   (others, moved) = (@without(id), booking.starting_at(start))
   var refusal = others.refusal(moved) else {
     part = @new_warning(id, start) else {
-      @move(id, start)
+      @ledger.move(id, start, @now)
       return :granted(id)
     }
 
@@ -384,8 +384,7 @@ pub fn Tracker.cancel(edit self, id: GrantId) fails Problem {
   claim succeeds == ((old self).granted_burst(id) is not none)
   claim if succeeds { @has_closed_only(old self, id) } else { identical(self, old self) }
 
-  @ledger.keep_cuts_of(id, @now, @device.parts.size)
-  @ledger.close(id)
+  @ledger.close(id, @now)
 }
 
 // The burst that was granted, or none once it has been finished or canceled. For a series, it's an
@@ -412,7 +411,7 @@ fn open_ended_burst(watts: F64, start: Duration) -> Booking {
   :burst(Burst { watts, start, duration: forever })
 }
 
-fn Tracker.book(edit self, take booking: Booking) -> Answer {
+fn Tracker.book(edit self, booking: Booking) -> Answer {
   proved require booking.is_valid()
 
   if @refusal(booking) is some(refusal) {
@@ -443,17 +442,12 @@ fn Tracker.without(self, id: GrantId) -> Tracker {
   others
 }
 
-fn Tracker.move(edit self, id: GrantId, start: Duration) {
-  @ledger.keep_cuts_of(id, @now, @device.parts.size)
-  @ledger.move(id, start)
-}
-
 // The part that there'd be a warning about if a grant were moved, unless there's one already.
 //
 // No move that fits is known to cause one. But that's only tested, so `put_off` checks it.
 fn Tracker.new_warning(self, id: GrantId, start: Duration) -> Size? {
   var moved = self
-  moved.move(id, start)
+  moved.ledger.move(id, start, @now)
   (part, _) = try moved.forecast().first_overheat()
   if @forecast().first_overheat() is none { part } else { none }
 }

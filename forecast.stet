@@ -8,6 +8,7 @@ part walk
 import ./booking { Burst }
 import ./chain { Chain }
 import ./curve { Curve, first_passing }
+import ./cuts { Cuts }
 import ./device { Device }
 import ./load { Load, levels_added }
 import ./power { Power, exact, is_rounded }
@@ -35,7 +36,7 @@ pub type Forecast {
   pub readonly allowed_rises: List<F64>,
   stretches: List<Stretch>,
   timetable: Timetable,
-  cuts: List<Duration>,  // in order, where a span ends though its stretch may not
+  cuts: Cuts,
 }
   // The stretches run from now to forever, with no gaps.
   claim not @stretches.is_empty() and leads_to(@stretches, forever)
@@ -51,7 +52,7 @@ pub fn Forecast.new(
   now: Duration,
   bursts: [Burst],
   take series: List<Series> = [],
-  cuts: [Duration] = [],
+  cuts: Cuts = Cuts(),
 ) -> Forecast {
   proved require now < forever, bursts.all(burst => burst.is_valid())
 
@@ -224,8 +225,8 @@ fn Forecast.needs_waves(self, load: Load) -> Bool { @has_series() or load.bookin
 // load's own end isn't one of those, or a longer load could fit where a shorter one doesn't.
 fn Forecast.span_at(self, load: Load, time: Duration) -> Span {
   stretch = @stretches[@stretch_index(time)]
-  passed = @cuts.partition_point(cut => cut <= time)
-  start = max(stretch.start, @cuts[..passed].last() else 0s)
+  (last_cut, next_cut) = @cuts.around(time)
+  start = max(stretch.start, last_cut)
   var periods = @timetable.periods_at(time).map(period => some(period))
   added = load.period_after(start)
   if added is not none or periods.is_empty() { periods.push_unique(added) }
@@ -233,7 +234,7 @@ fn Forecast.span_at(self, load: Load, time: Duration) -> Span {
     return Span { start, end: @timetable.edge_after(time), periods }
   }
 
-  Span { start, end: min(stretch.end, @cuts.get(passed) else forever), periods }
+  Span { start, end: min(stretch.end, next_cut), periods }
 }
 
 // A part's rise over a stretch, with the series that are on record.

@@ -1,7 +1,7 @@
 // The record of the bursts and series that have been granted, and not yet finished or canceled.
 
 import ./booking { Booking, Burst }
-import ./cuts { left_by, needed_by }
+import ./cuts { Cuts }
 import ./problem { Problem }
 
 // Names a grant. Nothing ties it to one tracker, so use it only with the one that it came from.
@@ -17,15 +17,16 @@ pub data Entry { id: GrantId, booking: Booking }
 pub type Ledger {
   bookings: Map<Int, Booking>,
   issued: Int,
-  pub readonly cuts: List<Duration>,  // in order
+  parts: Size,  // how many the device has, which the cuts depend on
+  pub readonly cuts: Cuts,
 }
   claim every number, _ in @bookings { number <= @issued }
   claim every _, booking in @bookings { booking.is_valid() }
 
-pub fn Ledger.new() -> Ledger {
+pub fn Ledger.new(parts: Size) -> Ledger {
   claim every id: GrantId { result.get(id) is none }
 
-  Ledger { bookings: Map(), issued: 0, cuts: [] }
+  Ledger { bookings: Map(), issued: 0, parts, cuts: Cuts() }
 }
 
 pub fn Ledger.get(self, id: GrantId) -> Booking? { try @bookings.get(id.number) }
@@ -40,7 +41,7 @@ pub fn Ledger.entries(self) -> List<Entry> {
   entries
 }
 
-pub fn Ledger.open(edit self, take booking: Booking) -> GrantId {
+pub fn Ledger.open(edit self, booking: Booking) -> GrantId {
   proved require booking.is_valid()
 
   claim not (old self).has_issued(result) and (old self).get(result) is none
@@ -48,58 +49,41 @@ pub fn Ledger.open(edit self, take booking: Booking) -> GrantId {
   claim @differs_only_at(old self, result)
 
   @issued += 1
-  @bookings[@issued] = booking
-  @cut_for(booking)
+  @add(@issued, booking)
   GrantId { number: @issued }
 }
 
-pub fn Ledger.move(edit self, id: GrantId, start: Duration) {
+pub fn Ledger.move(edit self, id: GrantId, start: Duration, now: Duration) {
   require @get(id) is not none
 
   claim (old self).get(id) is some(booking)
     and identical(@get(id), some(booking.starting_at(start)))
   claim @differs_only_at(old self, id)
 
-  booking = @get(id) else panic("the grant is on record")
-  @bookings[id.number] = booking.starting_at(start)
-  @cut_for(booking.starting_at(start))
+  booking = @remove(id.number, now) else panic("the grant is on record")
+  @add(id.number, booking.starting_at(start))
 }
 
-pub fn Ledger.close(edit self, id: GrantId) {
+pub fn Ledger.close(edit self, id: GrantId, now: Duration) {
   claim fails == ((old self).get(id) is none)
   claim if succeeds { @has_closed(id) } else { identical(self, old self) }
   claim @differs_only_at(old self, id)
 
-  if not @bookings.has(id.number) { fail Problem.not_on_record }
-  @bookings.swap_remove(id.number)
+  if @remove(id.number, now) is none { fail Problem.not_on_record }
 }
 
-// Call this before a grant is closed or moved. It also drops the cuts that have passed.
-pub fn Ledger.keep_cuts_of(edit self, id: GrantId, now: Duration, parts: Size) {
-  claim identical(self, Ledger { ..old self, cuts: @cuts })
-  claim if @get(id) is none { identical(self, old self) }
+// Only this and `remove` change the bookings, so that the cuts always follow.
+fn Ledger.add(edit self, number: Int, booking: Booking) {
+  proved require number <= @issued, booking.is_valid()
 
-  booking = @get(id) else return
-  @cuts.retain(cut => cut > now)
-  if booking.outline().end() <= now { return }
-
-  others = @bookings.filter_map((number, other) => {
-    if number == id.number { none } else { other.as_series() }
-  })
-
-  @add_cuts(left_by(booking, others, now, parts))
+  @bookings[number] = booking
+  @cuts.note_added(booking, @bookings)
 }
 
-fn Ledger.cut_for(edit self, booking: Booking) {
-  claim identical(self, Ledger { ..old self, cuts: @cuts })
-
-  if booking is :series(series) { @add_cuts(needed_by(series, @bookings.values(), @cuts)) }
-}
-
-fn Ledger.add_cuts(edit self, take more: List<Duration>) {
-  @cuts += more
-  @cuts.sort()
-  @cuts.dedup()
+fn Ledger.remove(edit self, number: Int, now: Duration) -> Booking? {
+  booking = try @bookings.swap_remove(number)
+  @cuts.note_removed(booking, @bookings, now, @parts)
+  booking
 }
 
 pub spec fn Ledger.has_issued(self, id: GrantId) -> Bool { id.number <= @issued }

@@ -1,4 +1,21 @@
-// How series with different periods are judged.
+// How the forecast divides up time, and how series with different periods are judged.
+//
+// - An *era* runs from one start or end of a series on record to the next, so the same series run
+//   all through it (timetable.stet).
+// - A *stretch* is a piece of an era in which no burst starts or ends either, so the power is
+//   constant, apart from the series' (forecast.stet).
+// - A *span* is a time that's judged as a whole. Where periods are mixed, it's a stretch, or a
+//   piece of one between cuts (cuts.stet). Elsewhere it runs on to the end of the era, since
+//   there's nothing to choose.
+// - A *view* is a span with one of its periods chosen to be followed.
+//
+//                 series A starts            B starts, with another period
+//                 v                          v
+//     eras        |--------------------------|-------------------------------|
+//     stretches   |--------|-burst-|---------|-------|-burst-|---------------|
+//     spans       |--------------------------|-------|-------|-------|-------|
+//     views                    A              A or B  A or B  A or B ^ A or B
+//                                                                    a cut
 //
 // One period is followed exactly, and the others are taken to be at their tops. That errs on the
 // hot side whichever is followed, so a load fits a span if it does in any one view of it. The views

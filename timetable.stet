@@ -49,8 +49,8 @@ fn Timetable.era_at(self, time: Duration) -> read Era {
 
 fn eras_of(chain: Chain, series: [Series], now: Duration) -> List<Era> {
   if series.is_empty() { return [] }
-  spans = series.map(each => (max(each.start, now), each.end()))
-  var edges = (spans.flat_map(((from, to)) => [from, to]) + [now, forever]).sorted()
+  runs = series.map(each => (max(each.start, now), each.end()))
+  var edges = (runs.flat_map(((from, to)) => [from, to]) + [now, forever]).sorted()
   edges.dedup()
 
   cold = chain.modes.map(_ => 0.0)
@@ -59,7 +59,7 @@ fn eras_of(chain: Chain, series: [Series], now: Duration) -> List<Era> {
   for index in 1..edges.size {
     (start, end) = (edges[index - 1], edges[index])
     var running = List<Series>()
-    for at, (from, to) in spans {
+    for at, (from, to) in runs {
       if from <= start < to { running.push(series[at]) }
     }
 
@@ -101,20 +101,25 @@ data Cycle { steps: List<Step>, origin: Duration }
 fn merge(group: [Series]) -> Cycle {
   origin = group[0].start
   period = group[0].period()
-  var cuts = group
+
+  // Each time into the period at which the total may change.
+  var phases = group
     .flat_map(series => {
       series.offsets().map(offset => phase_of(series.start - origin, offset, period))
     })
     .sorted()
-  cuts.dedup()
-  cuts.push(period)
+  phases.dedup()
+  phases.push(period)
 
-  var steps =
-    List.filled_by(cuts.size - 1, at => Step { watts: 0.0, duration: cuts[at + 1] - cuts[at] })
+  var steps = List.filled_by(phases.size - 1, at => Step {
+    watts: 0.0,
+    duration: phases[at + 1] - phases[at],
+  })
+
   for series in group {
     starts = series.offsets()
     for at, edit step in steps {
-      phase = phase_of(origin - series.start, cuts[at], period)
+      phase = phase_of(origin - series.start, phases[at], period)
       index = starts.partition_point(start => start <= phase) - 1
       if index < series.steps.size { step.watts += series.steps[index].watts }
     }
