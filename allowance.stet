@@ -4,10 +4,9 @@ import ./booking { Booking, Burst }
 import ./chain { Chain }
 import ./comb { Comb }
 import ./curve { first_passing }
-import ./forecast {
-  Breach, Forecast, Margins, Sides, faded_rise, grant_margin, least_margin, safe_until,
-}
+import ./forecast { Forecast, Margins, Sides, faded_rise, grant_margin, least_margin }
 import ./load { Load, rise_added }
+import ./obstacle { Breach, Obstacle }
 import ./problem { forever, last_time, max_temperature, max_watts }
 import ./ruled_out { RuledOut }
 import ./series { Series }
@@ -105,13 +104,15 @@ fn solve_factor(forecast: Forecast, booking: Booking, duration: Duration, most: 
   var factor = most, from: Duration? = none
   loop {
     load = Load(forecast.chain, booking.scaled(factor).lasting(duration))
-    breaches = offer_breaches(forecast, load, from else load.start(), ample_slack)
-    if breaches.is_empty() { return factor }
-    lower = breaches.filter_map(breach => factor_to_avoid(forecast, load, factor, breach)).max()
+    obstacle =
+      obstacle_to_offer(forecast, load, from else load.start(), ample_slack) else return factor
+    lower = obstacle.breaches
+        .filter_map(breach => factor_to_avoid(forecast, load, factor, breach))
+        .max()
       else return 0.0
     if not 0.0 <= lower < factor { panic("rounding is smaller than the margins") }
     factor = lower
-    from = safe_until(breaches)
+    from = obstacle.safe_until()
   }
 }
 
@@ -186,7 +187,8 @@ fn first_fit(forecast: Forecast, asked: Burst, latest: Duration, slack: F64) -> 
   var burst = asked
   while burst.start <= latest {
     load = Load(forecast.chain, :burst(burst))
-    breach = offer_breaches(forecast, load, burst.start, slack).first() else return burst.start
+    obstacle = obstacle_to_offer(forecast, load, burst.start, slack) else return burst.start
+    breach = obstacle.breaches[0]  // With no series, there's only one view.
     room = room_at(forecast, load, breach, slack)
     cool_enough = try start_when_cooler(forecast, burst, breach, room)
     burst.start = max(cool_enough, start_clear_of(forecast, burst, breach, room))
@@ -223,9 +225,8 @@ fn first_fit_with_series(
   var ruled_out = RuledOut(), start = booking.start()
   while start <= latest {
     load = Load(forecast.chain, booking.starting_at(start))
-    first = offer_breaches(forecast, load, start, slack)
-    if first.is_empty() { return start }
-    ruled_out.add(forecast.worst_breaches_from(load, first, faded_offer).map(worst => {
+    first = obstacle_to_offer(forecast, load, start, slack) else return start
+    ruled_out.add(forecast.worst_obstacle(load, first, faded_offer).breaches.map(worst => {
       excess = worst.excess + room_at(forecast, load, worst, slack).start_margin()
       (worst.view, starts_ruled_out(forecast.sides(load, worst), start, worst.time, excess))
     }))
@@ -262,12 +263,12 @@ fn starts_ruled_out(sides: Sides, start: Duration, time: Duration, excess: F64) 
 
 fn can_offer(forecast: Forecast, take booking: Booking) -> Bool {
   load = Load(forecast.chain, booking)
-  offer_breaches(forecast, load, load.start(), ample_slack).is_empty()
+  obstacle_to_offer(forecast, load, load.start(), ample_slack) is none
 }
 
-// The breaches from a time onward that keep a load from being offered. Where the other grants leave
+// What keeps a load from being offered, from a time onward. Where the other grants leave
 // too little room for the `most` slack, it goes on with less.
-fn offer_breaches(forecast: Forecast, load: Load, from: Duration, most: F64) -> List<Breach> {
+fn obstacle_to_offer(forecast: Forecast, load: Load, from: Duration, most: F64) -> Obstacle? {
   faded = least_margin + least_slack(forecast)
   var margins = Margins {
     unfaded: grant_margin + max(most, least_slack(forecast)),
@@ -275,14 +276,14 @@ fn offer_breaches(forecast: Forecast, load: Load, from: Duration, most: F64) -> 
     faded_rise: faded_offer,
   }
 
-  var breaches = forecast.breaches_of(load, from, margins)
-  while breaches.filter_map(breach => margin_kept(forecast, load, breach, most)).max()
+  var obstacle = try forecast.obstacle_to(load, from, margins)
+  while obstacle.breaches.filter_map(breach => margin_kept(forecast, load, breach, most)).max()
       is some(kept) {
     margins.unfaded = kept
-    breaches = forecast.breaches_of(load, safe_until(breaches), margins)
+    obstacle = try forecast.obstacle_to(load, obstacle.safe_until(), margins)
   }
 
-  breaches
+  obstacle
 }
 
 // The margin that an offer needs at a breach, if it keeps to that after all.

@@ -11,6 +11,7 @@ import ./curve { Curve, first_passing }
 import ./cuts { Cuts }
 import ./device { Device }
 import ./load { Load, levels_added }
+import ./obstacle { Breach, Obstacle }
 import ./power { Power, exact, is_rounded }
 import ./problem { forever }
 import ./series { Series }
@@ -40,10 +41,6 @@ pub type Forecast {
 }
   // The stretches run from now to forever, with no gaps.
   claim not @stretches.is_empty() and leads_to(@stretches, forever)
-
-// A part that gets too hot. It's at its worst at `time`, when it's `excess` degrees over its limit.
-// That's in the stretch that the search entered at `safe_until`.
-pub data Breach { part: Size, time: Duration, excess: F64, safe_until: Duration, view: View }
 
 pub fn Forecast.new(
   device: Device,
@@ -273,34 +270,33 @@ pub fn Forecast.sides(self, load: Load, breach: Breach) -> Sides {
 // `faded_rise`.
 pub data Margins { unfaded: F64, faded: F64, faded_rise: F64 }
 
-// The breaches of a span, from a time onward, in which a load doesn't keep to some margins.
-pub fn Forecast.breaches_of(self, load: Load, from: Duration, margins: Margins) -> List<Breach> {
-  breaches = @first_breaches(load, from, forever, margins.unfaded)
-  faded = breaches.first_where(breach => load.has_faded(@chain, breach.time, margins.faded_rise))
-    else return breaches
+// The first obstacle, from a time onward, to a load's keeping some margins.
+pub fn Forecast.obstacle_to(self, load: Load, from: Duration, margins: Margins) -> Obstacle? {
+  first = try @first_obstacle(load, from, forever, margins.unfaded)
+  faded = first.breaches.first_where(
+    breach => load.has_faded(@chain, breach.time, margins.faded_rise)
+  ) else return first
 
   // A breach of the thinner margin is the worse one, so it's returned unless it comes later.
-  entered = safe_until(breaches)
-  late = @first_breaches(load, entered, forever, margins.faded)
-  if safe_until(late) == entered { return late }
+  entered = first.safe_until()
+  late = @first_obstacle(load, entered, forever, margins.faded)
+  if late?.safe_until() == entered { return late }
 
   fades_at =
     first_passing(from, faded.time, time => load.has_faded(@chain, time, margins.faded_rise))
-  early = @first_breaches(load, entered, fades_at - 1us, margins.unfaded)
-  if early.is_empty() { late } else { early }
+  @first_obstacle(load, entered, fades_at - 1us, margins.unfaded) else late
 }
 
-// Looks between two times for a span in which one more load would leave a part less than `margin`
-// under its limit, in every view. For each view, it returns the worst breach in the first stretch
-// that has any. So the load has to avoid one of them, and there are none if it fits.
-fn Forecast.first_breaches(
+// The first span between two times in which a load would leave a part less than `margin` under its
+// limit, in every view. It's none if the load fits.
+pub fn Forecast.first_obstacle(
   self,
   load: Load,
   from: Duration,
   until: Duration,
   margin: F64,
-) -> List<Breach> {
-  claim if result.is_empty() and until == forever { @stays_under_limits(load, from, margin) }
+) -> Obstacle? {
+  claim if result is none and until == forever { @stays_under_limits(load, from, margin) }
 
   var time = from
   while time < until {
@@ -310,22 +306,16 @@ fn Forecast.first_breaches(
 
     span = @span_at(load, time)
     end = min(span.end, until)
-    breaches = span.in_every_view(view => @first_breach_in(load, view, time, end, margin))
-    if not breaches.is_empty() { return breaches }
+    obstacle = Obstacle.find(span, view => @first_breach_in_view(load, view, time, end, margin))
+    if obstacle is not none { return obstacle }
     time = end
   }
 
-  []
+  none
 }
 
-// The breach in the view that finds the load safe for longest.
-pub fn Forecast.first_breach(self, load: Load, from: Duration, margin: F64) -> Breach? {
-  claim if result is none { @stays_under_limits(load, from, margin) }
-
-  try @first_breaches(load, from, forever, margin).max_by(breach => breach.time)
-}
-
-fn Forecast.first_breach_in(
+// The worst breach in the first stretch that has any.
+fn Forecast.first_breach_in_view(
   self,
   load: Load,
   view: View,
@@ -336,24 +326,18 @@ fn Forecast.first_breach_in(
   claim if result is none { @walks_under_limits(load, Leg { view, from, until }, margin) }
 
   @search(load, from, until, (stretch, end_levels) => {
-    @worst_breach(load, view, stretch, end_levels, margin)
+    @worst_breach_in_stretch(load, view, stretch, end_levels, margin)
   })
 }
 
-// The breaches of the worst span from some first ones onward, up to where the load has faded to
-// `rise`. A span is only as bad as its best view.
-pub fn Forecast.worst_breaches_from(
-  self,
-  load: Load,
-  take first: List<Breach>,
-  rise: F64,
-) -> List<Breach> {
-  var time = safe_until(first), worst = first
+// The worst obstacle from a first one onward, up to where the load has faded to `rise`.
+pub fn Forecast.worst_obstacle(self, load: Load, take first: Obstacle, rise: F64) -> Obstacle {
+  var time = first.safe_until(), worst = first
   while time < forever and not load.has_faded(@chain, time, rise) {
     span = @span_at(load, time)
-    excess = worst.map(breach => breach.excess).min() else panic("a span has views")
-    worse = span.in_every_view(view => @worst_breach_in(load, view, time, excess, rise))
-    if not worse.is_empty() { worst = worse }
+    excess = worst.excess()
+    worse = Obstacle.find(span, view => @worst_breach_in_view(load, view, time, excess, rise))
+    if worse is some(obstacle) { worst = obstacle }
     time = span.end
   }
 
@@ -361,7 +345,7 @@ pub fn Forecast.worst_breaches_from(
 }
 
 // The worst breach in the rest of a view, if that's worse than some excess.
-fn Forecast.worst_breach_in(
+fn Forecast.worst_breach_in_view(
   self,
   load: Load,
   view: View,
@@ -371,7 +355,8 @@ fn Forecast.worst_breach_in(
 ) -> Breach? {
   var worst: Breach? = none
   _ = @search(load, from, view.end, (stretch, end_levels) => {
-    if @worst_breach(load, view, stretch, end_levels, -(worst?.excess else excess)) is some(worse)
+    if @worst_breach_in_stretch(load, view, stretch, end_levels, -(worst?.excess else excess))
+          is some(worse)
         and (worse.excess > -least_margin or not load.has_faded(@chain, worse.time, rise)) {
       worst = worse
     }
@@ -382,12 +367,8 @@ fn Forecast.worst_breach_in(
   worst
 }
 
-// How far a search got before it found any of a span's breaches.
-pub fn safe_until(breaches: [Breach]) -> Duration {
-  breaches.map(breach => breach.safe_until).min() else forever
-}
-
-fn Forecast.worst_breach(
+// The part that comes nearest to its limit, or goes furthest over, if it leaves less than `margin`.
+fn Forecast.worst_breach_in_stretch(
   self,
   load: Load,
   view: View,
@@ -435,17 +416,20 @@ fn Forecast.peak(self, stretch: Stretch, part: Size) -> (Duration, F64) {
 // The part that rules out one more load, if any does.
 pub fn Forecast.overheated_part(self, load: Load) -> Size? {
   start = load.start()
-  if @first_breach(load, start, least_margin) is some(breach) { return breach.part }
+  if @first_obstacle(load, start, forever, least_margin) is some(obstacle) {
+    return obstacle.latest_breach().part
+  }
+
   margins = Margins { unfaded: grant_margin, faded: least_margin, faded_rise }
-  @breaches_of(load, start, margins).first()?.part
+  (try @obstacle_to(load, start, margins)).breaches[0].part
 }
 
 // The part that's first to go over its limit with no more load, and when. Every view errs on the
 // hot side, so this goes by whichever errs least.
 pub fn Forecast.first_overheat(self) -> (Size, Duration)? {
   now = @stretches[0].start
-  breaches = @first_breaches(Load.nothing(@chain, now), now, forever, 0.0)
-  try breaches.filter_map(breach => @first_crossing(breach)).max_by(((_, time)) => time)
+  obstacle = try @first_obstacle(Load.nothing(@chain, now), now, forever, 0.0)
+  try obstacle.breaches.filter_map(breach => @first_crossing(breach)).max_by(((_, time)) => time)
 }
 
 fn Forecast.first_crossing(self, breach: Breach) -> (Size, Duration)? {

@@ -43,11 +43,12 @@ test "a breach by heat that soaks through after the burst is found" {
   device.parts[2].limit = 28.0
   forecast = forecast_of(device, [])
   burst = Burst { watts: 1000.0, start: 0s, duration: 3s }
-  breach = forecast.first_breach(Load(forecast.chain, :burst(burst)), 0s, grant_margin)
+  obstacle = forecast.first_obstacle(Load(forecast.chain, :burst(burst)), 0s, forever, grant_margin)
     else panic("the housing gets too hot")
+  breach = obstacle.latest_breach()
   expect breach.part == 2 and breach.safe_until == 3s and 1m < breach.time < 3m
   smaller = Load(forecast.chain, :burst(Burst { ..burst, watts: 500.0 }))
-  expect forecast.first_breach(smaller, 0s, grant_margin) is none
+  expect forecast.first_obstacle(smaller, 0s, forever, grant_margin) is none
 }
 
 test "the first overheat is where the limit is crossed" {

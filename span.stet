@@ -31,15 +31,7 @@ pub data Span { start: Duration, end: Duration, periods: List<Duration?> }
 // A span, with one period followed.
 pub data View { start: Duration, end: Duration, period: Duration? }
 
-// What `find` finds in each view, or nothing at all if there's a view in which it finds nothing.
-pub fn Span.in_every_view<R: Owned>(self, find: fn(View) -> R?) -> List<R> {
-  var found = List<R>()
-  for period in @periods {
-    found.push(find(View { start: @start, end: @end, period }) else return [])
-  }
-
-  found
-}
+pub fn Span.view(self, period: Duration?) -> View { View { start: @start, end: @end, period } }
 
 // The wave has to last for the whole span.
 pub fn View.of(self, wave: Wave) -> Wave { wave.between(@start, @end).following(@period) }

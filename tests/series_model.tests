@@ -39,7 +39,7 @@ fn Shift.forecast_of(self, bursts: [Burst], series: [Series]) -> Forecast {
 fn Shift.fits(self, extra: [Burst], margin: F64) -> Bool {
   forecast = @forecast(extra)
   nothing = Load(forecast.chain, :burst(Burst { ..extra[0], watts: 0.0 }))
-  forecast.first_breach(nothing, extra[0].start, margin) is none
+  forecast.first_obstacle(nothing, extra[0].start, forever, margin) is none
 }
 
 // It also checks that the answer is right.
@@ -63,7 +63,8 @@ fn Shift.has_room_for(self, series: Series) -> Bool {
   singles = @tracker.grants().filter(grant => @tracker.granted_series(grant.id) is none)
   booked = @tracker.grants().filter_map(grant => @tracker.granted_series(grant.id))
   forecast = @forecast_of(singles.map(grant => grant.burst), booked)
-  forecast.first_breach(Load(forecast.chain, :series(series)), series.start, 1e-5) is none
+  load = Load(forecast.chain, :series(series))
+  forecast.first_obstacle(load, series.start, forever, 1e-5) is none
 }
 
 fn Shift.any_series(self, edit rng: random.Rng) -> Series {
