@@ -1,32 +1,18 @@
-// Searches a forecast for the most that could be granted.
+// Searches a forecast for the most that could be granted. margin.stet says what an offer leaves.
 
 import ./booking { Booking, Burst }
 import ./chain { Chain }
 import ./comb { Comb }
 import ./curve { first_passing }
-import ./forecast { Forecast, Margins, Sides, faded_rise, grant_margin, least_margin }
+import ./forecast { Forecast, Sides }
 import ./load { Load, rise_added }
-import ./obstacle { Breach, Obstacle }
+import ./margin {
+  Room, Slack, factor_to_avoid, obstacle_to_offer, unnoticed_delay, worst_obstacle_to_offer,
+}
+import ./obstacle { Breach }
 import ./problem { forever, last_time, max_temperature, max_watts }
 import ./ruled_out { RuledOut }
 import ./series { Series }
-
-// An offer leaves some slack on top of a grant's margin, so that rounding can't get it refused.
-// That's this many degrees, or this share of the room if that's less.
-const ample_slack = 1e-6
-const slack_share = 0.002
-
-// A start makes do with less, where waiting for ample slack would make it noticeably later.
-const thin_slack = 1e-9
-const unnoticed_wait = 100ms
-
-// An offer has faded a little later than a grant.
-const faded_offer = (1.0 - slack_share) * faded_rise
-
-// Each step of a search aims for more than its slack, so that it always makes headway. The search
-// for a power aims for more than the one for a start, so that one can be found for its answer.
-const power_aim = 1.5
-const start_aim = 1.25
 
 // The most that a booking's power could be multiplied by for it to fit, if it lasted for a duration
 // in place of its own. It's 0 if there's no room.
@@ -104,8 +90,7 @@ fn solve_factor(forecast: Forecast, booking: Booking, duration: Duration, most: 
   var factor = most, from: Duration? = none
   loop {
     load = Load(forecast.chain, booking.scaled(factor).lasting(duration))
-    obstacle =
-      obstacle_to_offer(forecast, load, from else load.start(), ample_slack) else return factor
+    obstacle = obstacle_to_offer(forecast, load, from else load.start(), :ample) else return factor
     lower = obstacle.breaches
         .filter_map(breach => factor_to_avoid(forecast, load, factor, breach))
         .max()
@@ -114,23 +99,6 @@ fn solve_factor(forecast: Forecast, booking: Booking, duration: Duration, most: 
     factor = lower
     from = obstacle.safe_until()
   }
-}
-
-// The factor at which a load would leave its slack at a breach, or would have faded by then. It's
-// none if there's no room at all.
-fn factor_to_avoid(forecast: Forecast, load: Load, factor: F64, breach: Breach) -> F64? {
-  Room { added, under_limit, slack, .. } = room_at(forecast, load, breach, ample_slack)
-  room = under_limit - grant_margin - power_aim * slack
-  faded_room = under_limit - least_margin - power_aim * least_slack(forecast)
-
-  var shares = List<F64>()
-  if room > 0.0 { shares.push(room / added) }
-  if faded_room > 0.0 and load.rise_left(forecast.chain, breach.time) is some(left) {
-    fading = (1.0 - power_aim * slack_share) * faded_rise / left
-    shares.push(if added > faded_room { min(fading, faded_room / added) } else { fading })
-  }
-
-  factor * try shares.max()
 }
 
 // The longest that a booking could last and fit, which may be 0s or forever. For a series, it's a
@@ -165,15 +133,15 @@ fn fits_with_rest(forecast: Forecast, series: Series, rest: Duration) -> Bool {
 
 // The earliest start, from the booking's own onward, at which it fits.
 pub fn earliest_start(forecast: Forecast, booking: Booking) -> Duration? {
-  first = try fit_within(forecast, booking, last_time, thin_slack)
+  first = try fit_within(forecast, booking, last_time, :thin)
   if first == booking.start() { return first }
 
   // Each power report until then rounds the temperatures, so more slack is better.
-  latest = min(first + min((first - booking.start()) / 1000, unnoticed_wait), last_time)
-  fit_within(forecast, booking.starting_at(first), latest, ample_slack) else first
+  latest = min(first + unnoticed_delay(first - booking.start()), last_time)
+  fit_within(forecast, booking.starting_at(first), latest, :ample) else first
 }
 
-fn fit_within(forecast: Forecast, booking: Booking, latest: Duration, slack: F64) -> Duration? {
+fn fit_within(forecast: Forecast, booking: Booking, latest: Duration, slack: Slack) -> Duration? {
   if booking is :burst(burst) and not forecast.has_series() {
     first_fit(forecast, burst, latest, slack)
   } else {
@@ -183,13 +151,13 @@ fn fit_within(forecast: Forecast, booking: Booking, latest: Duration, slack: F64
 
 // A burst may fit in a gap between grants and not just after it, so this can't be a bisection.
 // Instead, each breach rules out a run of starts, and the search skips to the end of that run.
-fn first_fit(forecast: Forecast, asked: Burst, latest: Duration, slack: F64) -> Duration? {
+fn first_fit(forecast: Forecast, asked: Burst, latest: Duration, slack: Slack) -> Duration? {
   var burst = asked
   while burst.start <= latest {
     load = Load(forecast.chain, :burst(burst))
     obstacle = obstacle_to_offer(forecast, load, burst.start, slack) else return burst.start
     breach = obstacle.breaches[0]  // With no series, there's only one view.
-    room = room_at(forecast, load, breach, slack)
+    room = Room(forecast, load, breach, slack)
     cool_enough = try start_when_cooler(forecast, burst, breach, room)
     burst.start = max(cool_enough, start_clear_of(forecast, burst, breach, room))
   }
@@ -220,14 +188,14 @@ fn first_fit_with_series(
   forecast: Forecast,
   booking: Booking,
   latest: Duration,
-  slack: F64,
+  slack: Slack,
 ) -> Duration? {
   var ruled_out = RuledOut(), start = booking.start()
   while start <= latest {
     load = Load(forecast.chain, booking.starting_at(start))
     first = obstacle_to_offer(forecast, load, start, slack) else return start
-    ruled_out.add(forecast.worst_obstacle(load, first, faded_offer).breaches.map(worst => {
-      excess = worst.excess + room_at(forecast, load, worst, slack).start_margin()
+    ruled_out.add(worst_obstacle_to_offer(forecast, load, first).breaches.map(worst => {
+      excess = worst.excess + Room(forecast, load, worst, slack).start_margin()
       (worst.view, starts_ruled_out(forecast.sides(load, worst), start, worst.time, excess))
     }))
 
@@ -263,74 +231,7 @@ fn starts_ruled_out(sides: Sides, start: Duration, time: Duration, excess: F64) 
 
 fn can_offer(forecast: Forecast, take booking: Booking) -> Bool {
   load = Load(forecast.chain, booking)
-  obstacle_to_offer(forecast, load, load.start(), ample_slack) is none
-}
-
-// What keeps a load from being offered, from a time onward. Where the other grants leave
-// too little room for the `most` slack, it goes on with less.
-fn obstacle_to_offer(forecast: Forecast, load: Load, from: Duration, most: F64) -> Obstacle? {
-  faded = least_margin + least_slack(forecast)
-  var margins = Margins {
-    unfaded: grant_margin + max(most, least_slack(forecast)),
-    faded,
-    faded_rise: faded_offer,
-  }
-
-  var obstacle = try forecast.obstacle_to(load, from, margins)
-  while obstacle.breaches.filter_map(breach => margin_kept(forecast, load, breach, most)).max()
-      is some(kept) {
-    margins.unfaded = kept
-    obstacle = try forecast.obstacle_to(load, obstacle.safe_until(), margins)
-  }
-
-  obstacle
-}
-
-// The margin that an offer needs at a breach, if it keeps to that after all.
-fn margin_kept(forecast: Forecast, load: Load, breach: Breach, most: F64) -> F64? {
-  if breach.excess > -grant_margin { return none }
-  needed = grant_margin + room_at(forecast, load, breach, most).slack
-  if breach.excess <= -needed { needed } else { none }
-}
-
-// How things stand where a breach is, in degrees.
-data Room {
-  under_limit: F64,  // without the load
-  added: F64,        // by the load
-  margin: F64,       // what a grant has to leave
-  slack: F64,        // what an offer leaves on top of that
-}
-
-fn Room.start_margin(self) -> F64 { @margin + start_aim * @slack }
-
-fn room_at(forecast: Forecast, load: Load, breach: Breach, most_slack: F64) -> Room {
-  Breach { part, time, excess, .. } = breach
-  (planned, added) = if load.booking is :burst(burst) and not forecast.has_series() {
-    (forecast.rise_at(part, time), rise_added(forecast.chain, burst, part, time))
-  } else {
-    sides = forecast.sides(load, breach)
-    (sides.planned.at(time), sides.added.at(time))
-  }
-
-  // These only differ by rounding, which is less for the smaller side.
-  under_limit = if added < planned {
-    added - excess
-  } else {
-    forecast.allowed_rises[part] - planned
-  }
-
-  least = least_slack(forecast)
-  if load.has_faded(forecast.chain, time, faded_offer) {
-    return Room { under_limit, added, margin: least_margin, slack: least }
-  }
-
-  share = slack_share * min(added, under_limit - grant_margin)
-  Room { under_limit, added, margin: grant_margin, slack: max(min(share, most_slack), least) }
-}
-
-// A few hundred times the rounding of the highest rise that's allowed.
-fn least_slack(forecast: Forecast) -> F64 {
-  1e-13 * max(forecast.allowed_rises.max() else panic("a device has parts"), 1.0)
+  obstacle_to_offer(forecast, load, load.start(), :ample) is none
 }
 
 pub proof fn longer_is_never_higher(

@@ -16,6 +16,7 @@ import ./estimate { Estimate }
 import ./forecast { Forecast }
 import ./ledger { Ledger }
 import ./load { Load }
+import ./margin { overheated_part }
 import ./problem { check_duration, check_power, check_sensor_error, check_temperature, check_time }
 import ./screen
 import ./series as cycles
@@ -260,7 +261,7 @@ pub fn Tracker.request(edit self, watts: F64, duration: Duration, start: Duratio
     == not (0.0 <= watts <= 1e12 and duration > 0s and (old self).is_valid_time(asked.start))
   claim if succeeds {
     (result is :granted(_))
-      == ((old self).forecast().overheated_part((old self).load_of(:burst(asked))) is none)
+      == (overheated_part((old self).forecast(), (old self).load_of(:burst(asked))) is none)
   }
 
   // No moment from the burst's start onward, and no part, is left out of that check.
@@ -295,7 +296,7 @@ pub fn Tracker.request_series(
   claim fails == not (asked.makes_sense() and (old self).is_valid_time(asked.start))
   claim if succeeds {
     (result is :granted(_))
-      == ((old self).forecast().overheated_part((old self).load_of(:series(asked))) is none)
+      == (overheated_part((old self).forecast(), (old self).load_of(:series(asked))) is none)
   }
 
   // No moment from the series' start onward, and no part, is left out of that check.
@@ -325,7 +326,7 @@ pub fn Tracker.put_off(edit self, id: GrantId, start: Duration) -> Answer fails 
   claim if succeeds {
     (old self).moved_load(id, start) is some(load)
       and (result is :granted(_))
-        == ((old self).without(id).forecast().overheated_part(load) is none
+        == (overheated_part((old self).without(id).forecast(), load) is none
           and (old self).new_warning(id, start) is none)
   }
 
@@ -424,7 +425,7 @@ fn Tracker.book(edit self, booking: Booking) -> Answer {
 // The check that every grant has to pass. It's none if the booking fits on top of those on record.
 fn Tracker.refusal(self, booking: Booking) -> Refusal? {
   future = @forecast()
-  @refusal_naming(try future.overheated_part(@load_of(booking)), future, booking)
+  @refusal_naming(try overheated_part(future, @load_of(booking)), future, booking)
 }
 
 fn Tracker.refusal_naming(self, part: Size, future: Forecast, booking: Booking) -> Refusal {

@@ -7,7 +7,7 @@ part walk
 
 import ./booking { Burst }
 import ./chain { Chain }
-import ./curve { Curve, first_passing }
+import ./curve { Curve }
 import ./cuts { Cuts }
 import ./device { Device }
 import ./load { Load, levels_added }
@@ -18,16 +18,6 @@ import ./series { Series }
 import ./span { Span, View }
 import ./timetable { Timetable }
 import ./wave { Wave }
-
-// Whatever is granted, every part stays this many degrees under its limit, which is far more than
-// the rounding of a forecast.
-pub const least_margin = 1e-6
-
-// Until a load has ended and its heat has faded to `faded_rise`, it has to leave a little more.
-// Heat never quite fades, so a grant that used up all of the room would rule out everything before
-// it, or leave that to rounding. This keeps room for a hundred such traces.
-pub const grant_margin = 1.05e-6
-pub const faded_rise = 5e-10
 
 // A stretch of time with constant power, and the modes' levels at its start.
 data Stretch { start: Duration, end: Duration, watts: F64, levels: List<F64> }
@@ -266,27 +256,6 @@ pub fn Forecast.sides(self, load: Load, breach: Breach) -> Sides {
   }
 }
 
-// A load has to leave `unfaded` degrees under each limit, and only `faded` once it has faded to
-// `faded_rise`.
-pub data Margins { unfaded: F64, faded: F64, faded_rise: F64 }
-
-// The first obstacle, from a time onward, to a load's keeping some margins.
-pub fn Forecast.obstacle_to(self, load: Load, from: Duration, margins: Margins) -> Obstacle? {
-  first = try @first_obstacle(load, from, forever, margins.unfaded)
-  faded = first.breaches.first_where(
-    breach => load.has_faded(@chain, breach.time, margins.faded_rise)
-  ) else return first
-
-  // A breach of the thinner margin is the worse one, so it's returned unless it comes later.
-  entered = first.safe_until()
-  late = @first_obstacle(load, entered, forever, margins.faded)
-  if late?.safe_until() == entered { return late }
-
-  fades_at =
-    first_passing(from, faded.time, time => load.has_faded(@chain, time, margins.faded_rise))
-  @first_obstacle(load, entered, fades_at - 1us, margins.unfaded) else late
-}
-
 // The first span between two times in which a load would leave a part less than `margin` under its
 // limit, in every view. It's none if the load fits.
 pub fn Forecast.first_obstacle(
@@ -330,13 +299,23 @@ fn Forecast.first_breach_in_view(
   })
 }
 
-// The worst obstacle from a first one onward, up to where the load has faded to `rise`.
-pub fn Forecast.worst_obstacle(self, load: Load, take first: Obstacle, rise: F64) -> Obstacle {
+// The worst obstacle from a first one onward, up to where the load has faded to `faded_rise`. A
+// breach by which it has faded only counts if it leaves less than `faded_margin`.
+pub fn Forecast.worst_obstacle(
+  self,
+  load: Load,
+  take first: Obstacle,
+  faded_rise: F64,
+  faded_margin: F64,
+) -> Obstacle {
   var time = first.safe_until(), worst = first
-  while time < forever and not load.has_faded(@chain, time, rise) {
+  while time < forever and not load.has_faded(@chain, time, faded_rise) {
     span = @span_at(load, time)
     excess = worst.excess()
-    worse = Obstacle.find(span, view => @worst_breach_in_view(load, view, time, excess, rise))
+    worse = Obstacle.find(span, view => {
+      @worst_breach_in_view(load, view, time, excess, faded_rise, faded_margin)
+    })
+
     if worse is some(obstacle) { worst = obstacle }
     time = span.end
   }
@@ -351,17 +330,18 @@ fn Forecast.worst_breach_in_view(
   view: View,
   from: Duration,
   excess: F64,
-  rise: F64,
+  faded_rise: F64,
+  faded_margin: F64,
 ) -> Breach? {
   var worst: Breach? = none
   _ = @search(load, from, view.end, (stretch, end_levels) => {
-    if @worst_breach_in_stretch(load, view, stretch, end_levels, -(worst?.excess else excess))
-          is some(worse)
-        and (worse.excess > -least_margin or not load.has_faded(@chain, worse.time, rise)) {
+    margin = -(worst?.excess else excess)
+    if @worst_breach_in_stretch(load, view, stretch, end_levels, margin) is some(worse)
+        and (worse.excess > -faded_margin or not load.has_faded(@chain, worse.time, faded_rise)) {
       worst = worse
     }
 
-    if load.has_faded(@chain, stretch.start, rise) { some(stretch.start) } else { none }
+    if load.has_faded(@chain, stretch.start, faded_rise) { some(stretch.start) } else { none }
   })
 
   worst
@@ -411,17 +391,6 @@ fn Forecast.peak(self, stretch: Stretch, part: Size) -> (Duration, F64) {
   curve = @curve(stretch, part)
   time = curve.peak_time()
   (stretch.start + time, curve.at(time))
-}
-
-// The part that rules out one more load, if any does.
-pub fn Forecast.overheated_part(self, load: Load) -> Size? {
-  start = load.start()
-  if @first_obstacle(load, start, forever, least_margin) is some(obstacle) {
-    return obstacle.latest_breach().part
-  }
-
-  margins = Margins { unfaded: grant_margin, faded: least_margin, faded_rise }
-  (try @obstacle_to(load, start, margins)).breaches[0].part
 }
 
 // The part that's first to go over its limit with no more load, and when. Every view errs on the

@@ -1,4 +1,5 @@
 import random
+import ./margin { overheated_part }
 import ./samples { block, bursts_of, job, motor, random_series }
 
 fn forecast_of(
@@ -43,12 +44,12 @@ test "a breach by heat that soaks through after the burst is found" {
   device.parts[2].limit = 28.0
   forecast = forecast_of(device, [])
   burst = Burst { watts: 1000.0, start: 0s, duration: 3s }
-  obstacle = forecast.first_obstacle(Load(forecast.chain, :burst(burst)), 0s, forever, grant_margin)
+  obstacle = forecast.first_obstacle(Load(forecast.chain, :burst(burst)), 0s, forever, 1.05e-6)
     else panic("the housing gets too hot")
   breach = obstacle.latest_breach()
   expect breach.part == 2 and breach.safe_until == 3s and 1m < breach.time < 3m
   smaller = Load(forecast.chain, :burst(Burst { ..burst, watts: 500.0 }))
-  expect forecast.first_obstacle(smaller, 0s, forever, grant_margin) is none
+  expect forecast.first_obstacle(smaller, 0s, forever, 1.05e-6) is none
 }
 
 test "the first overheat is where the limit is crossed" {
@@ -82,7 +83,7 @@ test "a series is tried just as it's judged once it's on record" {
   before = forecast_of(motor(), [], series: [first])
   after = forecast_of(motor(), [], series: [first, second])
   fits = second.start == 60s and second.rest == 100s
-  expect (before.overheated_part(Load(before.chain, :series(second))) is none) == fits
+  expect (overheated_part(before, Load(before.chain, :series(second))) is none) == fits
   expect (after.first_overheat() is none) == fits
 }
 
@@ -91,5 +92,5 @@ test "series that take turns are followed, whatever else runs with them" {
   other = Series { ..job(1.0), rest: each(1s, 1h) }
   series = if each(true, false) { turns + [other] } else { [other] + turns }
   forecast = forecast_of(motor(), [], series: series[..2])
-  expect forecast.overheated_part(Load(forecast.chain, :series(series[2]))) is none
+  expect overheated_part(forecast, Load(forecast.chain, :series(series[2]))) is none
 }
