@@ -1,118 +1,122 @@
-// What it means for a search to have looked at all of a forecast. This file is only for claims.
+// Goes through the forecast with one more load on top, and gives each part's rise on the way.
 
 part of forecast
 
-// The stretches that a search has looked at.
-spec data Walk { steps: List<Step> }
-
-spec data Step { stretch: Stretch, end_levels: List<F64> }
-
-// A time that one walk covers, and the view that it takes.
-spec data Leg { view: View, from: Duration, until: Duration }
-
-// Whether, with one more load, every part stays `margin` under its limit from a time to forever.
-pub spec fn Forecast.stays_under_limits(self, load: Load, from: Duration, margin: F64) -> Bool {
-  every moment: Duration {
-    if from <= moment < forever { @is_checked_at(load, moment, margin) }
+// A series' heat is in its timetable, and never in the levels.
+fn Forecast.levels_with(self, load: Load, time: Duration) -> List<F64> {
+  var levels = @levels_at(time)
+  if load.booking is :burst(burst) {
+    for k, added in levels_added(@chain, burst, time) { levels[k] += added }
   }
+
+  levels
 }
 
-spec fn Forecast.is_checked_at(self, load: Load, moment: Duration, margin: F64) -> Bool {
-  any leg: Leg {
-    leg.from <= moment < leg.until and @walks_under_limits(load, leg, margin)
-  }
+fn Forecast.end_levels(self, stretch: Stretch) -> List<F64> {
+  @chain.levels_after(stretch.levels, stretch.watts, (stretch.end - stretch.start).float_seconds())
 }
 
-spec fn Forecast.walks_under_limits(self, load: Load, leg: Leg, margin: F64) -> Bool {
-  opaque
-  any walk: Walk {
-    @is_walk(walk, load, leg.from, leg.until) and walk.steps.all(step => {
-      every part in 0..@allowed_rises.size {
-        @is_under_limit(load, leg.view, step.stretch, step.end_levels, part, margin)
-      }
-    })
-  }
-}
-
-// A walk leaves no gap in time, and each of its steps starts with the heat that the last one left.
-spec fn Forecast.is_walk(self, walk: Walk, load: Load, from: Duration, until: Duration) -> Bool {
-  (if walk.steps.last() is some(last) { last.stretch.end == until } else { from == until })
-    and every index, step in walk.steps {
-      @is_step(step, load)
-        and if index == 0 {
-          @levels_with(load, from) returns _ and step.starts_at(from, @levels_with(load, from))
-        } else {
-          step.starts_at(walk.steps[index - 1].stretch.end, walk.steps[index - 1].end_levels)
-        }
-    }
-}
-
-spec fn Step.starts_at(self, time: Duration, levels: [F64]) -> Bool {
-  @stretch.start == time and identical(@stretch.levels, levels)
-}
-
-spec fn Forecast.is_step(self, step: Step, load: Load) -> Bool {
-  @adds_load(step.stretch, load)
-    and @end_levels(step.stretch) returns _
-    and identical(step.end_levels, @end_levels(step.stretch))
-}
-
-// Whether a stretch's power is the planned power, plus a burst's at just the moments that it
-// runs.
-spec fn Forecast.adds_load(self, stretch: Stretch, load: Load) -> Bool {
-  opaque
-  any planned in @stretches {
-    planned.start <= stretch.start < stretch.end <= planned.end and every time: Duration {
-      if stretch.start <= time < stretch.end {
-        identical(
-          stretch.watts,
-          if load.booking is :burst(burst) and burst.is_running(time) {
-            planned.watts + burst.watts
-          } else {
-            planned.watts
-          },
-        )
-      }
-    }
-  }
-}
-
-// That the bound is a bound, and that the peak is the highest point, is only tested.
-spec fn Forecast.is_under_limit(
+// Shows `look` each stretch between two times, with the levels at its end, until it returns an
+// answer. The load has started by the first time. No stretch runs past the load's end, and a
+// burst's power is added to each while it runs.
+fn Forecast.walk<R: Owned>(
   self,
   load: Load,
-  view: View,
-  stretch: Stretch,
-  end_levels: [F64],
-  part: Size,
-  margin: F64,
-) -> Bool {
-  allowed = @allowed_rises.get(part) else return false
-  if @needs_waves(load) {
-    return @judged_wave(load, view, stretch, part) returns _
-      and @judged_wave(load, view, stretch, part).peak_over(allowed + -margin) returns _
-      and (@judged_wave(load, view, stretch, part).peak_over(allowed + -margin)
-          is not some((_, peak))
-        or peak - allowed <= -margin)
+  from: Duration,
+  until: Duration,
+  look: fn(Stretch, [F64]) -> R?,
+) -> R? {
+  require load.start() <= from <= until
+
+  claim if result is none {
+    any walk: Walk {
+      @is_walk(walk, load, from, until) and walk.finds_nothing(look)
+    }
   }
 
-  @chain.rise_bound(stretch.levels, end_levels, part) returns _
-      and @chain.rise_bound(stretch.levels, end_levels, part) - allowed <= -margin
-    or @peak(stretch, part) returns _ and @peak(stretch, part).1 - allowed <= -margin
+  var levels = @levels_with(load, from), index = @stretch_index(from), start = from
+  spec var walk = Walk { steps: [] }
+  while start < until {
+    invariant load.start() <= start <= until
+    invariant start == until
+      or index < @stretches.size and @stretches[index].start <= start < @stretches[index].end
+    invariant @is_walk(walk, load, from, start)
+    invariant if walk.steps.last() is some(last) {
+      identical(levels, last.end_levels)
+    } else {
+      identical(levels, @levels_with(load, from))
+    }
+
+    invariant walk.finds_nothing(look)
+
+    planned = @stretches[index]
+    var stretch = Stretch { start, end: min(planned.end, until), watts: planned.watts, levels }
+    if start < load.end {
+      stretch.end = min(stretch.end, load.end)
+      if load.booking is :burst(burst) { stretch.watts += burst.watts }
+    }
+
+    levels = @end_levels(stretch)
+    if look(stretch, levels) is some(answer) { return answer }
+    prove @adds_load(stretch, load)
+    spec walk = Walk { steps: walk.steps + [Step { stretch, end_levels: levels }] }
+    start = stretch.end
+    if start == planned.end { index += 1 }
+  }
+
+  none
 }
 
-spec fn Walk.finds_nothing<R: Owned>(self, look: fn(Stretch, [F64]) -> R?) -> Bool {
-  @steps.all(step => {
-    has_no_answer(look, step.stretch, step.end_levels) returns _
-      and has_no_answer(look, step.stretch, step.end_levels)
-  })
+fn Forecast.curve(self, stretch: Stretch, part: Size) -> Curve {
+  @chain.curve(stretch.levels, stretch.watts, stretch.end - stretch.start, part)
 }
 
-// To a proof, an optional result is also none if its call panics. A Bool keeps the two apart.
-fn has_no_answer<R: Owned>(
-  look: fn(Stretch, [F64]) -> R?,
-  stretch: Stretch,
-  levels: [F64],
-) -> Bool {
-  look(stretch, levels) is none
+// The span that a load is judged in at some time.
+//
+// Where periods are mixed, that runs from one cut, or start or end of a grant, to the next. The
+// load's own end isn't one of those, or a longer load could fit where a shorter one doesn't.
+fn Forecast.span_at(self, load: Load, time: Duration) -> Span {
+  stretch = @stretches[@stretch_index(time)]
+  (last_cut, next_cut) = @cuts.around(time)
+  start = max(stretch.start, last_cut)
+  var periods = @timetable.periods_at(time).map(period => some(period))
+  added = load.period_after(start)
+  if added is not none or periods.is_empty() { periods.push_unique(added) }
+  if periods.size == 1 {
+    return Span { start, end: @timetable.edge_after(time), periods }
+  }
+
+  Span { start, end: min(stretch.end, next_cut), periods }
+}
+
+// A part's rise over a stretch, with the series that are on record.
+fn Forecast.wave(self, view: View, stretch: Stretch, part: Size) -> Wave {
+  wave = Wave { start: stretch.start, drift: @curve(stretch, part) }
+  if @timetable.is_empty() {
+    wave
+  } else {
+    wave.plus(view.of(@timetable.wave(part, stretch.start)))
+  }
+}
+
+// The rise that one more load is judged by. It's exact, unless periods are mixed.
+fn Forecast.judged_wave(self, load: Load, view: View, stretch: Stretch, part: Size) -> Wave {
+  wave = @wave(view, stretch, part)
+  if load.booking is :burst(_) { return wave }
+  wave.plus(load.timetable.wave(part, stretch.start).following(view.period))
+}
+
+// The two sides of the rise that a breach was judged by. Each lasts for as long as its own power
+// keeps to one pattern.
+pub data Sides { planned: Wave, added: Wave }
+
+pub fn Forecast.sides(self, load: Load, breach: Breach) -> Sides {
+  Breach { part, safe_until: start, view, .. } = breach
+  whole = @stretches[@stretch_index(start)]
+  end = min(whole.end, view.end)
+  stretch = Stretch { start, end, watts: whole.watts, levels: @levels_at(start) }
+  Sides {
+    planned: @wave(view, stretch, part),
+    added: load.wave(@chain, part, start).following(view.period),
+  }
 }
