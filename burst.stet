@@ -18,7 +18,7 @@ import ./ledger { Ledger }
 import ./load { Load }
 import ./margin { overheated_part }
 import ./problem { check_duration, check_power, check_sensor_error, check_temperature, check_time }
-import ./screen
+import ./reading { Reading }
 import ./series as cycles
 
 pub type Part = device.Part
@@ -30,7 +30,7 @@ pub type Step = cycles.Step
 pub type Series = cycles.Series
 pub type Grant = ledger.Grant
 pub type GrantId = ledger.GrantId
-pub type Verdict = screen.Verdict
+pub type Verdict = reading.Verdict
 
 // As a burst's duration, it means that the burst goes on until it's finished or canceled.
 pub const forever: Duration = problem.forever
@@ -116,7 +116,7 @@ pub fn Tracker.report_temperature(
   index = @device.find(part)
   check_temperature(degrees, "reading")
   check_sensor_error(error)
-  @estimate.correct(@device, index, degrees - @device.ambient, error)
+  @estimate.correct(@device, Reading { part: index, rise: degrees - @device.ambient, error })
 }
 
 // Sets the temperature of the surroundings from now on.

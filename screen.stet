@@ -6,6 +6,7 @@
 // One that no cooling could explain is impossible, and nothing backs it up.
 
 import ./device { Device }
+import ./reading { Reading }
 
 // A reading that's more standard deviations than this from the model isn't put down to noise.
 pub const usual_deviations = 3.0
@@ -13,12 +14,6 @@ pub const usual_deviations = 3.0
 // One that leaves its part more than this many above it has been ignored. By default, that's just
 // under 9 degrees.
 const ignored_deviations = 8.0
-
-// What became of a reading.
-pub type Verdict =
-  | counted
-  | set_aside  // It was too cold to believe, and changed no temperature, cooling rate or answer.
-  | backed_up  // It was wild, but counted because an earlier one backed it up.
 
 // A wild cold reading, and how far the model was still above it afterward.
 data Outlier { rise: F64, shortfall: F64 }
@@ -39,14 +34,9 @@ pub fn Screen.new(device: Device) -> Screen {
 
 // How far under the model a reading may be without being wild. It's free to take back the part's
 // `unsure` degrees.
-pub fn Screen.tolerance(
-  self,
-  device: Device,
-  rises: [F64],
-  part: Size,
-  unsure: F64,
-  error: F64,
-) -> F64 {
+pub fn Screen.tolerance(self, device: Device, rises: [F64], reading: Reading, unsure: F64) -> F64 {
+  Reading { part, error, .. } = reading
+
   // Every part rides on the last one's rise, which is what the cooling sets.
   from_cooling = usual_deviations * @least_cooling_doubt * rises[rises.size - 1].abs()
   room_to_cool = max(rises[part] - unsure - coldest(rises), 0.0)
@@ -54,8 +44,8 @@ pub fn Screen.tolerance(
 }
 
 // Whether a wild reading is too cold for any cooling to explain.
-pub fn is_impossible(device: Device, rises: [F64], rise: F64, error: F64) -> Bool {
-  rise < coldest(rises) - noise(device, error)
+pub fn is_impossible(device: Device, rises: [F64], reading: Reading) -> Bool {
+  reading.rise < coldest(rises) - noise(device, reading.error)
 }
 
 // No cooling takes a part below both the surroundings and all of the other parts.
