@@ -51,7 +51,7 @@ pub fn Estimate.correct(edit self, device: Device, reading: Reading) -> Verdict 
 // all but ignore, as after a glitch that a second reading confirmed. That one is wild too, so that
 // the caller hears of it, and it takes a trial to find out.
 fn Estimate.wild_threshold(self, device: Device, reading: Reading) -> F64 {
-  tolerance = @screen.tolerance(device, @rises, reading, @unsure_rise(reading.part))
+  tolerance = @screen.tolerance(device, @rises, reading, @unsure.rise_of(reading.part))
   most_left = most_left_above(device, reading.error)
   is_ignored = most_left < @rises[reading.part] - reading.rise <= tolerance
     and @shortfall_after_trial(device, reading) > most_left
@@ -82,10 +82,7 @@ fn Estimate.weigh(edit self, device: Device, reading: Reading) {
   //    first.
   // But a reading that a hotter one contradicts at the same instant takes nothing back.
   if reading.rise >= @floors[reading.part] {
-    Reading { part, rise, error } = reading
-    @settle_warm_start(part, rise, error)
-    @settle_jumps(device, part, rise, error)
-    @settle_guess(part, rise, error)
+    @unsure.settle(device, reading, @spread.variance(reading.part), edit @rises)
   }
 
   // 2. The filter gets only the difference that's left, or the same degrees would count twice.
@@ -97,7 +94,7 @@ fn Estimate.weigh(edit self, device: Device, reading: Reading) {
   // 4. What's assumed about the time before the start comes last, since it goes by all that the
   // reading has done. It only adds heat, so the limits still hold. A device has guesses or a warm
   // start, and never both.
-  @guess.hold_up(edit @rises, before, reading.part, max(reading.rise, @floors[reading.part]))
+  @hold_up_guesses(reading, before)
   @assume_warm_start(device, reading, before)
 }
 
@@ -121,7 +118,7 @@ fn Estimate.believe_hot_reading(edit self, device: Device, part: Size, surprise:
   before = copy @rises
   @doubt_all_parts(unexplained.sqrt())
   @measure(device, part, surprise, error * error)
-  @jumps.add(part, List.filled_by(before.size, each => @rises[each] - before[each]))
+  @unsure.add(:hot_reading, part, @added_since(before))
 
   // A mild surprise may mean that a fan has stopped, so let the next readings move the cooling. A
   // wild one is likelier to be a glitch, and taking it back mustn't look like better cooling.
@@ -170,7 +167,7 @@ data Coldest {
 
 fn Estimate.coldest(self, reading: Reading) -> Coldest {
   rise = min(@rises.min() else reading.rise, min(reading.rise, 0.0))
-  sure_rises = List.filled_by(@rises.size, part => @rises[part] - @unsure_rise(part))
+  sure_rises = List.filled_by(@rises.size, part => @rises[part] - @unsure.rise_of(part))
   Coldest { rise, sure_rise: min(sure_rises.min() else reading.rise, rise) }
 }
 
@@ -179,47 +176,34 @@ fn Estimate.coldest(self, reading: Reading) -> Coldest {
 // once its unsure heat is taken back.
 fn Estimate.undo_overshoot(edit self, before: [F64], coldest: Coldest) {
   for part in 0..@rises.size {
-    floor = max(@floors[part], coldest.sure_rise + @unsure_rise(part))
+    floor = max(@floors[part], coldest.sure_rise + @unsure.rise_of(part))
     @rises[part] = max(@rises[part], max(coldest.rise, min(before[part], floor)))
   }
 }
 
+// Gives the other parts back what the guess says they should keep of their rises `before` a
+// reading.
+fn Estimate.hold_up_guesses(edit self, reading: Reading, before: [F64]) {
+  hottest = max(reading.rise, @floors[reading.part])
+  kept = @guess.hold_up(edit @rises, before, reading.part, hottest) else return
+  @unsure.add_to_guess(reading.part, kept)
+}
+
 // Adds the hidden heat that a first reading implies, given the rises `before` it.
 fn Estimate.assume_warm_start(edit self, device: Device, reading: Reading, before: [F64]) {
-  Reading { part, rise, .. } = reading
-  added = List.filled_by(before.size, each => @rises[each] - before[each])
-  share = @warm_start.assume(device, part, rise, added) else return
-  for index, edit each in @rises { each += @warm_start.rise_of(index) }
+  added = @added_since(before)
+  Assumption { hidden, share } =
+    @warm_start.assume(device, @described_chain, reading, added) else return
+
+  for part, edit rise in @rises { rise += hidden[part] }
+  @unsure.add(:warm_start, reading.part, hidden)
 
   // The heat that it found can be taken back too, even if it was no surprise.
-  if @jumps.rise_of(part) == 0.0 { @jumps.add(part, added.map(each => share * each)) }
+  if @unsure.rise_from(:hot_reading, reading.part) == 0.0 {
+    @unsure.add(:hot_reading, reading.part, added.map(rise => share * rise))
+  }
 }
 
-// Weighs a reading against the heat that was only assumed, which it can take back but not add to.
-fn Estimate.settle_warm_start(edit self, part: Size, rise: F64, error: F64) {
-  at_stake = @warm_start.at_stake(part, @jumps.rise_of(part)) else return
-  missing = (-@share_shown(at_stake, part, rise, error)).clamp(0.0, 1.0)
-  for index, taken in @warm_start.take_back(part, missing) { @rises[index] -= taken }
-}
-
-// Weighs a reading against what was kept of its part's guess, which it can take back.
-fn Estimate.settle_guess(edit self, part: Size, rise: F64, error: F64) {
-  kept = @guess.rise_of(part)
-  @rises[part] += kept * @share_shown(kept, part, rise, error).clamp(-1.0, 0.0)
-}
-
-// Weighs a reading against the heat that earlier hot ones added. It may double that heat or take it
-// back. With more, a loose wire that read too hot and then too cold would be believed both times.
-fn Estimate.settle_jumps(edit self, device: Device, part: Size, rise: F64, error: F64) {
-  jump = @jumps.hand_over(device, part)
-  share = @share_shown(jump[part], part, rise, error).clamp(-1.0, 1.0)
-  for index, edit each in @rises { each += share * jump[index] }
-}
-
-// How many times more of some `unsure` degrees a reading shows its part to have. At -1 it has none.
-fn Estimate.share_shown(self, unsure: F64, part: Size, rise: F64, error: F64) -> F64 {
-  deviation = unsure / usual_deviations
-  total_variance = deviation * deviation + @spread.variance(part) + error * error
-  deviations = deviation * (rise - @rises[part]) / total_variance
-  deviations / usual_deviations
+fn Estimate.added_since(self, before: [F64]) -> List<F64> {
+  List.filled_by(before.size, part => @rises[part] - before[part])
 }

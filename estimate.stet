@@ -11,11 +11,11 @@ import ./baseline { Baseline, nudge }
 import ./chain { Chain }
 import ./device { Device }
 import ./guess { Guess }
-import ./jump { Jumps }
 import ./reading { Reading, Verdict }
 import ./screen { Screen, is_impossible, most_left_above, usual_deviations }
 import ./spread { Spread }
-import ./warm_start { WarmStart }
+import ./unsure { Unsure }
+import ./warm_start { Assumption, WarmStart }
 
 // With no readings, what was learned about the cooling fades over this many time constants.
 const cooling_memory = 50.0
@@ -29,12 +29,13 @@ pub type Estimate {
   spread: Spread,
   baseline: Baseline,
   floors: List<F64>,  // the least rise that each part's sensors allow, if it was read just now
-  jumps: Jumps,
+  unsure: Unsure,
   warm_start: WarmStart,
   guess: Guess,
   screen: Screen,
   pub readonly chain: Chain,  // with the estimated cooling
   nudged_chain: Chain,
+  described_chain: Chain,
 }
   claim @chain.cools_at(@cooling_rate)
 
@@ -48,12 +49,13 @@ pub fn Estimate.new(device: Device) -> Estimate {
     spread: Spread { ways: [] },
     baseline: Baseline(rises),
     floors: rises.map(_ => no_floor),
-    jumps: Jumps(),
+    unsure: Unsure(),
     warm_start: WarmStart(device),
     guess: Guess(device, rises),
     screen: Screen(device),
     chain: device.chain(cooling_rate),
     nudged_chain: device.chain(cooling_rate * nudge.exp()),
+    described_chain: device.chain(device.described_cooling_rate()),
   }
 
   estimate.doubt_all_parts(device.doubts.start_temperature)
@@ -64,12 +66,7 @@ pub fn Estimate.new(device: Device) -> Estimate {
 }
 
 pub fn Estimate.uncertainty(self, part: Size) -> F64 {
-  @spread.variance(part).sqrt().hypot(@unsure_rise(part) / usual_deviations)
-}
-
-// How much of a part's rise rests on a guess or a single reading, and may be taken back.
-fn Estimate.unsure_rise(self, part: Size) -> F64 {
-  @jumps.rise_of(part) + @warm_start.rise_of(part) + @guess.rise_of(part)
+  @spread.variance(part).sqrt().hypot(@unsure.rise_of(part) / usual_deviations)
 }
 
 pub fn Estimate.advance(edit self, device: Device, watts: F64, elapsed: Duration) {
@@ -79,9 +76,10 @@ pub fn Estimate.advance(edit self, device: Device, watts: F64, elapsed: Duration
   seconds = elapsed.float_seconds()
   @doubt_cooling(device, -(-seconds * @chain.modes[0].rate / cooling_memory).expm1())
   @screen.fade(seconds * @chain.modes[0].rate)
-  @jumps.fade(@chain, seconds)
-  @warm_start.fade(@chain, seconds)
-  @guess.advance(watts, seconds)
+  @warm_start.advance(seconds)
+  @guess.advance(@described_chain, watts, seconds)
+  if @guess.has_faded() { @unsure.drop_guess() }
+  @unsure.fade(@chain, @described_chain, seconds)
   for edit floor in @floors { floor = no_floor }
 
   @rises = @chain.rises_after(@rises, watts, seconds)
