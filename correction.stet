@@ -78,9 +78,8 @@ fn Estimate.weigh(edit self, device: Device, reading: Reading) {
   before = copy @rises
   coldest = @coldest(reading)
 
-  // 1. Heat that may never have been there is the likeliest cause of a difference, so it goes
-  //    first.
-  // But a reading that a hotter one contradicts at the same instant takes nothing back.
+  // 1. Unsure heat is the likeliest cause of a difference, so it's settled first. But a reading
+  //    that a hotter one contradicts at the same instant takes nothing back.
   if reading.rise >= @floors[reading.part] {
     @unsure.settle(device, reading, @spread.variance(reading.part), edit @rises)
   }
@@ -88,12 +87,12 @@ fn Estimate.weigh(edit self, device: Device, reading: Reading) {
   // 2. The filter gets only the difference that's left, or the same degrees would count twice.
   @filter(device, reading)
 
-  // 3. Both of those can cool a part too far, so the limits come after them.
+  // 3. Both of those can cool a part too far, so that's put right after them.
   @undo_overshoot(before, coldest)
 
   // 4. What's assumed about the time before the start comes last, since it goes by all that the
-  // reading has done. It only adds heat, so the limits still hold. A device has guesses or a warm
-  // start, and never both.
+  //    reading has done. It only adds heat, so step 3 still holds. A device has guesses or a warm
+  //    start, and never both.
   @hold_up_guesses(reading, before)
   @assume_warm_start(device, reading, before)
 }
@@ -191,6 +190,7 @@ fn Estimate.hold_up_guesses(edit self, reading: Reading, before: [F64]) {
 
 // Adds the hidden heat that a first reading implies, given the rises `before` it.
 fn Estimate.assume_warm_start(edit self, device: Device, reading: Reading, before: [F64]) {
+  if not @warm_start.awaits_reading() { return }
   added = @added_since(before)
   Assumption { hidden, share } =
     @warm_start.assume(device, @described_chain, reading, added) else return

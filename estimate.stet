@@ -77,8 +77,11 @@ pub fn Estimate.advance(edit self, device: Device, watts: F64, elapsed: Duration
   @doubt_cooling(device, -(-seconds * @chain.modes[0].rate / cooling_memory).expm1())
   @screen.fade(seconds * @chain.modes[0].rate)
   @warm_start.advance(seconds)
-  @guess.advance(@described_chain, watts, seconds)
-  if @guess.has_faded() { @unsure.drop_guess() }
+  if not @guess.has_faded() {
+    @guess.advance(@described_chain, watts, seconds)
+    if @guess.has_faded() { @unsure.drop_guess() }
+  }
+
   @unsure.fade(@chain, @described_chain, seconds)
   for edit floor in @floors { floor = no_floor }
 

@@ -28,7 +28,6 @@ pub fn Guess.has_faded(self) -> Bool { @guessed.all(rise => rise < least_rise) }
 
 // It goes by the chain as it was described, since the filter may blame a high guess on the cooling.
 pub fn Guess.advance(edit self, described: Chain, watts: F64, seconds: F64) {
-  if @has_faded() { return }
   @reported = described.rises_after(@reported, watts, seconds)
   @guessed = described.rises_after(@guessed, 0.0, seconds)
   @steady = described.rises_after(@steady, 0.0, seconds)

@@ -23,7 +23,7 @@ pub fn Load.new(chain: Chain, take booking: Booking) -> Load {
   timetable = if booking is :series(series) {
     Timetable(chain, [series], series.start)
   } else {
-    Timetable(chain, [], booking.start())
+    Timetable.empty()
   }
 
   Load { end: booking.end(), timetable, booking }

@@ -26,6 +26,8 @@ pub fn Timetable.new(chain: Chain, take series: List<Series>, now: Duration) -> 
   Timetable { eras: eras_of(chain, ahead, now), series, periods }
 }
 
+pub fn Timetable.empty() -> Timetable { Timetable { series: [], eras: [], periods: Set() } }
+
 pub fn Timetable.is_empty(self) -> Bool { @eras.is_empty() }
 
 // The times at which its waves take over from each other.

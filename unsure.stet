@@ -39,9 +39,15 @@ pub type Unsure { heats: List<Heat> }
 
 pub fn Unsure.new() -> Unsure { Unsure { heats: [] } }
 
-// How much of a part's rise may be taken back.
+// How much of a part's rise may be taken back. The hot readings are added up apart, so that the
+// rounding doesn't depend on when the other heat came.
 pub fn Unsure.rise_of(self, part: Size) -> F64 {
-  @rise_from(:hot_reading, part) + @rise_from(:warm_start, part) + @rise_from(:guess, part)
+  var hot = 0.0, assumed = 0.0
+  for heat in @heats {
+    if heat.source is :hot_reading { hot += heat.rises[part] } else { assumed += heat.rises[part] }
+  }
+
+  hot + assumed
 }
 
 pub fn Unsure.rise_from(self, source: Source, part: Size) -> F64 {

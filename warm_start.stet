@@ -19,6 +19,8 @@ pub fn WarmStart.advance(edit self, seconds: F64) {
   if edit @seconds_unread is some(unread) { unread += seconds }
 }
 
+pub fn WarmStart.awaits_reading(self) -> Bool { @seconds_unread is not none }
+
 pub data Assumption {
   hidden: List<F64>,  // what to add to each part's rise
   share: F64,         // how much of what the reading added is put down to running before the start
