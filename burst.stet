@@ -432,7 +432,11 @@ fn Tracker.refusal_naming(self, part: Size, future: Forecast, booking: Booking) 
   Refusal { part: @device.parts[part].name, fits_at: allowance.earliest_start(future, booking) }
 }
 
-fn Tracker.load_of(self, take booking: Booking) -> Load { Load(@estimate.chain, booking) }
+fn Tracker.load_of(self, take booking: Booking) -> Load {
+  claim identical(result.booking, booking)
+
+  Load(@estimate.chain, booking)
+}
 
 fn Tracker.without(self, id: GrantId) -> Tracker {
   claim succeeds == (@granted_burst(id) is not none)
